@@ -1,0 +1,40 @@
+// Topic names, such as home/kitchen/temp, and how they're written.
+
+// One word for each level. As in MQTT, a word may be empty, so `/a` has two levels.
+pub type Name = List<Text>
+
+pub table BadSpelling | message: Str {
+  empty               | "it's empty"
+  control_character   | "it has a control character"
+  wildcard_in_name    | "a topic's name can't have + or #"
+}
+
+pub fn parse(text: Str) -> Name {
+  words = split(text)
+  if words.any(word => has_wildcard(word)) { fail BadSpelling.wildcard_in_name }
+  words
+}
+
+pub fn spell(name: [Text]) -> Text { name.join("/") }
+
+fn split(text: Str) -> List<Text> {
+  if text.is_empty() { fail BadSpelling.empty }
+  if not is_printable(text) { fail BadSpelling.control_character }
+  text.split('/').map(word => copy word)
+}
+
+fn has_wildcard(word: Str) -> Bool { word.has('+') or word.has('#') }
+
+fn is_printable(text: Str) -> Bool { not text.char_list().any(char => char.is_unsafe_to_print()) }
+
+expect parse("home/living room/°C") == ["home", "living room", "°C"]
+expect parse("/a//b/") == ["", "a", "", "b", ""]
+expect parse("") fails :empty
+expect parse("a/+") fails :wildcard_in_name
+expect parse("a/b#") fails :wildcard_in_name
+expect parse("a/\x1b[2J") fails :control_character
+
+test "a name is spelled as it was read" (text: Text) {
+  name = parse(text) catch _ { return }
+  expect spell(name) == text
+}
