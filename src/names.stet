@@ -7,6 +7,9 @@ pub table BadSpelling | message: Str {
   empty               | "it's empty"
   control_character   | "it has a control character"
   wildcard_in_name    | "a topic's name can't have + or #"
+  wildcard_in_word | "+ and # have to fill a whole level"
+  branch_not_last | "# has to be the last level"
+  shared | "a shared subscription has to be listed without its $share/GROUP/"
 }
 
 pub fn parse(text: Str) -> Name {
@@ -17,13 +20,18 @@ pub fn parse(text: Str) -> Name {
 
 pub fn spell(name: [Text]) -> Text { name.join("/") }
 
-fn split(text: Str) -> List<Text> {
+// Splits a name or a pattern into its levels.
+pub fn split(text: Str) -> List<Text> {
   if text.is_empty() { fail BadSpelling.empty }
   if not is_printable(text) { fail BadSpelling.control_character }
+
+  // A broker strips this prefix before it matches. Read as a plain pattern, such a subscription
+  // would match nothing, and would seem to survive every move.
+  if text.starts_with("$share/") { fail BadSpelling.shared }
   text.split('/').map(word => copy word)
 }
 
-fn has_wildcard(word: Str) -> Bool { word.has('+') or word.has('#') }
+pub fn has_wildcard(word: Str) -> Bool { word.has('+') or word.has('#') }
 
 fn is_printable(text: Str) -> Bool { not text.char_list().any(char => char.is_unsafe_to_print()) }
 

@@ -1,0 +1,31 @@
+fn gets(pattern: Str, name: Str) -> Bool { parse(pattern).matches(names.parse(name)) }
+
+test "+ stands for exactly one level, which may be empty" {
+  expect gets("home/+/temp", "home/hall/temp")
+  expect not gets("home/+/temp", "home/temp") and not gets("home/+", "home/hall/temp")
+  expect not gets("home/+", "home") and gets("home/+", "home/")
+  expect gets("+/+", "/home") and not gets("+", "/home")
+}
+
+test "# stands for a branch, with the topic at its top" {
+  expect gets("home/#", each("home", "home/hall", "home/hall/temp"))
+  expect not gets("home/#", each("homes", "Home", "a/home"))
+  expect gets("#", "a/b") and not gets("+/+/#", "a")
+}
+
+test "a leading wildcard leaves out topics that begin with $" {
+  expect not gets(each("#", "+/uptime", "+/#"), "$SYS/uptime")
+  expect gets(each("$SYS/#", "$SYS/+"), "$SYS/uptime")
+  expect gets("a/+", "a/$b")
+}
+
+test "a misplaced wildcard is refused" {
+  expect parse(each("a/b+", "a#", "++")) fails :wildcard_in_word
+  expect parse(each("#/a", "a/#/#")) fails :branch_not_last
+  expect parse("$share/workers/a/#") fails :shared
+}
+
+test "a pattern is spelled as it was read" {
+  text = each("#", "+", "/#", "a/+/b/#", "a//", "a b/c")
+  expect parse(text).spell() == text
+}
