@@ -7,9 +7,9 @@ pub table BadSpelling | message: Str {
   empty               | "it's empty"
   control_character   | "it has a control character"
   wildcard_in_name    | "a topic's name can't have + or #"
-  wildcard_in_word | "+ and # have to fill a whole level"
-  branch_not_last | "# has to be the last level"
-  shared | "a shared subscription has to be listed without its $share/GROUP/"
+  wildcard_in_word    | "+ and # have to fill a whole level"
+  branch_not_last     | "# has to be the last level"
+  shared              | "a shared subscription has to be listed without its $share/GROUP/"
 }
 
 pub fn parse(text: Str) -> Name {

@@ -1,0 +1,41 @@
+// Small trees and patterns for generated tests. They use few words, so that they often overlap.
+import ./names { Name }
+import ./patterns { Level, Pattern }
+import ./topics { Topics }
+
+pub table Word | text: Str {
+  a            | "a"
+  b            | "b"
+  c            | "c"
+  empty        | ""
+  reserved     | "$s"
+}
+
+pub data SmallName { first: Word, second: Word?, third: Word?, fourth: Word? }
+
+// A level that's none is a +.
+pub data SmallPattern { levels: [Word?; 4], size: PatternSize, is_branch: Bool }
+  where size > 0 or is_branch
+
+pub type PatternSize = Int where 0 <= it <= 4
+
+pub fn SmallName.name(self) -> Name {
+  words: List<Word?> = [@first, @second, @third, @fourth]
+  words.filter_map(word => word).map(word => copy word.text)
+}
+
+pub fn SmallPattern.pattern(self) -> Pattern {
+  levels = @levels[..@size].map(word => {
+    if word is some(known) { Level.word(known.text) } else { Level.plus }
+  })
+
+  Pattern { levels, is_branch: @is_branch }
+}
+
+// Leaves out repeats, and the one name that would be written as nothing, as loading a file does.
+pub fn small_topics(small: [SmallName]) -> Topics {
+  Topics.new(Set.of(small.map(each_name => each_name.name()).filter(name => name != [""])).keys())
+}
+
+// Reads names that are separated by spaces.
+pub fn topics_of(text: Str) -> Topics { Topics.new(text.words().map(word => names.parse(word))) }
