@@ -9,7 +9,7 @@ pub table BadSpelling | message: Str {
   wildcard_in_name    | "a topic's name can't have + or #"
   wildcard_in_word    | "+ and # have to fill a whole level"
   branch_not_last     | "# has to be the last level"
-  shared              | "a shared subscription has to be listed without its $share/GROUP/"
+  shared              | "$share/GROUP/ isn't part of a name, so leave it off"
 }
 
 pub fn parse(text: Str) -> Name {
@@ -22,13 +22,21 @@ pub fn spell(name: [Text]) -> Text { name.join("/") }
 
 // Splits a name or a pattern into its levels.
 pub fn split(text: Str) -> List<Text> {
-  if text.is_empty() { fail BadSpelling.empty }
   if not is_printable(text) { fail BadSpelling.control_character }
+  words = text.split('/').map(word => copy word)
+  if shape_problem(words) is some(problem) { fail problem }
+  words
+}
 
-  // A broker strips this prefix before it matches. Read as a plain pattern, such a subscription
-  // would match nothing, and would seem to survive every move.
-  if text.starts_with("$share/") { fail BadSpelling.shared }
-  text.split('/').map(word => copy word)
+// Returns what's wrong with a name whose words are each fine by themselves, if anything.
+pub fn shape_problem(words: [Text]) -> BadSpelling? {
+  match words {
+    [] | [""] => :empty
+    // A broker strips this prefix before it matches. Read as a plain pattern, such a subscription
+    // would match nothing, and would seem to survive every move.
+    ["$share", _, ..] => :shared
+    else => none
+  }
 }
 
 pub fn has_wildcard(word: Str) -> Bool { word.has('+') or word.has('#') }

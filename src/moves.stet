@@ -1,0 +1,66 @@
+// The two ways to reshape the tree, and what they do to the topics' names.
+import ./names { BadSpelling, Name }
+import ./topics { Topics, are_distinct }
+
+// A branch is the words that its topics begin with, so the empty one is the whole tree. Levels
+// count from 0, at the top of the tree.
+pub type Move =
+  | move_branch(from: Name, to: Name)
+  | swap_levels(branch: Name, first: Size, second: Size)
+
+pub type Refusal = same_path(topics.Collision) | bad_name(name: Name, problem: BadSpelling)
+
+// Returns the name that a topic has after this move. A topic that's too short to have both of the
+// levels that are swapped stays where it is.
+pub fn Move.rename(self, name: [Text]) -> Name {
+  claim if self is :move_branch(from, to) {
+    if from.is_prefix_of(name) { result == to + name[from.size..] } else { result == name }
+  }
+
+  claim if self is :swap_levels(branch, first, second) {
+    if branch.is_prefix_of(name) and first < name.size and second < name.size {
+      result == name.with_item_at(first, name[second]).with_item_at(second, name[first])
+    } else {
+      result == name
+    }
+  }
+
+  // Nothing outside the branch is renamed.
+  claim @branch().is_prefix_of(name) or result == name
+
+  if not name.starts_with(@branch()) { return copy name }
+  match self {
+    :move_branch(from, to) => to + name[from.size..]
+    :swap_levels(_, first, second) => {
+      var swapped = copy name
+      if max(first, second) < name.size { swapped.swap(first, second) }
+      swapped
+    }
+  }
+}
+
+pub fn Move.branch(self) -> [Text] {
+  match self {
+    :move_branch(from, _) => from
+    :swap_levels(branch, _, _) => branch
+  }
+}
+
+// Returns the same topics, with the same ids, after the move.
+pub fn Move.apply(self, before: Topics) -> Topics fails Refusal {
+  claim if succeeds { result.names == before.names.map(name => @rename(name)) }
+
+  // A move is refused exactly when it would give two topics one path, or a topic no usable path.
+  claim succeeds
+    == (are_distinct(before.names.map(name => @rename(name)))
+      and every name in before.names { names.shape_problem(@rename(name)) is none })
+
+  renamed = before.names.map(name => @rename(name))
+  for id, name in renamed {
+    if names.shape_problem(name) is some(problem) {
+      fail Refusal.bad_name(before.names[id], problem)
+    }
+  }
+
+  Topics.new(renamed) catch collision { fail Refusal.same_path(collision) }
+}

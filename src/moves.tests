@@ -1,0 +1,48 @@
+import ./samples { SmallName, small_topics, topics_of }
+
+fn branch(text: Str) -> Name {
+  if text.is_empty() { [] } else { names.parse(text) }
+}
+
+fn move(from: Str, to: Str) -> Move { :move_branch(branch(from), branch(to)) }
+
+fn after(change: Move, known: Str) -> Text {
+  change.apply(topics_of(known)).names.map(name => names.spell(name)).join(" ")
+}
+
+test "a branch moves with all that's below it, and nothing else does" {
+  expect after(move("a/b", "x"), "a a/b a/b/c a/bc b/a/b") == "a x x/c a/bc b/a/b"
+}
+
+test "a branch can merge with another, go below itself, or give up its own level" {
+  expect after(move("a", "b"), "a/x b/y") == "b/x b/y"
+  expect after(move("a", "a/a"), "a/x a/a/x") == "a/a/x a/a/a/x"
+  expect after(move("a", ""), "a/x b/y") == "x b/y"
+  expect after(move("", "top"), "a/x b") == "top/a/x top/b"
+}
+
+test "a swap leaves out other branches, and topics that are too short" {
+  expect after(:swap_levels(["a"], 1, 2), "a/b/c/d a/b/c a/b x/b/c") == "a/c/b/d a/c/b a/b x/b/c"
+  expect after(:swap_levels([], 0, 1), "a/b b/a") == "b/a a/b"
+}
+
+test "a move onto a topic that stays is refused" {
+  expect after(move("a", "b"), "c a/x b/x") fails :same_path(topics.Collision {
+    first: 1,
+    second: 2,
+    name: ["b", "x"],
+  })
+
+  expect after(:swap_levels(["a"], 0, 1), "a/b b/a") fails :same_path(_)
+}
+
+test "a move that leaves a topic with no usable name is refused" {
+  expect after(move("a", ""), each("a/x a", "a/")) fails :bad_name(_, :empty)
+  expect after(:swap_levels([], 0, 1), "a/$share") fails :bad_name(["a", "$share"], :shared)
+}
+
+test "swapping the same levels twice changes nothing" (small: List<SmallName>) {
+  before = small_topics(small)
+  swap = Move.swap_levels([], each(0, 1), each(2, 3))
+  expect swap.apply(swap.apply(before)).names == before.names
+}
