@@ -39,3 +39,20 @@ pub fn small_topics(small: [SmallName]) -> Topics {
 
 // Reads names that are separated by spaces.
 pub fn topics_of(text: Str) -> Topics { Topics.new(text.words().map(word => names.parse(word))) }
+
+// The topics before and after a renaming that may be any at all, and not just a move's.
+pub data Renaming { before: Topics, after: Topics }
+
+// A topic whose new name is none keeps its old one. Those that would collide are left out.
+pub fn small_renaming(small: [(SmallName, SmallName?)]) -> Renaming {
+  var old_names = List<Name>(), new_names = List<Name>()
+  for (from, to) in small {
+    (old_name, new_name) = (from.name(), (to else from).name())
+    if old_names.has(old_name) or new_names.has(new_name) { continue }
+    if old_name == [""] or new_name == [""] { continue }
+    old_names.push(old_name)
+    new_names.push(new_name)
+  }
+
+  Renaming { before: Topics.new(old_names), after: Topics.new(new_names) }
+}

@@ -1,0 +1,72 @@
+// Decides whether a subscription survives a renaming, and what replaces it if it doesn't. The
+// drafts module proposes short patterns, but whether they're exact is settled here.
+import ./drafts
+import ./names { Name }
+import ./patterns { Pattern, receives }
+import ./topics { TopicId, Topics }
+
+pub type Repair = keep | replace(List<Pattern>)
+
+pub spec fn still_works(pattern: Pattern, before: [Name], after: [Name]) -> Bool {
+  before.size == after.size and every id in 0..before.size {
+    receives(pattern, after[id]) == receives(pattern, before[id])
+  }
+}
+
+pub spec fn any_receives(set: [Pattern], name: [Text]) -> Bool {
+  any pattern in set { receives(pattern, name) }
+}
+
+// A subscription is kept exactly when it still works. Otherwise its replacements match the topics
+// that it did, under their new names, and no others.
+pub spec fn is_right(repair: Repair, pattern: Pattern, before: [Name], after: [Name]) -> Bool {
+  before.size == after.size and match repair {
+    :keep => still_works(pattern, before, after)
+    :replace(set) => not still_works(pattern, before, after) and every id in 0..before.size {
+      any_receives(set, after[id]) == receives(pattern, before[id])
+    }
+  }
+}
+
+pub fn repair(pattern: Pattern, before: Topics, after: Topics) -> Repair {
+  require before.names.size == after.names.size
+  claim is_right(result, pattern, before.names, after.names)
+
+  wanted = before.matching(pattern)
+  loses_nothing = wanted.all(id => pattern.matches(after.names[id]))
+  if loses_nothing and after.matching(pattern).all(id => pattern.matches(before.names[id])) {
+    return :keep
+  }
+
+  :replace(make_exact(drafts.propose(pattern, wanted, before, after), wanted, after))
+}
+
+// Drops any proposal that matches too much, and then lists by name any topic that's left out.
+fn make_exact(proposals: [Pattern], wanted: [TopicId], known: Topics) -> List<Pattern> {
+  require every id in wanted { id < known.names.size }
+  claim every id, name in known.names { any_receives(result, name) == wanted.has(id) }
+
+  allowed = Set.of(wanted)
+  var set = List<Pattern>(), covered = Set<TopicId>()
+  for proposal in proposals {
+    invariant every id, name in known.names { any_receives(set, name) == covered.has(id) }
+    invariant every id, _ in known.names {
+      if covered.has(id) { wanted.has(id) }
+    }
+
+    if known.stays_within(proposal, allowed) {
+      covered.extend(known.matching(proposal))
+      set.push(proposal)
+    }
+  }
+
+  for at, next in wanted {
+    invariant every id, name in known.names {
+      any_receives(set, name) == (covered.has(id) or wanted[..at].has(id))
+    }
+
+    if not covered.has(next) { set.push(patterns.exactly(known.names[next])) }
+  }
+
+  set
+}
