@@ -1,7 +1,15 @@
 // Proposes a short set of patterns to replace one that no longer works. A mistake here can make a
 // draft longer than it should be, but the repairs module doesn't let it make one wrong.
+import ./cover
 import ./patterns { Level, Pattern }
 import ./topics { TopicId, Topics }
+
+// A pattern that matches only wanted topics, and those topics.
+data Candidate { pattern: Pattern, topics: List<TopicId> }
+
+// Each level at which the search tries both a + and the words may double its work. Past this many
+// in one name it only tries the words, which can make a draft longer.
+const max_forks = 8
 
 // `wanted` is the topics that the pattern matched before.
 pub fn propose(
@@ -10,7 +18,28 @@ pub fn propose(
   before: Topics,
   after: Topics,
 ) -> List<Pattern> {
-  Set.of(wanted.map(id => carry_over(pattern, before.names[id], after.names[id]))).into_list()
+  goal = Goal { known: after, wanted: Set.of(wanted), prefers_branches: pattern.is_branch }
+  guesses = Set.of(wanted.map(id => carry_over(pattern, before.names[id], after.names[id])))
+  familiar = guesses.filter_map(guess => {
+    if goal.allows(guess) {
+      Candidate { pattern: guess, topics: after.matching(guess) }
+    } else {
+      none
+    }
+  })
+
+  // Patterns like the old one are likelier to suit the topics that nobody knows of yet, so they
+  // give way only to a shorter set.
+  first_draft = fewest(familiar)
+  is_complete = Set.of(familiar.flat_map(candidate => candidate.topics)).size == wanted.size
+  if is_complete and first_draft.size <= 1 { return first_draft }
+  second_draft = fewest(familiar + goal.search())
+  if is_complete and first_draft.size <= second_draft.size { first_draft } else { second_draft }
+}
+
+fn fewest(candidates: [Candidate]) -> List<Pattern> {
+  chosen = cover.choose(candidates.map(candidate => candidate.topics[..]))
+  chosen.map(position => copy candidates[position].pattern).sorted_by(pattern => pattern.spell())
 }
 
 // Guesses how a pattern's author would have written it for a topic's new name: each word that a
@@ -25,4 +54,88 @@ fn carry_over(pattern: Pattern, old_name: [Text], new_name: [Text]) -> Pattern {
   below = old_name[pattern.levels.size..]
   while levels.last() is some(:plus) and below.has(new_name[levels.size - 1]) { levels.pop() }
   Pattern { levels, is_branch: pattern.is_branch }
+}
+
+type Goal { known: read Topics, wanted: Set<TopicId>, prefers_branches: Bool }
+
+// The wanted topics whose first `depth` levels match some choice of words and +.
+type Group { topics: List<TopicId>, depth: Size, forks_left: Size }
+
+fn Goal.allows(self, pattern: Pattern) -> Bool { @known.stays_within(pattern, @wanted) }
+
+// Splits the wanted topics level by level, until each group fits one pattern.
+fn Goal.search(self) -> List<Candidate> {
+  var found = List<Candidate>(), pending = List<Group>()
+
+  // No wildcard can join a topic that begins with $ to one with another first word.
+  by_reserved_word = @wanted.keys().group_by(id => {
+    if patterns.is_reserved(@known.names[id]) { copy @known.names[id][0] } else { "" }
+  })
+
+  for _, topics in by_reserved_word {
+    pending.push(Group { topics, depth: 0, forks_left: max_forks })
+  }
+
+  while pending.pop() is some(group) {
+    if @fit(group.topics) is some(pattern) {
+      found.push(Candidate {
+        pattern: @in_preferred_style(pattern, group.depth),
+        topics: group.topics,
+      })
+    } else {
+      ending = group.topics.filter(id => @known.names[id].size == group.depth)
+      if @fit(ending) is some(pattern) { found.push(Candidate { pattern, topics: ending }) }
+      pending.append(@split(group))
+    }
+  }
+
+  found
+}
+
+// Returns the groups one level down: one for each word, and one for a + if that differs from them.
+fn Goal.split(self, group: Group) -> List<Group> {
+  longer = group.topics.filter(id => @known.names[id].size > group.depth)
+  by_word = longer.group_by(id => copy @known.names[id][group.depth])
+  forks = by_word.size > 1 and group.forks_left > 0
+  forks_left = if forks { group.forks_left - 1 } else { group.forks_left }
+  var groups = by_word.map((_, topics) => Group { topics, depth: group.depth + 1, forks_left })
+
+  // The last group is searched first, and what's found first wins a tie, so words come before a +.
+  if forks {
+    groups.insert(0, Group { topics: longer, depth: group.depth + 1, forks_left })
+  }
+
+  groups
+}
+
+// Returns the narrowest pattern that matches all of these topics. If that matches too much, so does
+// every other, and this returns none.
+fn Goal.fit(self, topics: [TopicId]) -> Pattern? {
+  first = try topics.first()
+  var pattern = patterns.exactly(@known.names[first])
+  for id in topics[1..] { widen(edit pattern, @known.names[id]) }
+  if topics.size == 1 or @allows(pattern) { pattern } else { none }
+}
+
+// Changes a pattern as little as it can to match this name too.
+fn widen(edit pattern: Pattern, name: [Text]) {
+  if name.size != pattern.levels.size { pattern.is_branch = true }
+  pattern.levels.truncate(name.size)
+  for at in 0..pattern.levels.size {
+    if pattern.levels[at] is :word(word) and word != name[at] { pattern.levels[at] = :plus }
+  }
+}
+
+// A listener that asked for a whole branch gets whole branches where it can.
+fn Goal.in_preferred_style(self, pattern: Pattern, depth: Size) -> Pattern {
+  if not @prefers_branches { return pattern }
+
+  // A first word stays, or the listener would get every tree that's added later.
+  fewest_levels = if pattern.levels[0] is :plus { depth } else { max(depth, 1) }
+  for size in fewest_levels..=pattern.levels.size {
+    branch = Pattern { levels: copy pattern.levels[..size], is_branch: true }
+    if @allows(branch) { return branch }
+  }
+
+  pattern
 }

@@ -1,0 +1,98 @@
+import ./samples { Renaming, SmallName, SmallPattern, small_renaming, small_topics, topics_of }
+
+fn proposed(pattern: Pattern, renaming: Renaming) -> List<Pattern> {
+  propose(pattern, renaming.before.matching(pattern), renaming.before, renaming.after)
+}
+
+// The two lists give the same topics in the same order, under their old and new names.
+fn draft(pattern: Str, before: Str, after: Str) -> Text {
+  renaming = Renaming { before: topics_of(before), after: topics_of(after) }
+  proposed(patterns.parse(pattern), renaming).map(each_pattern => each_pattern.spell()).join(" ")
+}
+
+test "a branch that leaves is followed" {
+  expect draft("a/#", "a/x/t a/y/t a/y/h b/z/t", "a/x/t b/y/t b/y/h b/z/t") == "a/# b/y/#"
+}
+
+test "a branch that arrives is left out" {
+  expect draft("a/#", "a/x/t a/x/h a/y/k b/z/t b/z/k", "a/x/t a/x/h a/y/k a/z/t a/z/k")
+    == "a/x/# a/y/#"
+  expect draft("a/+/t", "a/x/t a/y/t b/z/t", "a/x/t a/y/t a/z/t") == "a/x/t a/y/t"
+}
+
+test "a new wildcard is used where it makes the set shorter" {
+  expect draft("a/+/t", "a/x/t a/y/t a/y/h", "a/x/t b/y/t b/y/h") == "+/+/t"
+  expect draft("a/#", "a/x/t a/y/t a/z/t b/x/h", "a/x/t a/y/t a/z/t a/x/h") == "a/+/t/#"
+}
+
+test "patterns overlap where that makes the set shorter" {
+  before = "w/1 w/2 w/3 w/4 w/5 b/y c/z"
+  expect draft("w/+", before, "a/x a/y a/z b/x c/x b/y c/z") == "+/x a/+"
+}
+
+test "a name with many levels doesn't make the search explode" {
+  // Topic n has an x at level n. The last has none, so any pattern for two of them matches it too.
+  before = List.filled_by(60, n => "w/{n}") + ["other"]
+  after =
+    List.filled_by(60, n => "o/".repeat(n) + "x" + "/o".repeat(59 - n)) + ["o" + "/o".repeat(59)]
+  expect draft("w/+", before.join(" "), after.join(" ")).words().count() == 60
+}
+
+// Returns every pattern that matches this name.
+fn patterns_for(name: [Text]) -> List<Pattern> {
+  var all = List<Pattern>(), prefixes: List<List<Level>> = [[]]
+  for word in name {
+    all.append(prefixes.map(levels => Pattern { levels, is_branch: true }))
+    prefixes = prefixes.map(levels => levels + [Level.plus])
+      + prefixes.map(levels => levels + [Level.word(word)])
+  }
+
+  all.append(prefixes.map(levels => Pattern { levels, is_branch: true }))
+  all.append(prefixes.map(levels => Pattern { levels }))
+  all.filter(pattern => pattern.matches(name))
+}
+
+// Tries every way to match the names in `left` with this many patterns, and none in `unwanted`.
+fn can_cover(left: [List<Text>], unwanted: [List<Text>], count: Int) -> Bool {
+  first = left.first() else return count >= 0
+  if count <= 0 { return false }
+  allowed = patterns_for(first).filter(pattern => not unwanted.any(name => pattern.matches(name)))
+  rests = Set.of(allowed.map(pattern => left.filter(name => not pattern.matches(name))))
+  rests.any(rest => can_cover(rest, unwanted, count - 1))
+}
+
+// A draft is exact by itself, has no spare pattern, and for a few topics is the shortest.
+fn expect_good_draft(pattern: Pattern, renaming: Renaming) {
+  var wanted = List<List<Text>>(), unwanted = List<List<Text>>()
+  for id, name in renaming.after.names {
+    if pattern.matches(renaming.before.names[id]) { wanted.push(name) } else { unwanted.push(name) }
+  }
+
+  set = proposed(pattern, renaming)
+  expect wanted.all(name => set.any(each_pattern => each_pattern.matches(name)))
+  expect not unwanted.any(name => set.any(each_pattern => each_pattern.matches(name)))
+  for needed in set {
+    expect wanted.any(name => set.filter(other => other.matches(name)) == [needed])
+  }
+
+  expect not can_cover(wanted, unwanted, set.size - 1)
+}
+
+test "any pattern gets a good draft" (small: [(SmallName, SmallName?); 10], pattern: SmallPattern) {
+  expect_good_draft(pattern.pattern(), small_renaming(small))
+}
+
+test "any choice of topics gets a good draft" (small: [SmallName; 12], is_wanted: [Bool; 12]) {
+  after = small_topics(small)
+  before = List.filled_by(after.names.size, id => if is_wanted[id] { "w/{id}" } else { "u/{id}" })
+  expect_good_draft(patterns.parse(each("w/+", "w/#")), Renaming {
+    before: topics_of(before.join(" ")),
+    after,
+  })
+}
+
+test "a tree on which a greedy choice takes five patterns, where three will do" {
+  after = topics_of("/$s/c /c/$s b/b//$s c/$s b/c// a//b/$s c/b/c/$s /b/b/a c/c/b")
+  renaming = Renaming { before: topics_of("b/$s/ c c/ c/$s $s /$s/a /a /b/b/a b"), after }
+  expect proposed(patterns.parse("#"), renaming).size == 3
+}
