@@ -18,6 +18,8 @@ pub fn propose(
   before: Topics,
   after: Topics,
 ) -> List<Pattern> {
+  require before.names.size == after.names.size
+
   goal = Goal { known: after, wanted: Set.of(wanted), prefers_branches: pattern.is_branch }
   guesses = Set.of(wanted.map(id => carry_over(pattern, before.names[id], after.names[id])))
   familiar = guesses.filter_map(guess => {

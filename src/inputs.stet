@@ -1,5 +1,7 @@
 // Reads the text of the input files.
+import ./listeners { Listener }
 import ./names { Name }
+import ./patterns { Pattern }
 
 pub data BadLine { number: Int, problem: names.BadSpelling }
 
@@ -12,6 +14,23 @@ pub fn parse_topics(text: Str) -> List<Name> {
   }
 
   found.into_list()
+}
+
+// Reads a listener's name and then one of its patterns from each line.
+pub fn parse_listeners(text: Str) -> List<Listener> {
+  var found = Map<Text, Set<Pattern>>()
+  for (number, line) in content_lines(text) {
+    (name, pattern) = parse_subscription(line) catch problem { fail BadLine { number, problem } }
+    found.get_or_insert(name, Set()).put(pattern)
+  }
+
+  found.map((name, set) => Listener { name, patterns: set.keys() })
+}
+
+fn parse_subscription(line: Str) -> (Text, Pattern) {
+  end = line.find_in(ascii_set(" \t")) else fail names.BadSpelling.no_pattern
+  if not names.is_printable(line[..end]) { fail names.BadSpelling.control_character }
+  (line[..end], patterns.parse(line[end..].trim()))
 }
 
 // Returns the lines that aren't blank or comments, with their numbers.
@@ -32,4 +51,17 @@ test "blank lines, comments, repeats and a byte-order mark are skipped" {
 
 test "a bad topic is reported with its line" {
   expect parse_topics("a\n\nb/+") fails BadLine { number: 3, problem: :wildcard_in_name }
+}
+
+test "a listener's lines are gathered, and a pattern may have spaces" {
+  found = parse_listeners("log #\nfan\t a/living room/+\nlog $SYS/#\nlog #")
+  expect found.map(listener => listener.name) == ["log", "fan"]
+  expect found[0].patterns.map(pattern => pattern.spell()) == ["#", "$SYS/#"]
+  expect found[1].patterns.map(pattern => pattern.spell()) == ["a/living room/+"]
+}
+
+test "a bad subscription is reported with its line" {
+  expect parse_listeners("log #\na/b") fails BadLine { number: 2, problem: :no_pattern }
+  expect parse_listeners("log #/a") fails BadLine { number: 1, problem: :branch_not_last }
+  expect parse_listeners("l\x1bg a") fails BadLine { number: 1, problem: :control_character }
 }

@@ -10,6 +10,7 @@ pub table BadSpelling | message: Str {
   wildcard_in_word    | "+ and # have to fill a whole level"
   branch_not_last     | "# has to be the last level"
   shared              | "$share/GROUP/ isn't part of a name, so leave it off"
+  no_pattern          | "expected a listener's name, a space and a pattern"
 }
 
 pub fn parse(text: Str) -> Name {
@@ -41,7 +42,9 @@ pub fn shape_problem(words: [Text]) -> BadSpelling? {
 
 pub fn has_wildcard(word: Str) -> Bool { word.has('+') or word.has('#') }
 
-fn is_printable(text: Str) -> Bool { not text.char_list().any(char => char.is_unsafe_to_print()) }
+pub fn is_printable(text: Str) -> Bool {
+  not text.char_list().any(char => char.is_unsafe_to_print())
+}
 
 expect parse("home/living room/°C") == ["home", "living room", "°C"]
 expect parse("/a//b/") == ["", "a", "", "b", ""]
