@@ -1,0 +1,84 @@
+// The moves that have been made, and all that follows from them. Subscriptions are always judged
+// against the names that were loaded, so a later move can mend what an earlier one broke.
+import ./listeners { Listener }
+import ./moves { Move, Refusal }
+import ./names { Name }
+import ./repairs { Repair, is_right }
+import ./topics { Topics }
+
+// What the input files hold.
+pub data Inventory { topics: Topics, listeners: List<Listener> }
+
+// `repairs` has one item for each of the listener's patterns.
+pub data Outcome { repairs: List<Repair>, gained_count: Size, lost_count: Size }
+
+pub type Plan {
+  pub readonly original: Frozen<Inventory>,
+  pub readonly moves: List<Move>,
+  pub readonly topics: Topics,
+  // One for each of the original's listeners.
+  pub readonly outcomes: List<Outcome>,
+}
+  // No topic is lost, and every subscription has the right repair.
+  claim @topics.names.size == @original.topics.names.size
+  claim @outcomes.size == @original.listeners.size
+  claim every at, listener in @original.listeners {
+    repairs_all(@outcomes[at], listener, @original.topics.names, @topics.names)
+  }
+
+pub spec fn repairs_all(
+  outcome: Outcome,
+  listener: Listener,
+  before: [Name],
+  after: [Name],
+) -> Bool {
+  outcome.repairs.size == listener.patterns.size and every at, pattern in listener.patterns {
+    is_right(outcome.repairs[at], pattern, before, after)
+  }
+}
+
+pub fn Plan.new(original: Frozen<Inventory>, moves: [Move]) -> Plan fails Refusal {
+  var current = original.topics
+  for move in moves {
+    invariant current.names.size == original.topics.names.size
+
+    current = move.apply(current)
+  }
+
+  assess(original, moves, current)
+}
+
+pub fn Plan.with_move(self, move: Move) -> Plan fails Refusal {
+  claim if succeeds {
+    result.topics.names == @topics.names.map(name => move.rename(name))
+  }
+
+  assess(@original, @moves + [move], move.apply(@topics))
+}
+
+fn assess(original: Frozen<Inventory>, take moves: List<Move>, take current: Topics) -> Plan {
+  require current.names.size == original.topics.names.size
+  claim result.topics.names == current.names
+
+  outcomes = original.listeners.map(listener => outcome_for(listener, original.topics, current))
+  Plan { original, moves, topics: current, outcomes }
+}
+
+fn outcome_for(listener: Listener, before: Topics, after: Topics) -> Outcome {
+  require before.names.size == after.names.size
+  claim repairs_all(result, listener, before.names, after.names)
+
+  fixes = listener.patterns.map(pattern => repairs.repair(pattern, before, after))
+  if fixes.all(fix => fix is :keep) {
+    return Outcome { repairs: fixes, gained_count: 0, lost_count: 0 }
+  }
+
+  impact = listener.impact(before, after)
+  Outcome { repairs: fixes, gained_count: impact.gained.size, lost_count: impact.lost.size }
+}
+
+pub fn Outcome.rewrite_count(self) -> Size { @repairs.count(fix => fix is :replace(_)) }
+
+pub fn Plan.is_renamed(self, id: topics.TopicId) -> Bool {
+  @topics.names[id] != @original.topics.names[id]
+}

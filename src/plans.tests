@@ -1,0 +1,31 @@
+import ./patterns
+import ./sample_home { home_plan, move }
+
+fn replaced_by(text: Str) -> Repair { :replace([patterns.parse(text)]) }
+
+test "each listener gets its counts and its repairs" {
+  plan = home_plan().with_move(move("home/shed", "office/shed"))
+  expect plan.outcomes == [
+    Outcome { repairs: [:keep], gained_count: 0, lost_count: 0 },
+    Outcome { repairs: [replaced_by("+/+/temp")], gained_count: 0, lost_count: 1 },
+    Outcome { repairs: [:keep, replaced_by("office/desk/#")], gained_count: 1, lost_count: 0 },
+  ]
+  expect not plan.is_renamed(1) and plan.is_renamed(2)
+}
+
+test "moving a branch back leaves every subscription alone" {
+  plan = home_plan([move("home", "house"), move("house", "home")])
+  expect plan.outcomes.all(outcome => outcome.rewrite_count() == 0)
+}
+
+test "making moves one at a time gives the same plan as replaying them" {
+  steps = [move("home", "site/home"), Move.swap_levels(["site"], 2, 3), move("office", "site")]
+  stepped = home_plan().with_move(steps[0]).with_move(steps[1]).with_move(steps[2])
+  replayed = home_plan(steps)
+  expect stepped.topics.names == replayed.topics.names and stepped.outcomes == replayed.outcomes
+  expect stepped.moves == steps and stepped.topics.names[0] == ["site", "home", "lamp", "hall"]
+}
+
+test "a collision is refused, even if a later move would part the topics" {
+  expect home_plan([move("home/shed", "home/hall"), move("home/hall", "x")]) fails :same_path(_)
+}

@@ -1,0 +1,33 @@
+// A small home's broker, for the tests of plans and of the screen.
+import ./inputs
+import ./moves { Move }
+import ./names
+import ./plans { Inventory, Plan }
+import ./topics { Topics }
+
+pub const topics_text = """
+  home/hall/lamp
+  home/hall/temp
+  home/shed/temp
+  office/desk/lamp
+  """
+
+pub const subscriptions_text = """
+  archive #
+  heating home/+/temp
+  lights home/hall/lamp
+  lights office/#
+  """
+
+pub fn plan_of(known: Str, subscribed: Str, moves: [Move] = []) -> Plan {
+  original = Inventory {
+    topics: Topics.new(inputs.parse_topics(known)),
+    listeners: inputs.parse_listeners(subscribed),
+  }
+
+  Plan.new(Frozen.of(original), moves)
+}
+
+pub fn home_plan(moves: [Move] = []) -> Plan { plan_of(topics_text, subscriptions_text, moves) }
+
+pub fn move(from: Str, to: Str) -> Move { :move_branch(names.parse(from), names.parse(to)) }
