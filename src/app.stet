@@ -1,7 +1,11 @@
 // The state of the interface, and what the user can do to it. Nothing here uses a port.
-import ./names { Name }
+import ./outline { Outline }
+import ./plans { Plan }
 
 // The view copies this for every key, so whatever is large is Frozen.
-pub data App { topics: Frozen<List<Name>>, selected_row: Size = 0 }
+pub data App { plan: Frozen<Plan>, outline: Outline }
 
-pub fn App.new(take topics: List<Name>) -> App { App { topics: Frozen.of(topics) } }
+pub fn App.new(take first_plan: Plan) -> App {
+  plan = Frozen.of(first_plan)
+  App { plan, outline: Outline.new(plan) }
+}

@@ -7,14 +7,18 @@ import terminal
 import extra/term_ui as ui
 import ./app { App }
 import ./inputs
+import ./moves
+import ./plans { Inventory, Plan }
+import ./topics { Topics }
 import ./view
 
 // Moves branches in a tree of topics, and rewrites the subscriptions to match.
 data Options {
-  topics: cli.File,  // one topic on each line
+  topics: cli.File,         // one topic on each line
+  subscriptions: cli.File,  // a listener's name and a pattern on each line
 }
 
-Options is cli.Cli { topics as "TOPICS" }
+Options is cli.Cli { topics as "TOPICS", subscriptions as "SUBSCRIPTIONS" }
 
 // How long the program has to finish after a signal such as SIGTERM.
 const time_to_stop = 5s
@@ -29,12 +33,28 @@ fn bad_line(file: cli.File, line: inputs.BadLine) -> CannotStart {
   CannotStart { message: "{file.text()}, line {line.number}: {line.problem.message}" }
 }
 
-fn load(options: Options) -> App {
-  topics = inputs.parse_topics(read_input(options.topics.path())) catch inputs.BadLine(line) {
+fn load_inventory(options: Options) -> Inventory {
+  known = inputs.parse_topics(read_input(options.topics.path())) catch inputs.BadLine(line) {
     fail bad_line(options.topics, line)
   }
 
-  App.new(topics)
+  if known.is_empty() {
+    fail CannotStart { message: "{options.topics.text()} lists no topics" }
+  }
+
+  listeners = inputs.parse_listeners(
+    read_input(options.subscriptions.path())
+  ) catch inputs.BadLine(line) {
+    fail bad_line(options.subscriptions, line)
+  }
+
+  Inventory { topics: Topics.new(known) catch _ { panic("a topic was read twice") }, listeners }
+}
+
+fn load(options: Options) -> App {
+  App.new(Plan.new(Frozen.of(load_inventory(options)), []) catch moves.Refusal(_) {
+    panic("there's no move to refuse")
+  })
 }
 
 // Takes over the terminal, runs the view until it ends, and then puts the terminal back.

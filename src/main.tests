@@ -4,11 +4,17 @@ import server/scenarios {
   CommandResult, HostProcess, becomes_true, run_command, start_command, write_file,
 }
 
-const arguments = "topics"
-const topics_file = "home/hall/temp\nhome/yard/temp\n"
+import ./sample_home
+
+const arguments = "topics subscriptions"
 
 fn with_files(scene: fn()) {
-  scenarios.run(main, autostart: false, files: [("topics", topics_file)], scene)
+  scenarios.run(
+    main,
+    autostart: false,
+    files: [("topics", sample_home.topics_text), ("subscriptions", sample_home.subscriptions_text)],
+    scene,
+  )
 }
 
 fn screen(process: HostProcess) -> Text {
@@ -36,7 +42,7 @@ fn refusal(message: Str) -> CommandResult {
 test "it shows the topics, and q quits" with scenarios {
   with_files(() => {
     process = start()
-    press(process, "", "yard")
+    press(process, "", "shed")
     process.type_text("q")
     expect process.wait_for_exit(10s) == 0
   })
@@ -55,6 +61,10 @@ test "it says why it can't start" with scenarios {
     expect run_command(arguments).stderr.contains("can't use the terminal")
     expect run_command(arguments.replace("topics", "nothing"))
       == refusal("nothing: no such file or folder")
+    write_file("subscriptions", "log a/#/b")
+    expect run_command(arguments) == refusal("subscriptions, line 1: # has to be the last level")
+    write_file("topics", "# none yet\n")
+    expect run_command(arguments) == refusal("topics lists no topics")
     write_file("topics", "a\nb/#\n")
     expect run_command(arguments) == refusal("topics, line 2: a topic's name can't have + or #")
   })

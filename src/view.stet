@@ -1,15 +1,63 @@
 // What the screen shows, and what each key does.
 import extra/term_ui as ui
+import extra/tui { Run, Style }
 import ./app { App }
 import ./names
+import ./outline { Node }
+
+const muted = Style { dim: true }
+const changed = Style { color: :yellow }
 
 pub fn show(edit app: App) {
-  ui.panel("Topics", () => {
-    app.selected_row = ui.list("topics", app.topics.value.size, app.selected_row, row => {
-      ui.label(names.spell(app.topics.value[row]))
-    })
-  })
-
+  topics_panel(edit app)
   if ui.is_pressed(:char('q'), help: "quit") { ui.quit() }
   ui.key_help()
+}
+
+fn topics_panel(edit app: App) {
+  ui.panel("Topics", () => {
+    app.outline.select(ui.list("topics", app.outline.row_count(), app.outline.cursor, row => {
+      topic_row(app, app.outline.node_at(row))
+    }))
+
+    if ui.is_pressed(:right) { app.outline.go_in() }
+    if ui.is_pressed(:left) { app.outline.go_out() }
+  })
+}
+
+fn topic_row(app: App, node: Node) {
+  is_leaf = app.outline.is_leaf(node)
+  marker = if is_leaf { " " } else if app.outline.is_open(node) { "▾" } else { "▸" }
+  title = if app.outline.branch(node).last() is some(word) {
+    shown_word(word)
+  } else {
+    "all topics"
+  }
+
+  var runs: List<Run> = [
+    Run { text: "{"  ".repeat(node.depth)}{marker} ", style: muted },
+    Run {
+      text: title,
+      style: if node.renamed_count == node.topic_count { changed } else { Style {} },
+    },
+  ]
+
+  if not is_leaf {
+    if app.outline.is_topic(node) { runs.push(Run { text: " •" }) }
+    runs.push(Run { text: " {node.topic_count.with_commas()}", style: muted })
+    if node.renamed_count > 0 {
+      runs.push(Run { text: " ({node.renamed_count.with_commas()} renamed)", style: changed })
+    }
+  } else if node.renamed_count > 0 {
+    runs.push(Run {
+      text: " was {names.spell(app.plan.original.topics.names[node.first])}",
+      style: muted,
+    })
+  }
+
+  ui.styled_text(runs, wraps: false)
+}
+
+fn shown_word(word: Str) -> Str {
+  if word.is_empty() { "(empty)" } else { word }
 }

@@ -25,7 +25,9 @@ fn main() {
   }
 
   io.save("topics", "home/hall/temp\nhome/yard/temp\n")
-  :started(child) = exec.start("{program} topics", options) else panic("it didn't start")
+  io.save("subscriptions", "heating home/+/temp\n")
+  :started(child) =
+    exec.start("{program} topics subscriptions", options) else panic("it didn't start")
   terminal = Exec.stream(child, :input) else panic("it has no terminal")
   var screen = tui.Pane.new(80, 24, 0)
   wait_for(terminal, edit screen, "yard")
