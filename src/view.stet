@@ -1,21 +1,25 @@
 // What the screen shows, and what each key does.
 import extra/term_ui as ui
-import extra/tui { Run, Style }
+import extra/tui { Run }
 import ./app { App }
+import ./listener_view
 import ./names
 import ./outline { Node }
-
-const muted = Style { dim: true }
-const changed = Style { color: :yellow }
+import ./styles
 
 pub fn show(edit app: App) {
-  topics_panel(edit app)
+  ui.row(height: :percent(58), () => {
+    topics_panel(edit app)
+    listener_view.list_panel(edit app)
+  })
+
+  listener_view.details_panel(app)
   if ui.is_pressed(:char('q'), help: "quit") { ui.quit() }
   ui.key_help()
 }
 
 fn topics_panel(edit app: App) {
-  ui.panel("Topics", () => {
+  ui.panel("Topics", width: :percent(58), () => {
     app.outline.select(ui.list("topics", app.outline.row_count(), app.outline.cursor, row => {
       topic_row(app, app.outline.node_at(row))
     }))
@@ -35,23 +39,26 @@ fn topic_row(app: App, node: Node) {
   }
 
   var runs: List<Run> = [
-    Run { text: "{"  ".repeat(node.depth)}{marker} ", style: muted },
+    Run { text: "{"  ".repeat(node.depth)}{marker} ", style: styles.muted },
     Run {
       text: title,
-      style: if node.renamed_count == node.topic_count { changed } else { Style {} },
+      style: if node.renamed_count == node.topic_count { styles.changed } else { styles.plain },
     },
   ]
 
   if not is_leaf {
     if app.outline.is_topic(node) { runs.push(Run { text: " •" }) }
-    runs.push(Run { text: " {node.topic_count.with_commas()}", style: muted })
+    runs.push(Run { text: " {node.topic_count.with_commas()}", style: styles.muted })
     if node.renamed_count > 0 {
-      runs.push(Run { text: " ({node.renamed_count.with_commas()} renamed)", style: changed })
+      runs.push(Run {
+        text: " ({node.renamed_count.with_commas()} renamed)",
+        style: styles.changed,
+      })
     }
   } else if node.renamed_count > 0 {
     runs.push(Run {
       text: " was {names.spell(app.plan.original.topics.names[node.first])}",
-      style: muted,
+      style: styles.muted,
     })
   }
 

@@ -25,6 +25,11 @@ fn Editor.press(edit self, keys: Str) {
 
 fn Editor.shows(self, text: Str) -> Bool { @frame.text().contains(text) }
 
+// Returns true if a row has these words, however they're spaced.
+fn Editor.has_row(self, words: Str) -> Bool {
+  @frame.text().lines().any(line => line.words().list().join(" ").contains(words))
+}
+
 fn Editor.selected(self) -> Text { names.spell(@app.outline.branch(@app.outline.selected())) }
 
 test "a small tree starts open, with its branches in order and counted" {
@@ -51,4 +56,42 @@ test "Left folds a branch and then leaves it, and Right opens one and then enter
 test "a renamed topic shows its old name" {
   editor = Editor(home_plan([move("home/shed", "home/yard")]))
   expect editor.shows("temp was home/shed/temp") and editor.shows("home 3 (1 renamed)")
+}
+
+test "listeners that would gain or lose come first, with their topics and replacements" {
+  var editor = Editor(home_plan([move("home/shed", "office/shed")]))
+  expect editor.shows("2 of 3 to rewrite")
+  expect editor.app.ranking.value == [1, 2, 0]
+  expect editor.has_row("heating loses 1")
+    and editor.has_row("lights gains 1")
+    and editor.has_row("archive unchanged")
+  expect editor.has_row("drop home/+/temp had 2 topics") and editor.has_row("add +/+/temp 2 topics")
+  expect editor.has_row("loses home/shed/temp → office/shed/temp")
+
+  editor.press("\t" + down)
+  expect editor.has_row("keep home/hall/lamp 1 topic") and editor.has_row("add office/desk/#")
+  expect editor.has_row("gains home/shed/temp → office/shed/temp") and not editor.shows("+/+/temp")
+}
+
+test "a listener whose topics only move between its subscriptions is rewritten too" {
+  editor = Editor(plan_of("a/x\na/y\nb/z", "log a/+\nlog b/+", [move("a/y", "b/y")]))
+  expect editor.has_row("log regrouped") and editor.has_row("add b/z")
+}
+
+test "it points out a subscription with no topics, and replacements that overlap" {
+  expect Editor(plan_of("a", "log b/#")).has_row("keep b/# no known topic")
+  plan = plan_of("w/x\nw/y\nw/z\nw/b\nw/c\nb/y\nc/z", "log w/+", [
+    move("w/b", "b/x"),
+    move("w/c", "c/x"),
+  ])
+  expect Editor(plan).shows("these overlap, so 1 topic may arrive twice")
+}
+
+test "a long list of details scrolls, and starts at the top for the next listener" {
+  known = List.filled_by(50, n => "a/{n.zero_pad(2)}").join("\n")
+  var editor = Editor(plan_of(known, "first a/+\nsecond a/#", [move("a", "b")]))
+  editor.press("\t\t\x1b[F")
+  expect editor.shows("a/49 → b/49") and not editor.has_row("drop a/+")
+  editor.press("\x1b[Z" + down)
+  expect editor.has_row("drop a/#")
 }

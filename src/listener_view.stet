@@ -1,0 +1,84 @@
+// The list of listeners, and the details of the selected one.
+import extra/term_ui as ui
+import extra/tui { Run, Style }
+import ./app { App }
+import ./names
+import ./plans { Outcome, Plan }
+import ./reports { Line }
+import ./styles
+import ./topics { TopicId }
+
+pub fn list_panel(edit app: App) {
+  outcomes = app.plan.outcomes
+  title = "Listeners: {outcomes.count(outcome => outcome.rewrite_count() > 0).with_commas()} of {outcomes.size.with_commas()} to rewrite"
+  ui.panel(title, width: :fill, () => {
+    app.select_listener(ui.list("listeners", app.ranking.value.size, app.listener_row, row => {
+      position = app.ranking.value[row]
+      ui.row(gap: 1, () => {
+        ui.label(app.plan.original.listeners[position].name, width: :fill)
+        ui.styled_text(verdict(app.plan.outcomes[position]), wraps: false)
+      })
+    }))
+  })
+}
+
+fn verdict(outcome: Outcome) -> List<Run> {
+  if outcome.rewrite_count() == 0 { return [Run { text: "unchanged", style: styles.muted }] }
+  var runs = List<Run>()
+  if outcome.lost_count > 0 {
+    runs.push(Run { text: " loses {outcome.lost_count.with_commas()}", style: styles.removed })
+  }
+
+  if outcome.gained_count > 0 {
+    runs.push(Run { text: " gains {outcome.gained_count.with_commas()}", style: styles.added })
+  }
+
+  // Its topics have only moved from one of its subscriptions to another.
+  if runs.is_empty() { runs.push(Run { text: "regrouped", style: styles.changed }) }
+  runs
+}
+
+pub fn details_panel(app: App) {
+  position = app.selected_listener() else return ui.panel(
+    "Subscriptions",
+    height: :fill,
+    () => ui.label("There are none.", style: styles.muted),
+  )
+
+  name = app.plan.original.listeners[position].name
+  ui.panel("Subscriptions of {name}", () => ui.component(name, () => {
+    ui.scroll_list("details", app.details.value.size, row => {
+      ui.styled_text(line_runs(app.plan, app.details.value[row]))
+    })
+  }))
+}
+
+fn line_runs(plan: Plan, line: Line) -> List<Run> {
+  match line {
+    :kept(pattern, count) => entry("keep", styles.plain, pattern.spell(), topic_count(count))
+    :dropped(pattern, count) =>
+      entry("drop", styles.changed, pattern.spell(), "had {topic_count(count)}")
+    :added(pattern, count) =>
+      entry("  add", Style { color: :cyan }, pattern.spell(), topic_count(count))
+    :overlap(count) =>
+      entry("  note", styles.changed, "these overlap, so {topic_count(count)} may arrive twice", "")
+    :lost(id) => entry("loses", styles.removed, renaming(plan, id), "")
+    :gained(id) => entry("gains", styles.added, renaming(plan, id), "")
+  }
+}
+
+fn entry(verb: Str, style: Style, text: Str, remark: Str) -> List<Run> {
+  [
+    Run { text: verb.pad_end(7), style },
+    Run { text },
+    Run { text: "  {remark}", style: styles.muted },
+  ]
+}
+
+fn topic_count(count: Size) -> Text {
+  if count == 0 { "no known topic" } else { count.with_noun("topic", "topics") }
+}
+
+fn renaming(plan: Plan, id: TopicId) -> Text {
+  "{names.spell(plan.original.topics.names[id])} → {names.spell(plan.topics.names[id])}"
+}
