@@ -8,7 +8,10 @@ pub type Move =
   | move_branch(from: Name, to: Name)
   | swap_levels(branch: Name, first: Size, second: Size)
 
-pub type Refusal = same_path(topics.Collision) | bad_name(name: Name, problem: BadSpelling)
+pub type Refusal =
+  // Two topics, under their names from before the move, and the path that both would have.
+  | same_path(first: Name, second: Name, path: Name)
+  | bad_name(name: Name, problem: BadSpelling)
 
 // Returns the name that a topic has after this move. A topic that's too short to have both of the
 // levels that are swapped stays where it is.
@@ -62,5 +65,28 @@ pub fn Move.apply(self, before: Topics) -> Topics fails Refusal {
     }
   }
 
-  Topics.new(renamed) catch collision { fail Refusal.same_path(collision) }
+  Topics.new(renamed) catch collision {
+    fail Refusal.same_path(
+      before.names[collision.first],
+      before.names[collision.second],
+      collision.name,
+    )
+  }
+}
+
+pub fn Move.describe(self) -> Text {
+  match self {
+    :move_branch(from, []) => "move what's in {names.spell_branch(from)} to the top"
+    :move_branch(from, to) => "move {names.spell_branch(from)} to {names.spell_branch(to)}"
+    :swap_levels(branch, first, second) =>
+      "swap levels {first + 1} and {second + 1} of {names.spell_branch(branch)}"
+  }
+}
+
+pub fn Refusal.describe(self) -> Text {
+  match self {
+    :same_path(first, second, path) =>
+      "{names.spell(first)} and {names.spell(second)} would both be {names.spell(path)}"
+    :bad_name(name, problem) => "{names.spell(name)} would have no usable name: {problem.message}"
+  }
 }

@@ -27,13 +27,9 @@ test "a swap leaves out other branches, and topics that are too short" {
 }
 
 test "a move onto a topic that stays is refused" {
-  expect after(move("a", "b"), "c a/x b/x") fails :same_path(topics.Collision {
-    first: 1,
-    second: 2,
-    name: ["b", "x"],
-  })
+  expect after(move("a", "b"), "c a/x b/x") fails :same_path(["a", "x"], ["b", "x"], ["b", "x"])
 
-  expect after(:swap_levels(["a"], 0, 1), "a/b b/a") fails :same_path(_)
+  expect after(:swap_levels(["a"], 0, 1), "a/b b/a") fails :same_path(_, _, _)
 }
 
 test "a move that leaves a topic with no usable name is refused" {

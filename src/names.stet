@@ -21,6 +21,10 @@ pub fn parse(text: Str) -> Name {
 
 pub fn spell(name: [Text]) -> Text { name.join("/") }
 
+pub fn spell_branch(branch: [Text]) -> Text {
+  if branch.is_empty() { "all topics" } else if branch == [""] { "/" } else { spell(branch) }
+}
+
 // Splits a name or a pattern into its levels.
 pub fn split(text: Str) -> List<Text> {
   if not is_printable(text) { fail BadSpelling.control_character }

@@ -1,4 +1,5 @@
 // The topics as a tree that folds, and the cursor in it.
+import ./moves { Move }
 import ./names { Name }
 import ./plans { Plan }
 import ./topics { TopicId }
@@ -45,6 +46,24 @@ pub fn Outline.new(plan: Frozen<Plan>) -> Outline {
   var outline = Outline { plan, nodes: Frozen.of(nodes), open: Frozen.of(open) }
   outline.lay_out()
   outline
+}
+
+// Shows the plan that a move has led to, with the cursor where the branch has gone.
+pub fn Outline.follow(edit self, plan: Frozen<Plan>, move: Move) {
+  // The old names stay open too, in case the move is undone.
+  @open = Frozen.of(Set.of(@open.value.map(branch => move.rename(branch))).union(@open.value))
+  @show(plan, move.rename(move.branch()))
+}
+
+// Shows another plan, with the cursor on one of its branches.
+pub fn Outline.show(edit self, plan: Frozen<Plan>, branch: [Text]) {
+  @plan = plan
+  @nodes = Frozen.of(nodes_of(plan))
+  @open.edit_value(open => for depth in 0..branch.size { open.add(branch[..depth]) })
+  @lay_out()
+
+  // A saved move may name a branch that has since lost all of its topics.
+  @cursor = @rows.value.find_where(position => @branch(@nodes.value[position]) == branch) else 0
 }
 
 fn nodes_of(plan: Plan) -> List<Node> {

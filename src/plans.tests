@@ -27,5 +27,7 @@ test "making moves one at a time gives the same plan as replaying them" {
 }
 
 test "a collision is refused, even if a later move would part the topics" {
-  expect home_plan([move("home/shed", "home/hall"), move("home/hall", "x")]) fails :same_path(_)
+  expect home_plan([move("home/shed", "home/hall"), move("home/hall", "x")]) fails :same_path(
+    _, _, _,
+  )
 }

@@ -2,6 +2,7 @@
 import extra/term_ui as ui
 import extra/tui { Run }
 import ./app { App }
+import ./dialogs
 import ./listener_view
 import ./names
 import ./outline { Node }
@@ -14,8 +15,25 @@ pub fn show(edit app: App) {
   })
 
   listener_view.details_panel(app)
+  status_line(app)
+  if ui.is_pressed(:char('m'), help: "move") { app.start_move() }
+  if ui.is_pressed(:char('u'), help: "undo") { app.undo() }
+  if ui.is_pressed(:char('r'), help: "redo") { app.redo() }
   if ui.is_pressed(:char('q'), help: "quit") { ui.quit() }
   ui.key_help()
+  dialogs.show(edit app)
+}
+
+fn status_line(app: App) {
+  ui.row(gap: 2, padding: (1, 0), () => {
+    match app.notice {
+      :done(text) => ui.label(text, width: :fill)
+      :problem(text) if app.mode is :browsing => ui.text(text, style: styles.removed, width: :fill)
+      else => ui.spacer()
+    }
+
+    ui.label(app.plan.moves.size.with_noun("move", "moves"), style: styles.muted)
+  })
 }
 
 fn topics_panel(edit app: App) {

@@ -6,6 +6,9 @@ const down = "\x1b[B"
 const right = "\x1b[C"
 const left = "\x1b[D"
 
+const clear = "\x15"
+const escape = "\x1b"
+
 type Editor { app: App, session: ui.Session, frame: tui.Frame }
 
 fn render(edit session: ui.Session, edit app: App) -> tui.Frame {
@@ -28,6 +31,10 @@ fn Editor.shows(self, text: Str) -> Bool { @frame.text().contains(text) }
 // Returns true if a row has these words, however they're spaced.
 fn Editor.has_row(self, words: Str) -> Bool {
   @frame.text().lines().any(line => line.words().list().join(" ").contains(words))
+}
+
+fn Editor.names(self) -> Text {
+  @app.plan.topics.names.map(name => names.spell(name)).join(" ")
 }
 
 fn Editor.selected(self) -> Text { names.spell(@app.outline.branch(@app.outline.selected())) }
@@ -94,4 +101,53 @@ test "a long list of details scrolls, and starts at the top for the next listene
   expect editor.shows("a/49 → b/49") and not editor.has_row("drop a/+")
   editor.press("\x1b[Z" + down)
   expect editor.has_row("drop a/#")
+}
+
+test "m moves the selected branch to a path that's typed, and the cursor follows it" {
+  var editor = Editor()
+  editor.press(down + down + "m")
+  expect editor.shows("Move home/hall (2 topics) to")
+  editor.press(clear + "office/quiet room")
+  expect editor.shows("→ office/quiet room/lamp") and editor.app.plan.moves.is_empty()
+  editor.press("\r")
+  expect editor.names()
+    == "office/quiet room/lamp office/quiet room/temp home/shed/temp office/desk/lamp"
+  expect editor.selected() == "office/quiet room" and editor.shows("lamp was home/hall/lamp")
+  expect editor.has_row("lights gains 1")
+}
+
+test "a move that's refused changes nothing, and can be corrected" {
+  var editor = Editor()
+  editor.press(down + down + "m" + clear + "home/shed\r")
+  expect editor.shows("Refused: home/hall/temp and home/shed/temp would both be")  // It wraps here.
+  expect editor.has_row("│ home/shed/temp. │")
+  expect editor.app.plan.moves.is_empty() and editor.names() == Editor().names()
+  editor.press("/")
+  expect not editor.shows("Refused")
+  editor.press("\r")
+  expect editor.selected() == "home/shed/hall"
+}
+
+test "a bad path, an unchanged one and Escape make no move" {
+  var editor = Editor()
+  editor.press(down + "m\r")
+  expect editor.shows("wouldn't rename any topic")
+  editor.press("/#\r")
+  expect editor.shows("can't have + or #")
+  editor.press(escape)
+  expect editor.app.mode is :browsing and editor.app.plan.moves.is_empty()
+}
+
+test "u undoes a move, and r redoes it until another is made" {
+  var editor = Editor()
+  editor.press(down + "ms\ru")
+  expect editor.names() == Editor().names()
+    and editor.selected() == "home"
+    and editor.shows("0 of 3 to rewrite")
+  editor.press("u")
+  expect editor.shows("nothing to undo")
+  editor.press("r")
+  expect editor.selected() == "homes" and editor.shows("2 of 3 to rewrite")
+  editor.press("umx\rr")
+  expect editor.shows("nothing to redo") and editor.app.plan.moves == [move("home", "homex")]
 }
