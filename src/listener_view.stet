@@ -56,10 +56,11 @@ pub fn details_panel(app: App) {
 fn line_runs(plan: Plan, line: Line) -> List<Run> {
   match line {
     :kept(pattern, count) => entry("keep", styles.plain, pattern.spell(), topic_count(count))
-    :dropped(pattern, count) =>
-      entry("drop", styles.changed, pattern.spell(), "had {topic_count(count)}")
-    :added(pattern, count) =>
-      entry("  add", Style { color: :cyan }, pattern.spell(), topic_count(count))
+    :replaced(pattern, count) => entry("old", styles.changed, pattern.spell(), topic_count(count))
+    :replacement(pattern, count) =>
+      entry("  new", Style { color: :cyan }, pattern.spell(), topic_count(count))
+    :no_replacement =>
+      entry("  note", styles.changed, "unsubscribe, or it gets topics that it never had", "")
     :overlap(count) =>
       entry("  note", styles.changed, "these overlap, so {topic_count(count)} may arrive twice", "")
     :lost(id) => entry("loses", styles.removed, renaming(plan, id), "")

@@ -5,8 +5,9 @@ import ./topics { TopicId }
 
 pub type Line =
   | kept(Pattern, topic_count: Size)
-  | dropped(Pattern, topic_count: Size)
-  | added(Pattern, topic_count: Size)
+  | replaced(Pattern, topic_count: Size)
+  | replacement(Pattern, topic_count: Size)
+  | no_replacement
   // How many topics match more than one of a subscription's replacements.
   | overlap(topic_count: Size)
   | lost(TopicId)
@@ -28,7 +29,7 @@ pub fn details(plan: Plan, position: Size) -> List<Line> {
     match plan.outcomes[position].repairs[at] {
       :keep => lines.push(:kept(pattern, topic_count))
       :replace(set) => {
-        lines.push(:dropped(pattern, topic_count))
+        lines.push(:replaced(pattern, topic_count))
         lines.append(replacement_lines(plan, set))
       }
     }
@@ -41,11 +42,12 @@ pub fn details(plan: Plan, position: Size) -> List<Line> {
 }
 
 fn replacement_lines(plan: Plan, set: [Pattern]) -> List<Line> {
+  if set.is_empty() { return [:no_replacement] }
   var lines = List<Line>(), copies = Map<TopicId, Int>()
   for pattern in set {
     matched = plan.topics.matching(pattern)
     for id in matched { copies.increment(id) }
-    lines.push(:added(pattern, matched.size))
+    lines.push(:replacement(pattern, matched.size))
   }
 
   doubled = copies.count((_, count) => count > 1)

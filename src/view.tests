@@ -72,21 +72,22 @@ test "listeners that would gain or lose come first, with their topics and replac
   expect editor.has_row("heating loses 1")
     and editor.has_row("lights gains 1")
     and editor.has_row("archive unchanged")
-  expect editor.has_row("drop home/+/temp had 2 topics") and editor.has_row("add +/+/temp 2 topics")
+  expect editor.has_row("old home/+/temp 2 topics") and editor.has_row("new +/+/temp 2 topics")
   expect editor.has_row("loses home/shed/temp → office/shed/temp")
 
   editor.press("\t" + down)
-  expect editor.has_row("keep home/hall/lamp 1 topic") and editor.has_row("add office/desk/#")
+  expect editor.has_row("keep home/hall/lamp 1 topic") and editor.has_row("new office/desk/#")
   expect editor.has_row("gains home/shed/temp → office/shed/temp") and not editor.shows("+/+/temp")
 }
 
 test "a listener whose topics only move between its subscriptions is rewritten too" {
   editor = Editor(plan_of("a/x\na/y\nb/z", "log a/+\nlog b/+", [move("a/y", "b/y")]))
-  expect editor.has_row("log regrouped") and editor.has_row("add b/z")
+  expect editor.has_row("log regrouped") and editor.has_row("new b/z")
 }
 
 test "it points out a subscription with no topics, and replacements that overlap" {
   expect Editor(plan_of("a", "log b/#")).has_row("keep b/# no known topic")
+  expect Editor(plan_of("a", "log b/#", [move("a", "b")])).has_row("note unsubscribe")
   plan = plan_of("w/x\nw/y\nw/z\nw/b\nw/c\nb/y\nc/z", "log w/+", [
     move("w/b", "b/x"),
     move("w/c", "c/x"),
@@ -98,9 +99,9 @@ test "a long list of details scrolls, and starts at the top for the next listene
   known = List.filled_by(50, n => "a/{n.zero_pad(2)}").join("\n")
   var editor = Editor(plan_of(known, "first a/+\nsecond a/#", [move("a", "b")]))
   editor.press("\t\t\x1b[F")
-  expect editor.shows("a/49 → b/49") and not editor.has_row("drop a/+")
+  expect editor.shows("a/49 → b/49") and not editor.has_row("old a/+")
   editor.press("\x1b[Z" + down)
-  expect editor.has_row("drop a/#")
+  expect editor.has_row("old a/#")
 }
 
 test "m moves the selected branch to a path that's typed, and the cursor follows it" {
