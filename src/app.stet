@@ -1,12 +1,12 @@
 // The state of the interface, and what the user can do to it. Nothing here uses a port.
-import ./forms { MoveForm }
+import ./forms { MoveForm, SwapForm }
 import ./moves { Move }
 import ./names
 import ./outline { Outline }
 import ./plans { Plan }
 import ./reports
 
-pub type Mode = browsing | moving(MoveForm)
+pub type Mode = browsing | moving(MoveForm) | swapping(SwapForm)
 
 // What came of the last thing that the user did.
 pub type Notice = nothing | done(Text) | problem(Text)
@@ -46,6 +46,15 @@ pub fn App.start_move(edit self) {
     topic_count: node.topic_count,
     from,
   }))
+}
+
+pub fn App.start_swap(edit self) {
+  form = SwapForm.of(@outline.branch(@outline.selected()), @plan.topics.names) else {
+    @notice = :problem("A swap needs two levels below the selected branch.")
+    return
+  }
+
+  @open(:swapping(form))
 }
 
 // If the move is refused, its dialog stays open and says why.

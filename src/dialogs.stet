@@ -1,7 +1,7 @@
 // The dialogs that open over the panels.
 import extra/term_ui as ui
 import ./app { App }
-import ./forms { MoveForm }
+import ./forms { MoveForm, SwapForm }
 import ./moves { Move }
 import ./names
 import ./styles
@@ -12,6 +12,7 @@ pub fn show(edit app: App) {
   match app.mode {
     :browsing => {}
     :moving(form) => move_dialog(edit app, form)
+    :swapping(form) => swap_dialog(edit app, form)
   }
 }
 
@@ -32,6 +33,40 @@ fn move_dialog(edit app: App, take form: MoveForm) {
     if is_entered { app.make_move(move) }
     dialog_keys(edit app, "Enter move  Ctrl-U clear  PATH/ moves into PATH")
   })
+}
+
+fn swap_dialog(edit app: App, take form: SwapForm) {
+  ui.dialog("swap", "Swap two levels of {names.spell_branch(form.branch)}", width: width, () => {
+    before = (form.cursor, form.marked)
+    form.cursor = ui.list(
+      "levels",
+      form.levels.size,
+      form.cursor,
+      height: :fixed(min(form.levels.size, 8)),
+      row => level_row(form, row),
+    )
+    if ui.is_pressed(:char(' ')) { form.mark() }
+    if (form.cursor, form.marked) != before { app.open(:swapping(form)) }
+    ui.separator()
+    example(form.example, form.move())
+    if form.too_short_count() > 0 {
+      ui.text(
+        "Too short to swap, and left in place: {form.too_short_count().with_noun("topic", "topics")}"
+      )
+    }
+
+    if ui.is_pressed(:enter) { app.make_move(form.move()) }
+    dialog_keys(edit app, "Enter swap  Space mark a level")
+  })
+}
+
+fn level_row(form: SwapForm, row: Size) {
+  level = form.levels[row]
+  mark = if form.is_marked(row) { "x" } else { " " }
+  words = level.first_words.map(word => copy names.spell_word(word)).join(", ")
+  ui.label(
+    "[{mark}] level {form.branch.size + row + 1}  {words}{if level.has_more { ", …" } else { "" }}"
+  )
 }
 
 fn example(name: [Text], move: Move) {

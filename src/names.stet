@@ -21,6 +21,10 @@ pub fn parse(text: Str) -> Name {
 
 pub fn spell(name: [Text]) -> Text { name.join("/") }
 
+pub fn spell_word(word: Str) -> Str {
+  if word.is_empty() { "(empty)" } else { word }
+}
+
 pub fn spell_branch(branch: [Text]) -> Text {
   if branch.is_empty() { "all topics" } else if branch == [""] { "/" } else { spell(branch) }
 }

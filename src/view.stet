@@ -17,6 +17,7 @@ pub fn show(edit app: App) {
   listener_view.details_panel(app)
   status_line(app)
   if ui.is_pressed(:char('m'), help: "move") { app.start_move() }
+  if ui.is_pressed(:char('s'), help: "swap levels") { app.start_swap() }
   if ui.is_pressed(:char('u'), help: "undo") { app.undo() }
   if ui.is_pressed(:char('r'), help: "redo") { app.redo() }
   if ui.is_pressed(:char('q'), help: "quit") { ui.quit() }
@@ -51,7 +52,7 @@ fn topic_row(app: App, node: Node) {
   is_leaf = app.outline.is_leaf(node)
   marker = if is_leaf { " " } else if app.outline.is_open(node) { "▾" } else { "▸" }
   title = if app.outline.branch(node).last() is some(word) {
-    shown_word(word)
+    names.spell_word(word)
   } else {
     "all topics"
   }
@@ -81,8 +82,4 @@ fn topic_row(app: App, node: Node) {
   }
 
   ui.styled_text(runs, wraps: false)
-}
-
-fn shown_word(word: Str) -> Str {
-  if word.is_empty() { "(empty)" } else { word }
 }

@@ -152,3 +152,29 @@ test "u undoes a move, and r redoes it until another is made" {
   editor.press("umx\rr")
   expect editor.shows("nothing to redo") and editor.app.plan.moves == [move("home", "homex")]
 }
+
+test "s swaps the first two levels below the selected branch" {
+  var editor = Editor()
+  editor.press(down + "s")
+  expect editor.has_row("[x] level 2 hall, shed") and editor.has_row("[x] level 3 lamp, temp")
+  expect editor.shows("→ home/lamp/hall")
+  editor.press("\r")
+  expect editor.names() == "home/lamp/hall home/temp/hall home/temp/shed office/desk/lamp"
+  expect editor.selected() == "home" and editor.has_row("new home/temp/+")
+}
+
+test "Space marks another level, and the dialog says how many topics are too short" {
+  var editor = Editor(plan_of("a/b/c\na/b", ""))
+  editor.press("s")
+  expect not editor.shows("Too short")
+  editor.press(down + down + "  ")
+  expect editor.has_row("[ ] level 2") and editor.shows("left in place: 1 topic")
+  editor.press("\r")
+  expect editor.names() == "c/b/a a/b"
+}
+
+test "a swap needs two levels below the branch" {
+  var editor = Editor(plan_of("a/b\nc", ""))
+  editor.press(down + "s")
+  expect editor.shows("needs two levels") and editor.app.mode is :browsing
+}
