@@ -1,0 +1,41 @@
+import ./sample_home { home_plan, move, plan_of }
+
+fn compact(text: Str) -> Text { text.words().list().join("") }
+
+test "the file has the renamed topics, the subscriptions that have to change, and the moves" {
+  plan = home_plan([move("home/shed", "office/shed"), Move.swap_levels(["home"], 1, 2)])
+  expect compact(encode(plan)) == compact("""
+    \{
+      "names": [
+        \{"old": "home/hall/lamp", "new": "home/lamp/hall"},
+        \{"old": "home/hall/temp", "new": "home/temp/hall"},
+        \{"old": "home/shed/temp", "new": "office/shed/temp"}
+      ],
+      "replacements": [
+        \{"listener": "heating", "old": "home/+/temp", "new": ["home/temp/+", "office/+/temp"]},
+        \{"listener": "lights", "old": "home/hall/lamp", "new": ["home/lamp/hall"]},
+        \{"listener": "lights", "old": "office/#", "new": ["office/desk/#"]}
+      ],
+      "moves": [
+        \{"type": "move", "branch": ["home", "shed"], "to": ["office", "shed"]},
+        \{"type": "swap", "branch": ["home"], "first": 2, "second": 3}
+      ]
+    }
+    """)
+}
+
+test "the moves read back, even those of the whole tree or of an empty word" {
+  steps = [
+    Move.move_branch([""], []),
+    Move.move_branch([], ["\"é\\ ", ""]),
+    Move.swap_levels([], 0, 2),
+  ]
+  expect decode_moves(encode(plan_of("/a\nb", "", steps))) == steps
+}
+
+test "a file that isn't a plan is refused" {
+  good = encode(home_plan([move("home", "house"), Move.swap_levels([], 0, 1)]))
+  expect decode_moves(each("", "home/hall/temp", `{}`, `{"moves":[]}`)) fails json.Error { .. }
+  expect decode_moves(good.replace(`"house"`, each(`"a/b"`, `"+"`, `"\n"`))) fails json.Error { .. }
+  expect decode_moves(good.replace(`"first": 1`, `"first": 0`)) fails json.Error { .. }
+}
