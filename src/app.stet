@@ -3,10 +3,16 @@ import ./forms { MoveForm, SwapForm }
 import ./moves { Move }
 import ./names
 import ./outline { Outline }
+import ./plan_file
 import ./plans { Plan }
 import ./reports
 
-pub type Mode = browsing | moving(MoveForm) | swapping(SwapForm)
+pub type Mode =
+  | browsing
+  | moving(MoveForm)
+  | swapping(SwapForm)
+  // Someone else has changed the plan's file, which now holds these bytes.
+  | confirming_overwrite(Frozen<List<u8>>)
 
 // What came of the last thing that the user did.
 pub type Notice = nothing | done(Text) | problem(Text)
@@ -19,6 +25,10 @@ pub type App {
   pub notice: Notice = :nothing,
   // The moves that can be redone, with the next one last.
   undone: List<Move> = [],
+  // What the plan's file held when it was last read or written, which a save may replace.
+  pub readonly file_contents: Frozen<List<u8>> = Frozen.of([]),
+  // The moves for which that file is up to date, if there are any.
+  saved_moves: List<Move>? = some([]),
   // The listeners' positions in the plan, in the order that they're shown.
   pub readonly ranking: Frozen<List<Size>> = Frozen.of([]),
   pub readonly listener_row: Size = 0,
@@ -30,6 +40,40 @@ pub fn App.new(take first_plan: Plan) -> App {
   var app = App { plan, outline: Outline.new(plan) }
   app.rank_listeners()
   app
+}
+
+// `plan` has the moves that are in `contents`, but the input files may have changed since.
+pub fn App.resume(take plan: Plan, take contents: List<u8>) -> App {
+  var app = App.new(plan)
+  if plan_file.encode(app.plan).bytes == contents {
+    app.saved_moves = app.plan.moves
+    app.notice = :done("Carrying on from the saved plan.")
+  } else {
+    app.saved_moves = none
+    app.notice =
+      :problem("The saved plan no longer fits the inputs. It's redrafted, and w saves it.")
+  }
+
+  app.file_contents = Frozen.of(contents)
+  app
+}
+
+pub fn App.is_unsaved(self) -> Bool { @saved_moves != @plan.moves }
+
+pub fn App.mark_saved(edit self, take contents: List<u8>) {
+  @file_contents = Frozen.of(contents)
+  @saved_moves = @plan.moves
+  @mode = :browsing
+  @notice = :done("Saved.")
+}
+
+pub fn App.ask_to_overwrite(edit self, take contents: List<u8>) {
+  @saved_moves = none
+  @open(:confirming_overwrite(Frozen.of(contents)))
+}
+
+pub fn App.allow_overwrite(edit self) {
+  if @mode is :confirming_overwrite(contents) { @file_contents = contents }
 }
 
 pub fn App.open(edit self, take mode: Mode) {

@@ -8,11 +8,12 @@ import ./styles
 
 const width = ui.Length.percent(90)
 
-pub fn show(edit app: App) {
+pub fn show(edit app: App, save: fn(edit App)) {
   match app.mode {
     :browsing => {}
     :moving(form) => move_dialog(edit app, form)
     :swapping(form) => swap_dialog(edit app, form)
+    :confirming_overwrite(_) => overwrite_dialog(edit app, save)
   }
 }
 
@@ -67,6 +68,18 @@ fn level_row(form: SwapForm, row: Size) {
   ui.label(
     "[{mark}] level {form.branch.size + row + 1}  {words}{if level.has_more { ", …" } else { "" }}"
   )
+}
+
+fn overwrite_dialog(edit app: App, save: fn(edit App)) {
+  ui.dialog("overwrite", "Not saved yet", () => {
+    ui.text("Someone else has changed the plan's file. Replace it with your plan?")
+    if ui.is_pressed(:char('y')) {
+      app.allow_overwrite()
+      save(edit app)
+    }
+
+    dialog_keys(edit app, "y replace")
+  })
 }
 
 fn example(name: [Text], move: Move) {

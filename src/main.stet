@@ -7,8 +7,9 @@ import terminal
 import extra/term_ui as ui
 import ./app { App }
 import ./inputs
-import ./moves
+import ./plan_file
 import ./plans { Inventory, Plan }
+import ./saving
 import ./topics { Topics }
 import ./view
 
@@ -16,9 +17,12 @@ import ./view
 data Options {
   topics: cli.File,         // one topic on each line
   subscriptions: cli.File,  // a listener's name and a pattern on each line
+  plan: cli.File,           // where to save. If it's there already, the work carries on from it
 }
 
-Options is cli.Cli { topics as "TOPICS", subscriptions as "SUBSCRIPTIONS" }
+Options is cli.Cli {
+  topics as "TOPICS", subscriptions as "SUBSCRIPTIONS", plan as "PLAN"
+}
 
 // How long the program has to finish after a signal such as SIGTERM.
 const time_to_stop = 5s
@@ -51,17 +55,47 @@ fn load_inventory(options: Options) -> Inventory {
   Inventory { topics: Topics.new(known) catch _ { panic("a topic was read twice") }, listeners }
 }
 
+// Returns none if there's no such file yet.
+fn read_saved_plan(options: Options) -> List<u8>? {
+  {
+    path = options.plan.path()
+    if io.is_same_file(path, options.topics.path())
+        or io.is_same_file(path, options.subscriptions.path()) {
+      fail CannotStart {
+        message: "{options.plan.text()} is an input, so the plan can't be saved there",
+      }
+    }
+
+    some(io.read(path))
+  } catch io.Error(e) {
+    if e.reason is :missing { return none }
+    fail CannotStart { message: "{e.unquoted()}" }
+  }
+}
+
 fn load(options: Options) -> App {
-  App.new(Plan.new(Frozen.of(load_inventory(options)), []) catch moves.Refusal(_) {
-    panic("there's no move to refuse")
-  })
+  original = Frozen.of(load_inventory(options))
+  contents = read_saved_plan(options)
+    else return App.new(Plan.new(original, []) catch _ { panic("there's no move to refuse") })
+
+  moves = plan_file.decode_moves(contents) catch e {
+    fail CannotStart { message: "{options.plan.text()} isn't a plan, so it's left alone: {e}" }
+  }
+
+  plan = Plan.new(original, moves) catch refusal {
+    fail CannotStart {
+      message: "the moves in {options.plan.text()} no longer fit the topics: {refusal.describe()}",
+    }
+  }
+
+  App.resume(plan, contents)
 }
 
 // Takes over the terminal, runs the view until it ends, and then puts the terminal back.
-fn run_on_screen(edit app: App) -> ui.Ending {
+fn run_on_screen(edit app: App, plan_path: Path) -> ui.Ending {
   (ending, received) = terminal.full_screen(time_to_stop, screen => with ScreenIo = screen.io() {
     ui.run(edit app, (edit draft, edit provider) => with ui.View = edit provider {
-      view.show(edit draft)
+      view.show(edit draft, (edit current) => saving.save(edit current, plan_path))
     })
   })
 
@@ -76,7 +110,7 @@ fn main() -> u8 {
     return io.report(1, "topic-mover: {system.unquoted_line(e.message)}")
   }
 
-  ending = run_on_screen(edit app) catch e {
+  ending = run_on_screen(edit app, options.plan.path()) catch e {
     return io.report(1, "topic-mover: can't use the terminal: {e}")
   }
 

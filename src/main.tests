@@ -1,12 +1,17 @@
 // These tests run the real main on a simulated machine.
 import extra/tui
 import server/scenarios {
-  CommandResult, HostProcess, becomes_true, run_command, start_command, write_file,
+  CommandResult, HostProcess, becomes_true, main_host, read_file, run_command, start_command,
+  write_file,
 }
 
-import ./sample_home
+import ./sample_home { home_plan, move }
 
-const arguments = "topics subscriptions"
+const arguments = "topics subscriptions plan"
+
+// These keys move home to homes, and office to offices.
+const rename_home = "\x1b[H\x1b[Bms\r"
+const rename_office = "\x1b[F\x1b[D\x1b[D\x1b[D\x1b[Dms\r"
 
 fn with_files(scene: fn()) {
   scenarios.run(
@@ -67,5 +72,81 @@ test "it says why it can't start" with scenarios {
     expect run_command(arguments) == refusal("topics lists no topics")
     write_file("topics", "a\nb/#\n")
     expect run_command(arguments) == refusal("topics, line 2: a topic's name can't have + or #")
+  })
+}
+
+fn plan_text(from: Str) -> Text { plan_file.encode(home_plan([move(from, "{from}s")])) }
+
+test "w saves the plan, and the next run carries on from it" with scenarios {
+  with_files(() => {
+    first = start()
+    press(first, rename_home, "unsaved")
+    expect read_file("plan") is none
+    press(first, "w", "Saved.")
+    expect read_file("plan") == plan_text("home")
+    expect read_file("topics") == sample_home.topics_text
+    expect read_file("subscriptions") == sample_home.subscriptions_text
+
+    second = start()
+    expect screen(second).contains("was home/hall/lamp") and not screen(second).contains("unsaved")
+    press(second, "uw", "Saved.")
+    expect read_file("plan") == plan_file.encode(home_plan())
+  })
+}
+
+test "a saved plan is redrafted for topics that are new, unless they'd collide" with scenarios {
+  with_files(() => {
+    write_file("plan", plan_text("home"))
+    write_file("topics", sample_home.topics_text + "\nhome/attic/temp")
+    process = start()
+    expect screen(process).contains("redrafted") and screen(process).contains("unsaved")
+    press(process, "w", "Saved.")
+    expect read_file("plan") is some(text) and text.contains("homes/attic/temp")
+
+    write_file("topics", "home/a\nhomes/a")
+    expect run_command(arguments) == refusal(
+      "the moves in plan no longer fit the topics: home/a and homes/a would both be homes/a"
+    )
+  })
+}
+
+test "it won't start if saving would replace a file that isn't a plan" with scenarios {
+  with_files(() => {
+    expect run_command("topics subscriptions ./topics")
+      == refusal("./topics is an input, so the plan can't be saved there")
+    write_file("plan", "shopping list")
+    expect run_command(arguments).stderr.contains("plan isn't a plan, so it's left alone")
+  })
+}
+
+test "of two editors that save at once, the later one asks before it overwrites" with scenarios {
+  with_files(() => {
+    editors = [start(), start()]
+    plans = [plan_text("home"), plan_text("office")]
+    editors[0].type_text(rename_home + "w")
+    editors[1].type_text(rename_office + "w")
+    expect becomes_true(10s, () => {
+      editors.any(one => screen(one).contains("Saved."))
+        and editors.any(one => screen(one).contains("Someone else"))
+    })
+
+    later = if screen(editors[0]).contains("Saved.") { 1 } else { 0 }
+    expect read_file("plan") == plans[1 - later]
+    press(editors[later], "y", "Saved.")
+    expect read_file("plan") == plans[later]
+  })
+}
+
+test "a full disk keeps the old plan and the new moves, and the save can be tried again"
+    with scenarios {
+  with_files(() => {
+    write_file("plan", plan_text("office"))
+    process = start()
+    main_host().edit_disk(disk => disk.free_bytes = 0)
+    press(process, "u" + rename_home + "w", "Not saved")
+    expect read_file("plan") == plan_text("office") and screen(process).contains("unsaved")
+    main_host().edit_disk(disk => disk.free_bytes = 1 << 30)
+    press(process, "w", "Saved.")
+    expect read_file("plan") == plan_text("home")
   })
 }

@@ -8,7 +8,7 @@ import ./names
 import ./outline { Node }
 import ./styles
 
-pub fn show(edit app: App) {
+pub fn show(edit app: App, save: fn(edit App)) {
   ui.row(height: :percent(58), () => {
     topics_panel(edit app)
     listener_view.list_panel(edit app)
@@ -20,9 +20,10 @@ pub fn show(edit app: App) {
   if ui.is_pressed(:char('s'), help: "swap levels") { app.start_swap() }
   if ui.is_pressed(:char('u'), help: "undo") { app.undo() }
   if ui.is_pressed(:char('r'), help: "redo") { app.redo() }
+  if ui.is_pressed(:char('w'), help: "save") { save(edit app) }
   if ui.is_pressed(:char('q'), help: "quit") { ui.quit() }
   ui.key_help()
-  dialogs.show(edit app)
+  dialogs.show(edit app, save)
 }
 
 fn status_line(app: App) {
@@ -34,6 +35,7 @@ fn status_line(app: App) {
     }
 
     ui.label(app.plan.moves.size.with_noun("move", "moves"), style: styles.muted)
+    if app.is_unsaved() { ui.label("unsaved", style: styles.changed) }
   })
 }
 

@@ -12,7 +12,9 @@ const escape = "\x1b"
 type Editor { app: App, session: ui.Session, frame: tui.Frame }
 
 fn render(edit session: ui.Session, edit app: App) -> tui.Frame {
-  session.render((edit provider) => with ui.View = edit provider { show(edit app) })
+  session.render((edit provider) => with ui.View = edit provider {
+    show(edit app, (edit current) => current.mark_saved([]))
+  })
 }
 
 fn Editor.new(plan: Plan = home_plan()) -> Editor {
@@ -177,4 +179,12 @@ test "a swap needs two levels below the branch" {
   var editor = Editor(plan_of("a/b\nc", ""))
   editor.press(down + "s")
   expect editor.shows("needs two levels") and editor.app.mode is :browsing
+}
+
+test "the plan is unsaved whenever its moves aren't those that were saved" {
+  var editor = Editor()
+  for (keys, is_unsaved) in [("", false), ("s\r", true), ("u", false), ("rw", false), ("u", true)] {
+    editor.press(keys)
+    expect editor.shows("unsaved") == is_unsaved
+  }
 }

@@ -1,0 +1,27 @@
+// Saves the plan, without replacing anything that the user hasn't seen.
+import io
+import ./app { App }
+import ./plan_file
+
+type ChangedOnDisk { contents: List<u8> }
+
+pub fn save(edit app: App, path: Path) {
+  contents = plan_file.encode(app.plan).into_bytes()
+  io.update(path, had => {
+    // A save that seemed to fail may have left these same contents.
+    if had is some(current) and current != app.file_contents.value and current != contents {
+      fail ChangedOnDisk { contents: copy current }
+    }
+
+    copy contents
+  }) catch e {
+    match e {
+      ChangedOnDisk(changed) => app.ask_to_overwrite(changed.contents)
+      io.Error(problem) => app.notice = :problem("Not saved: {problem.unquoted()}")
+    }
+
+    return
+  }
+
+  app.mark_saved(contents)
+}
