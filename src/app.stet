@@ -11,6 +11,7 @@ pub type Mode =
   | browsing
   | moving(MoveForm)
   | swapping(SwapForm)
+  | confirming_quit
   // Someone else has changed the plan's file, which now holds these bytes.
   | confirming_overwrite(Frozen<List<u8>>)
 

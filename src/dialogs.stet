@@ -13,6 +13,7 @@ pub fn show(edit app: App, save: fn(edit App)) {
     :browsing => {}
     :moving(form) => move_dialog(edit app, form)
     :swapping(form) => swap_dialog(edit app, form)
+    :confirming_quit => quit_dialog(edit app, save)
     :confirming_overwrite(_) => overwrite_dialog(edit app, save)
   }
 }
@@ -68,6 +69,19 @@ fn level_row(form: SwapForm, row: Size) {
   ui.label(
     "[{mark}] level {form.branch.size + row + 1}  {words}{if level.has_more { ", …" } else { "" }}"
   )
+}
+
+fn quit_dialog(edit app: App, save: fn(edit App)) {
+  ui.dialog("quit", "Quit", width: :fixed(56), () => {
+    ui.text("The plan isn't saved.")
+    if ui.is_pressed(:char('d')) { ui.quit() }
+    if ui.is_pressed(:char('w')) {
+      save(edit app)
+      if not app.is_unsaved() { ui.quit() }
+    }
+
+    dialog_keys(edit app, "w save and quit  d discard and quit")
+  })
 }
 
 fn overwrite_dialog(edit app: App, save: fn(edit App)) {

@@ -150,3 +150,21 @@ test "a full disk keeps the old plan and the new moves, and the save can be trie
     expect read_file("plan") == plan_text("home")
   })
 }
+
+test "Ctrl-C asks first if there are unsaved moves, even from a dialog" with scenarios {
+  with_files(() => {
+    process = start()
+    press(process, rename_home + each("", "m") + "\x03", "isn't saved")
+    process.type_text("\x03")
+    expect process.wait_for_exit(10s) == 130 and read_file("plan") is none
+  })
+}
+
+test "it doesn't quit if the last save fails" with scenarios {
+  with_files(() => {
+    process = start()
+    main_host().edit_disk(disk => disk.free_bytes = 0)
+    press(process, rename_home + "qw", "Not saved")
+    expect process.wait_for_exit(10s) is none
+  })
+}

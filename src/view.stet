@@ -21,9 +21,23 @@ pub fn show(edit app: App, save: fn(edit App)) {
   if ui.is_pressed(:char('u'), help: "undo") { app.undo() }
   if ui.is_pressed(:char('r'), help: "redo") { app.redo() }
   if ui.is_pressed(:char('w'), help: "save") { save(edit app) }
-  if ui.is_pressed(:char('q'), help: "quit") { ui.quit() }
+  if ui.is_pressed(:char('q'), help: "quit") {
+    if app.is_unsaved() { app.open(:confirming_quit) } else { ui.quit() }
+  }
+
+  ask_before_interrupting(edit app)
   ui.key_help()
   dialogs.show(edit app, save)
+}
+
+// Ctrl-C would drop unsaved moves, even from a dialog, so it takes a second one to do that.
+fn ask_before_interrupting(edit app: App) {
+  ui.intercept_keys(event => {
+    has_to_ask =
+      event is :key(:char('c'), :ctrl) and app.is_unsaved() and app.mode is not :confirming_quit
+    if has_to_ask { app.open(:confirming_quit) }
+    has_to_ask
+  })
 }
 
 fn status_line(app: App) {

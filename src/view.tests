@@ -188,3 +188,14 @@ test "the plan is unsaved whenever its moves aren't those that were saved" {
     expect editor.shows("unsaved") == is_unsaved
   }
 }
+
+test "q asks before it drops unsaved moves" {
+  var editor = Editor()
+  editor.press("s\rqq")
+  expect editor.shows("isn't saved") and not editor.session.has_quit()
+  editor.press(escape + "d")
+  expect not editor.shows("isn't saved") and not editor.session.has_quit()
+  answer = each("w", "d")
+  editor.press("q" + answer)
+  expect editor.session.has_quit() and editor.app.is_unsaved() == (answer == "d")
+}

@@ -1,0 +1,35 @@
+import sim
+import system { FakeDisk, FakeLog }
+import ./sample_home { home_plan, move }
+
+fn old_plan() -> List<u8> { plan_file.encode(home_plan()).into_bytes() }
+
+fn disk_with_old_plan() -> FakeDisk {
+  var disk = FakeDisk.new()
+  disk.files["plan"] = old_plan()
+  disk
+}
+
+with Fs, Disk, FileInfo, FileControl = disk_with_old_plan(), Log = FakeLog.new()
+
+test "whatever fails, the file is the old plan or the new one, and Saved is only said of the new" {
+  step = move("home", "house")
+  new_plan = plan_file.encode(home_plan([step])).into_bytes()
+
+  always(
+    () => Fs.files["plan"] == old_plan() or Fs.files["plan"] == new_plan,
+    () => {
+      simulate(() => sim.with_crashes(() => {
+        var app = App.resume(home_plan(), old_plan())
+        app.make_move(step)
+        save(edit app, "plan")
+        expect app.is_unsaved() == (app.notice != :done("Saved."))
+        if not app.is_unsaved() { Log.line("told saved") }
+      }))
+
+      Disk.restart(Sim.below(9))
+    },
+  )
+
+  if Log.lines.any(line => line.contains("told saved")) { expect Fs.files["plan"] == new_plan }
+}
