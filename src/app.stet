@@ -6,11 +6,13 @@ import ./outline { Outline }
 import ./plan_file
 import ./plans { Plan }
 import ./reports
+import ./topics { TopicId }
 
 pub type Mode =
   | browsing
   | moving(MoveForm)
   | swapping(SwapForm)
+  | listing_renamed(Frozen<List<TopicId>>)
   | confirming_quit
   // Someone else has changed the plan's file, which now holds these bytes.
   | confirming_overwrite(Frozen<List<u8>>)

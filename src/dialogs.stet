@@ -1,10 +1,12 @@
 // The dialogs that open over the panels.
 import extra/term_ui as ui
+import extra/tui
 import ./app { App }
 import ./forms { MoveForm, SwapForm }
 import ./moves { Move }
 import ./names
 import ./styles
+import ./topics { TopicId }
 
 const width = ui.Length.percent(90)
 
@@ -13,6 +15,7 @@ pub fn show(edit app: App, save: fn(edit App)) {
     :browsing => {}
     :moving(form) => move_dialog(edit app, form)
     :swapping(form) => swap_dialog(edit app, form)
+    :listing_renamed(ids) => names_dialog(edit app, copy ids)
     :confirming_quit => quit_dialog(edit app, save)
     :confirming_overwrite(_) => overwrite_dialog(edit app, save)
   }
@@ -69,6 +72,31 @@ fn level_row(form: SwapForm, row: Size) {
   ui.label(
     "[{mark}] level {form.branch.size + row + 1}  {words}{if level.has_more { ", …" } else { "" }}"
   )
+}
+
+fn names_dialog(edit app: App, ids: Frozen<List<TopicId>>) {
+  title = "{ids.value.size.with_noun("topic", "topics")} renamed"
+  ui.dialog("names", title, width: width, height: :percent(80), () => {
+    name_row("Old name", "New name", styles.muted)
+    ui.scroll_list("renamed", ids.value.size, row => {
+      id = ids.value[row]
+      name_row(
+        names.spell(app.plan.original.topics.names[id]),
+        names.spell(app.plan.topics.names[id]),
+        styles.plain,
+      )
+    })
+
+    ui.text("Esc close", style: styles.muted)
+    if ui.is_pressed(:escape) or ui.is_pressed(:char('t')) { app.open(:browsing) }
+  })
+}
+
+fn name_row(old_name: Str, new_name: Str, style: tui.Style) {
+  ui.row(gap: 2, () => {
+    ui.text(old_name, style: style, width: :fill)
+    ui.text(new_name, style: style, width: :fill)
+  })
 }
 
 fn quit_dialog(edit app: App, save: fn(edit App)) {

@@ -43,26 +43,15 @@ fn is_word(text: Str) -> Bool {
 
 pub fn encode(plan: Plan) -> Text {
   saved = SavedPlan {
-    names: renamed_topics(plan).sorted_by(row => row.old_name[..]),
+    names: plan.renamed().map(id => SavedName {
+      old_name: names.spell(plan.original.topics.names[id]),
+      new_name: names.spell(plan.topics.names[id]),
+    }),
     replacements: replacements(plan),
     moves: plan.moves.map(move => saved_move(move)),
   }
 
   json.pretty(json.encode(saved)) + "\n"
-}
-
-fn renamed_topics(plan: Plan) -> List<SavedName> {
-  var rows = List<SavedName>()
-  for id, name in plan.original.topics.names {
-    if plan.is_renamed(id) {
-      rows.push(SavedName {
-        old_name: names.spell(name),
-        new_name: names.spell(plan.topics.names[id]),
-      })
-    }
-  }
-
-  rows
 }
 
 fn replacements(plan: Plan) -> List<SavedReplacement> {

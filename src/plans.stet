@@ -82,3 +82,13 @@ pub fn Outcome.rewrite_count(self) -> Size { @repairs.count(fix => fix is :repla
 pub fn Plan.is_renamed(self, id: topics.TopicId) -> Bool {
   @topics.names[id] != @original.topics.names[id]
 }
+
+// Returns the topics whose names have changed, in order of their old names.
+pub fn Plan.renamed(self) -> List<topics.TopicId> {
+  claim every id in 0..@topics.names.size {
+    result.has(id) == (@topics.names[id] != @original.topics.names[id])
+  }
+
+  ids = List.filled_by(@topics.names.size, id => Size(id))
+  ids.filter(id => @is_renamed(id)).sorted_by(id => @original.topics.names[id][..])
+}

@@ -20,6 +20,10 @@ pub fn show(edit app: App, save: fn(edit App)) {
   if ui.is_pressed(:char('s'), help: "swap levels") { app.start_swap() }
   if ui.is_pressed(:char('u'), help: "undo") { app.undo() }
   if ui.is_pressed(:char('r'), help: "redo") { app.redo() }
+  if ui.is_pressed(:char('t'), help: "table of names") {
+    app.open(:listing_renamed(Frozen.of(app.plan.renamed())))
+  }
+
   if ui.is_pressed(:char('w'), help: "save") { save(edit app) }
   if ui.is_pressed(:char('q'), help: "quit") {
     if app.is_unsaved() { app.open(:confirming_quit) } else { ui.quit() }
@@ -45,7 +49,8 @@ fn status_line(app: App) {
     match app.notice {
       :done(text) => ui.label(text, width: :fill)
       :problem(text) if app.mode is :browsing => ui.text(text, style: styles.removed, width: :fill)
-      else => ui.spacer()
+      else =>
+        ui.label("↑↓ select  ←→ fold and open  Tab next panel", style: styles.muted, width: :fill)
     }
 
     ui.label(app.plan.moves.size.with_noun("move", "moves"), style: styles.muted)

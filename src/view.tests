@@ -1,5 +1,6 @@
 // A Session runs the view with no terminal.
 import ./plans { Plan }
+import ./reports
 import ./sample_home { home_plan, move, plan_of }
 
 const down = "\x1b[B"
@@ -198,4 +199,53 @@ test "q asks before it drops unsaved moves" {
   answer = each("w", "d")
   editor.press("q" + answer)
   expect editor.session.has_quit() and editor.app.is_unsaved() == (answer == "d")
+}
+
+test "t shows the table of old and new names" {
+  var editor = Editor(home_plan([move("home/hall", "lobby")]))
+  editor.press("t")
+  expect editor.shows("2 topics renamed")
+  expect editor.has_row("home/hall/lamp lobby/lamp") and editor.has_row("home/hall/temp lobby/temp")
+  editor.press(escape)
+  expect not editor.shows("Old name")
+}
+
+table Stroke         | keys: Str {
+  next_row           | down
+  last_row           | "\x1b[F"
+  first_row          | "\x1b[H"
+  fold               | left
+  unfold             | right
+  next_panel         | "\t"
+  move_to_top        | "m\x15\r"
+  move_to_home       | "m\x15home\r"
+  move_into_office   | "m\x15office/\r"
+  move_to_root_slash | "m\x15/\r"
+  start_swap         | "s"
+  mark               | " "
+  enter              | "\r"
+  cancel             | escape
+  undo               | "u"
+  redo               | "r"
+  table_of_names     | "t"
+}
+
+test "whatever is pressed, at any size, undoing every move brings back the names" (
+  strokes: [Stroke; 25],
+  columns: u8,
+  rows: u8,
+) {
+  set_time_limit(120s)
+  var editor = Editor()
+  editor.session.resize((columns, rows))
+  for stroke in strokes {
+    editor.press(stroke.keys)
+    expect editor.app.plan.topics.names == home_plan(editor.app.plan.moves).topics.names
+    expect editor.app.outline.node_at(0).topic_count == 4
+    expect editor.app.selected_listener() is some(position)
+      and editor.app.details.value == reports.details(editor.app.plan, position)
+  }
+
+  editor.press(escape + "u".repeat(strokes.size))
+  expect editor.names() == Editor().names() and not editor.app.is_unsaved()
 }
