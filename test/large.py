@@ -1,0 +1,113 @@
+#!/usr/bin/env python3
+"""Reshapes 100,000 topics in the built program, $PROGRAM, and checks the plan that it saves.
+
+The check shares nothing with the program: it works out the new names and the matches by itself.
+"""
+import fcntl
+import json
+import os
+import pty
+import re
+import select
+import struct
+import subprocess
+import termios
+import time
+
+METRICS = "temp humidity power state door light motion battery signal error".split()
+HOME, DOWN, CLEAR = "\x1b[H", "\x1b[B", "\x15"
+
+sites = [f"site{n:02}" for n in range(100)]
+devices = [f"dev{n:02}" for n in range(100)]
+topics = [f"plant/{s}/{d}/{m}" for s in sites for d in devices for m in METRICS]
+subscriptions = (
+    [("archive", "#"), ("plant", "plant/#")]
+    + [(f"graph-{m}", f"plant/+/+/{m}") for m in METRICS]
+    + [(f"panel-{s}", f"plant/{s}/#") for s in sites]
+    + [(f"vendor-{d}", f"plant/+/{d}/+") for d in devices]
+    + [(f"agent-{s}-{d}", f"plant/{s}/{d}/+") for s in sites for d in devices]
+)
+
+
+def new_name(topic):
+    _, site, device, metric = topic.split("/")
+    if site == "site00":
+        return f"factory/site01/annex/{device}/{metric}"
+    return f"factory/{site}/{metric}/{device}" if site == "site02" else f"factory/{site}/{device}/{metric}"
+
+
+def tree_of(names):
+    root = {}
+    for position, name in enumerate(names):
+        node = root
+        for word in name.split("/"):
+            node = node.setdefault(word, {})
+        node[None] = position
+    return root
+
+
+def matching(node, levels):
+    if levels in ([], ["#"]) and None in node:
+        yield node[None]
+    if levels and levels[0] in "+#":
+        for word, child in node.items():
+            if word is not None:
+                yield from matching(child, levels if levels[0] == "#" else levels[1:])
+    elif levels and levels[0] in node:
+        yield from matching(node[levels[0]], levels[1:])
+
+
+def squeezed(output):
+    """Drops escape sequences and spaces, since a space may be sent as a move of the cursor."""
+    return re.sub(rb"\x1b\[[0-9;?]*[A-Za-z]| ", b"", output)
+
+
+def press(keys, expected):
+    """Types the keys, and then Ctrl-L so that the whole screen is sent again."""
+    start, output = time.monotonic(), b""
+    os.write(keyboard, (keys + "\x0c").encode())
+    while squeezed(expected.encode()) not in squeezed(output):
+        assert select.select([keyboard], [], [], 60)[0], f"never showed {expected}"
+        output += os.read(keyboard, 65536)
+    print(f"{time.monotonic() - start:5.2f} s  {expected}")
+
+
+with open("topics", "w") as file:
+    file.writelines(f"{topic}\n" for topic in topics)
+with open("subscriptions", "w") as file:
+    file.writelines(f"{listener} {pattern}\n" for listener, pattern in subscriptions)
+
+keyboard, terminal = pty.openpty()
+fcntl.ioctl(terminal, termios.TIOCSWINSZ, struct.pack("4H", 30, 100, 0, 0))
+command = [os.environ["PROGRAM"], "topics", "subscriptions", "plan.json"]
+program = subprocess.Popen(command, stdin=terminal, stdout=terminal)
+try:
+    press("", "Listeners")
+    press(HOME + DOWN + "m" + CLEAR + "factory\r", "Done: move plant")
+    press("\x1b[C" + DOWN * 3 + "s\r", "Done: swap")
+    press(HOME + DOWN * 2 + "m" + CLEAR + "factory/site01\r", "Refused")
+    press("/annex\r", "Done: move factory")
+    press("u", "Undone")
+    press("r", "Done: move factory")
+    press("t", "100,000 topics renamed")
+    press("tw", "Saved.")
+    os.write(keyboard, b"q")
+    while program.poll() is None and select.select([keyboard], [], [], 1)[0]:
+        os.read(keyboard, 65536)
+    assert program.wait(30) == 0
+finally:
+    program.kill()
+
+with open("plan.json") as file:
+    plan = json.load(file)
+assert [(row["old"], row["new"]) for row in plan["names"]] == [(t, new_name(t)) for t in sorted(topics)]
+
+before, after = tree_of(topics), tree_of(map(new_name, topics))
+replacements = {(row["listener"], row["old"]): row["new"] for row in plan["replacements"]}
+for listener, pattern in subscriptions:
+    wanted = set(matching(before, pattern.split("/")))
+    still_works = set(matching(after, pattern.split("/"))) == wanted
+    assert still_works == ((listener, pattern) not in replacements), pattern
+    new_patterns = replacements.get((listener, pattern), [pattern])
+    assert {topic for new in new_patterns for topic in matching(after, new.split("/"))} == wanted, pattern
+    assert len(new_patterns) <= 3, (pattern, new_patterns)
