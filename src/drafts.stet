@@ -4,8 +4,9 @@ import ./cover
 import ./patterns { Level, Pattern }
 import ./topics { TopicId, Topics }
 
-// A pattern that matches only wanted topics, and those topics.
-data Candidate { pattern: Pattern, topics: List<TopicId> }
+// A pattern that matches only wanted topics, and those topics. If the search found it, `depth` is
+// that of its group.
+data Candidate { pattern: Pattern, topics: List<TopicId>, depth: Size? = none }
 
 // Each level at which the search tries both a + and the words may double its work. Past this many
 // in one name it only tries the words, which can make a draft longer.
@@ -32,16 +33,18 @@ pub fn propose(
 
   // Patterns like the old one are likelier to suit the topics that nobody knows of yet, so they
   // give way only to a shorter set.
-  first_draft = fewest(familiar)
+  first_draft = goal.fewest(familiar)
   is_complete = Set.of(familiar.flat_map(candidate => candidate.topics)).size == wanted.size
   if is_complete and first_draft.size <= 1 { return first_draft }
-  second_draft = fewest(familiar + goal.search())
+  second_draft = goal.fewest(familiar + goal.search())
   if is_complete and first_draft.size <= second_draft.size { first_draft } else { second_draft }
 }
 
-fn fewest(candidates: [Candidate]) -> List<Pattern> {
+fn Goal.fewest(self, candidates: [Candidate]) -> List<Pattern> {
   chosen = cover.choose(candidates.map(candidate => candidate.topics[..]))
-  chosen.map(position => copy candidates[position].pattern).sorted_by(pattern => pattern.spell())
+  chosen
+    .map(position => @in_preferred_style(candidates[position]))
+    .sorted_by(pattern => pattern.spell())
 }
 
 // Guesses how a pattern's author would have written it for a topic's new name: each word that a
@@ -80,10 +83,7 @@ fn Goal.search(self) -> List<Candidate> {
 
   while pending.pop() is some(group) {
     if @fit(group.topics) is some(pattern) {
-      found.push(Candidate {
-        pattern: @in_preferred_style(pattern, group.depth),
-        topics: group.topics,
-      })
+      found.push(Candidate { pattern, topics: group.topics, depth: group.depth })
     } else {
       ending = group.topics.filter(id => @known.names[id].size == group.depth)
       if @fit(ending) is some(pattern) { found.push(Candidate { pattern, topics: ending }) }
@@ -129,7 +129,9 @@ fn widen(edit pattern: Pattern, name: [Text]) {
 }
 
 // A listener that asked for a whole branch gets whole branches where it can.
-fn Goal.in_preferred_style(self, pattern: Pattern, depth: Size) -> Pattern {
+fn Goal.in_preferred_style(self, candidate: Candidate) -> Pattern {
+  pattern = candidate.pattern
+  depth = candidate.depth else return pattern
   if not @prefers_branches { return pattern }
 
   // A first word stays, or the listener would get every tree that's added later.

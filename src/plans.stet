@@ -3,6 +3,7 @@
 import ./listeners { Listener }
 import ./moves { Move, Refusal }
 import ./names { Name }
+import ./patterns { Pattern }
 import ./repairs { Repair, is_right }
 import ./topics { Topics }
 
@@ -60,15 +61,42 @@ fn assess(original: Frozen<Inventory>, take moves: List<Move>, take current: Top
   require current.names.size == original.topics.names.size
   claim result.topics.names == current.names
 
-  outcomes = original.listeners.map(listener => outcome_for(listener, original.topics, current))
+  drafted = repair_each_once(original.listeners, original.topics, current)
+  outcomes =
+    original.listeners.map(listener => outcome_for(listener, drafted, original.topics, current))
   Plan { original, moves, topics: current, outcomes }
 }
 
-fn outcome_for(listener: Listener, before: Topics, after: Topics) -> Outcome {
+spec fn are_right(drafted: Map<Pattern, Repair>, before: [Name], after: [Name]) -> Bool {
+  every pattern, fix in drafted { is_right(fix, pattern, before, after) }
+}
+
+// A whole fleet of listeners may have the same pattern.
+fn repair_each_once(listeners: [Listener], before: Topics, after: Topics) -> Map<Pattern, Repair> {
   require before.names.size == after.names.size
+  claim are_right(result, before.names, after.names)
+
+  var drafted = Map<Pattern, Repair>()
+  for pattern in listeners.flat_map(listener => listener.patterns) {
+    invariant are_right(drafted, before.names, after.names)
+
+    if not drafted.has(pattern) { drafted[pattern] = repairs.repair(pattern, before, after) }
+  }
+
+  drafted
+}
+
+fn outcome_for(
+  listener: Listener,
+  drafted: Map<Pattern, Repair>,
+  before: Topics,
+  after: Topics,
+) -> Outcome {
+  require before.names.size == after.names.size
+  proved require are_right(drafted, before.names, after.names)
   claim repairs_all(result, listener, before.names, after.names)
 
-  fixes = listener.patterns.map(pattern => repairs.repair(pattern, before, after))
+  fixes = listener.patterns.map(pattern => copy drafted[pattern])
   if fixes.all(fix => fix is :keep) {
     return Outcome { repairs: fixes, gained_count: 0, lost_count: 0 }
   }
