@@ -8,9 +8,10 @@ import ./topics { TopicId, Topics }
 // that of its group.
 data Candidate { pattern: Pattern, topics: List<TopicId>, depth: Size? = none }
 
-// Each level at which the search tries both a + and the words may double its work. Past this many
-// in one name it only tries the words, which can make a draft longer.
-const max_forks = 8
+// Trying both a + and the words at every level would double the search's work each time. So it may
+// put only this many topics under a +, in all, and then tries just the words, which can make a
+// draft longer.
+fn plus_allowance(wanted_count: Size) -> Int { 50_000 + 8 * wanted_count }
 
 // `wanted` is the topics that the pattern matched before.
 pub fn propose(
@@ -64,30 +65,28 @@ fn carry_over(pattern: Pattern, old_name: [Text], new_name: [Text]) -> Pattern {
 type Goal { known: read Topics, wanted: Set<TopicId>, prefers_branches: Bool }
 
 // The wanted topics whose first `depth` levels match some choice of words and +.
-type Group { topics: List<TopicId>, depth: Size, forks_left: Size }
+type Group { topics: List<TopicId>, depth: Size }
 
 fn Goal.allows(self, pattern: Pattern) -> Bool { @known.stays_within(pattern, @wanted) }
 
 // Splits the wanted topics level by level, until each group fits one pattern.
 fn Goal.search(self) -> List<Candidate> {
-  var found = List<Candidate>(), pending = List<Group>()
+  var found = List<Candidate>(), pending = Deque<Group>(), allowance = plus_allowance(@wanted.size)
 
   // No wildcard can join a topic that begins with $ to one with another first word.
   by_reserved_word = @wanted.keys().group_by(id => {
     if patterns.is_reserved(@known.names[id]) { copy @known.names[id][0] } else { "" }
   })
 
-  for _, topics in by_reserved_word {
-    pending.push(Group { topics, depth: 0, forks_left: max_forks })
-  }
+  for _, topics in by_reserved_word { pending.push_back(Group { topics, depth: 0 }) }
 
-  while pending.pop() is some(group) {
+  while pending.pop_front() is some(group) {
     if @fit(group.topics) is some(pattern) {
       found.push(Candidate { pattern, topics: group.topics, depth: group.depth })
     } else {
       ending = group.topics.filter(id => @known.names[id].size == group.depth)
       if @fit(ending) is some(pattern) { found.push(Candidate { pattern, topics: ending }) }
-      pending.append(@split(group))
+      for part in @split(group, edit allowance) { pending.push_back(part) }
     }
   }
 
@@ -95,19 +94,16 @@ fn Goal.search(self) -> List<Candidate> {
 }
 
 // Returns the groups one level down: one for each word, and one for a + if that differs from them.
-fn Goal.split(self, group: Group) -> List<Group> {
+// The + comes last, because what's found first wins a tie.
+fn Goal.split(self, group: Group, edit allowance: Int) -> List<Group> {
   longer = group.topics.filter(id => @known.names[id].size > group.depth)
-  by_word = longer.group_by(id => copy @known.names[id][group.depth])
-  forks = by_word.size > 1 and group.forks_left > 0
-  forks_left = if forks { group.forks_left - 1 } else { group.forks_left }
-  var groups = by_word.map((_, topics) => Group { topics, depth: group.depth + 1, forks_left })
-
-  // The last group is searched first, and what's found first wins a tie, so words come before a +.
-  if forks {
-    groups.insert(0, Group { topics: longer, depth: group.depth + 1, forks_left })
+  var parts = longer.group_by(id => copy @known.names[id][group.depth]).values()
+  if parts.size > 1 and longer.size <= allowance {
+    allowance -= longer.size
+    parts.push(longer)
   }
 
-  groups
+  parts.map(topics => Group { topics, depth: group.depth + 1 })
 }
 
 // Returns the narrowest pattern that matches all of these topics. If that matches too much, so does
