@@ -37,6 +37,11 @@ test "a move that leaves a topic with no usable name is refused" {
   expect after(:swap_levels([], 0, 1), "a/$share") fails :bad_name(["a", "$share"], :shared)
 }
 
+test "nothing can be named $share, whose branch would be drafted as a shared subscription" {
+  expect names.parse("$share") fails :shared
+  expect after(move("a", ""), "a/$share") fails :bad_name(["a", "$share"], :shared)
+}
+
 test "swapping the same levels twice changes nothing" (small: List<SmallName>) {
   before = small_topics(small)
   swap = Move.swap_levels([], each(0, 1), each(2, 3))

@@ -43,7 +43,7 @@ pub fn shape_problem(words: [Text]) -> BadSpelling? {
     [] | [""] => :empty
     // A broker strips this prefix before it matches. Read as a plain pattern, such a subscription
     // would match nothing, and would seem to survive every move.
-    ["$share", _, ..] => :shared
+    ["$share", ..] => :shared
     else => none
   }
 }
