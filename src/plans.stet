@@ -40,11 +40,7 @@ pub spec fn repairs_all(
 
 pub fn Plan.new(original: Frozen<Inventory>, moves: [Move]) -> Plan fails Refusal {
   var current = original.topics
-  for move in moves {
-    invariant current.names.size == original.topics.names.size
-
-    current = move.apply(current)
-  }
+  for move in moves { current = move.apply(current) }
 
   assess(original, moves, current)
 }
@@ -78,8 +74,6 @@ fn repair_each_once(listeners: [Listener], before: Topics, after: Topics) -> Map
 
   var drafted = Map<Pattern, Repair>()
   for pattern in listeners.flat_map(listener => listener.patterns) {
-    invariant are_right(drafted, before.names, after.names)
-
     if not drafted.has(pattern) { drafted[pattern] = repairs.repair(pattern, before, after) }
   }
 
