@@ -18,3 +18,24 @@
 5. The screen names every listener that would gain or lose messages, and the right topics.
 6. What I save is what I saw, whole. Saving never harms my input files, and quitting never drops my
    moves without asking.
+
+## Other rules
+- `a/#` matches `a` itself. A pattern that begins with a wildcard doesn't match a topic that begins
+  with `$`. Such topics can be moved like any others, and a move of all topics takes them along.
+- A level may be empty, as in `/a`, and case matters. Spaces around a line or a typed path are
+  dropped, and a repeated line counts once.
+- A name is unusable if it's empty or its first level is `$share`. A shared subscription has to be
+  listed without its `$share/GROUP/`, and its replacements need that put back.
+- A bad line, a file with no topics, or a plan's file that isn't a plan stops the program at the
+  start, with exit code 1.
+- A branch may merge with another, as long as no two topics collide. A move that renames nothing
+  isn't made.
+- A swap leaves a topic in place if it's too short to have both levels.
+- Subscriptions are judged against the names that were loaded, and not against the last move.
+- The fewest patterns win. Between sets of one size, the one that keeps the old wildcards does.
+- A subscription that matches no known topic is left alone. If a move would bring it some, it's
+  replaced by no patterns at all.
+- If the inputs have changed since a plan was saved, its moves are made again on the new ones, and it
+  counts as unsaved. If they'd now be refused, the program says why and doesn't start.
+- With unsaved moves, `q` and Ctrl-C ask first. A second Ctrl-C or a signal ends the program without
+  saving.
