@@ -49,14 +49,17 @@ pub fn Move.branch(self) -> [Text] {
   }
 }
 
+// A move is refused exactly when it would give two topics one path, or a topic no usable path.
+pub spec fn is_allowed(move: Move, before: [Name]) -> Bool {
+  are_distinct(before.map(name => move.rename(name)))
+    and every name in before { names.shape_problem(move.rename(name)) is none }
+}
+
 // Returns the same topics, with the same ids, after the move.
 pub fn Move.apply(self, before: Topics) -> Topics fails Refusal {
   claim if succeeds { result.names == before.names.map(name => @rename(name)) }
 
-  // A move is refused exactly when it would give two topics one path, or a topic no usable path.
-  claim succeeds
-    == (are_distinct(before.names.map(name => @rename(name)))
-      and every name in before.names { names.shape_problem(@rename(name)) is none })
+  claim succeeds == is_allowed(self, before.names)
 
   renamed = before.names.map(name => @rename(name))
   for id, name in renamed {

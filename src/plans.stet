@@ -1,7 +1,7 @@
 // The moves that have been made, and all that follows from them. Subscriptions are always judged
 // against the names that were loaded, so a later move can mend what an earlier one broke.
 import ./listeners { Listener }
-import ./moves { Move, Refusal }
+import ./moves { Move, Refusal, is_allowed }
 import ./names { Name }
 import ./patterns { Pattern }
 import ./repairs { Repair, is_right }
@@ -46,6 +46,8 @@ pub fn Plan.new(original: Frozen<Inventory>, moves: [Move]) -> Plan fails Refusa
 }
 
 pub fn Plan.with_move(self, move: Move) -> Plan fails Refusal {
+  claim succeeds == is_allowed(move, @topics.names)
+  claim if succeeds { identical(result.original, @original) }
   claim if succeeds {
     result.topics.names == @topics.names.map(name => move.rename(name))
   }
@@ -55,7 +57,7 @@ pub fn Plan.with_move(self, move: Move) -> Plan fails Refusal {
 
 fn assess(original: Frozen<Inventory>, take moves: List<Move>, take current: Topics) -> Plan {
   require current.names.size == original.topics.names.size
-  claim result.topics.names == current.names
+  claim result.topics.names == current.names and identical(result.original, original)
 
   drafted = repair_each_once(original.listeners, original.topics, current)
   outcomes =
