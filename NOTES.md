@@ -37,5 +37,6 @@
   replaced by no patterns at all.
 - If the inputs have changed since a plan was saved, its moves are made again on the new ones, and it
   counts as unsaved. If they'd now be refused, the program says why and doesn't start.
+- After a save fails, the plan counts as unsaved until one succeeds, even if its moves are undone.
 - With unsaved moves, `q` and Ctrl-C ask first. A second Ctrl-C or a signal ends the program without
   saving.

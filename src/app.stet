@@ -70,6 +70,12 @@ pub fn App.mark_saved(edit self, take contents: List<u8>) {
   @notice = :done("Saved.")
 }
 
+// A save can fail after it has replaced the file, so there's no telling which moves that holds.
+pub fn App.mark_save_failed(edit self, reason: Str) {
+  @saved_moves = none
+  @notice = :problem("Not saved: {reason}")
+}
+
 pub fn App.ask_to_overwrite(edit self, take contents: List<u8>) {
   @saved_moves = none
   @open(:confirming_overwrite(Frozen.of(contents)))

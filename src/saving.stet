@@ -17,7 +17,7 @@ pub fn save(edit app: App, path: Path) {
   }) catch e {
     match e {
       ChangedOnDisk(changed) => app.ask_to_overwrite(changed.contents)
-      io.Error(problem) => app.notice = :problem("Not saved: {problem.unquoted()}")
+      io.Error(problem) => app.mark_save_failed("{problem.unquoted()}")
     }
 
     return

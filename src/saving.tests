@@ -33,3 +33,12 @@ test "whatever fails, the file is the old plan or the new one, and Saved is only
 
   if Log.lines.any(line => line.contains("told saved")) { expect Fs.files["plan"] == new_plan }
 }
+
+test "a save that seemed to fail may have happened, so an undo doesn't make the plan saved" {
+  var app = App.resume(home_plan(), old_plan())
+  app.make_move(move("home", "house"))
+  Fs.failing_changes = [each(0..8)]
+  save(edit app, "plan")
+  app.undo()
+  expect app.is_unsaved() or Fs.files["plan"] == old_plan()
+}
