@@ -124,7 +124,7 @@ fn overwrite_dialog(edit app: App, save: fn(edit App)) {
   })
 }
 
-fn example(name: [Text], move: Move) {
+fn example(name: [names.Word], move: Move) {
   ui.text("  {names.spell(name)}", style: styles.muted)
   ui.text("→ {names.spell(move.rename(name))}", style: styles.changed)
 }

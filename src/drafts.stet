@@ -1,6 +1,7 @@
 // Proposes a short set of patterns to replace one that no longer works. A mistake here can make a
 // draft longer than it should be, but the repairs module doesn't let it make one wrong.
 import ./cover
+import ./names { Word }
 import ./patterns { Level, Pattern }
 import ./topics { TopicId, Topics }
 
@@ -50,7 +51,7 @@ fn Goal.fewest(self, candidates: [Candidate]) -> List<Pattern> {
 
 // Guesses how a pattern's author would have written it for a topic's new name: each word that a
 // wildcard stood for is a wildcard still, wherever it has gone.
-fn carry_over(pattern: Pattern, old_name: [Text], new_name: [Text]) -> Pattern {
+fn carry_over(pattern: Pattern, old_name: [Word], new_name: [Word]) -> Pattern {
   var levels = new_name.map(word => {
     is_free = old_name.has(word) and not pattern.levels.has(:word(word))
     if is_free { Level.plus } else { Level.word(word) }

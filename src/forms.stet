@@ -1,6 +1,6 @@
 // What the user has entered so far in the dialog for a move or a swap.
 import ./moves { Move }
-import ./names { Name }
+import ./names { Name, Word }
 
 // `example` is one of the topics in the branch.
 pub data MoveForm { from: Name, example: Name, topic_count: Size, typed: Text }
@@ -40,7 +40,7 @@ pub data SwapForm {
 }
 
 // Returns none if there aren't two levels below the branch.
-pub fn SwapForm.of(branch: [Text], known: [Name]) -> SwapForm? {
+pub fn SwapForm.of(branch: [Word], known: [Name]) -> SwapForm? {
   var form = SwapForm { branch: copy branch, example: [], topic_count: 0, levels: [] }
   for name in known {
     if not name.starts_with(branch) { continue }

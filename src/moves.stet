@@ -1,5 +1,5 @@
 // The two ways to reshape the tree, and what they do to the topics' names.
-import ./names { BadSpelling, Name }
+import ./names { BadSpelling, Name, Word }
 import ./topics { Topics, are_distinct }
 
 // A branch is the words that its topics begin with, so the empty one is the whole tree. Levels
@@ -15,7 +15,7 @@ pub type Refusal =
 
 // Returns the name that a topic has after this move. A topic that's too short to have both of the
 // levels that are swapped stays where it is.
-pub fn Move.rename(self, name: [Text]) -> Name {
+pub fn Move.rename(self, name: [Word]) -> Name {
   claim if self is :move_branch(from, to) {
     if from.is_prefix_of(name) { result == to + name[from.size..] } else { result == name }
   }
@@ -42,7 +42,7 @@ pub fn Move.rename(self, name: [Text]) -> Name {
   }
 }
 
-pub fn Move.branch(self) -> [Text] {
+pub fn Move.branch(self) -> [Word] {
   match self {
     :move_branch(from, _) => from
     :swap_levels(branch, _, _) => branch

@@ -1,7 +1,11 @@
 // Topic names, such as home/kitchen/temp, and how they're written.
 
+// A word has none of the characters that mean something to a broker, so it can't change its meaning
+// when it's written in a name or a pattern.
+pub type Word = Text where not it.has('/') and not has_wildcard(it)
+
 // One word for each level. As in MQTT, a word may be empty, so `/a` has two levels.
-pub type Name = List<Text>
+pub type Name = List<Word>
 
 pub table BadSpelling | message: Str {
   empty               | "it's empty"
@@ -13,13 +17,31 @@ pub table BadSpelling | message: Str {
   no_pattern          | "expected a listener's name, a space and a pattern"
 }
 
+// A broker takes no empty name, and gives $share a meaning of its own.
+pub spec fn is_usable(name: [Text]) -> Bool {
+  name.size > 0 and not (name.size == 1 and name[0] == "") and name[0] != "$share"
+}
+
 pub fn parse(text: Str) -> Name {
+  claim if succeeds { is_usable(result) and result.join("/") == text }
+
   words = split(text)
-  if words.any(word => has_wildcard(word)) { fail BadSpelling.wildcard_in_name }
-  words
+  words.map(word => Word.of(word) else fail BadSpelling.wildcard_in_name)
 }
 
 pub fn spell(name: [Text]) -> Text { name.join("/") }
+
+// A broker splits a path into the levels that it was written from.
+pub proof fn levels_read_back(levels: [[u8]]) {
+  require levels.size > 0, every level in levels { not level.has('/') }
+  claim levels.join("/").parts('/') == levels
+
+  last = levels.size - 1
+  if last > 0 {
+    levels_read_back(levels[..last])
+    parts_join(levels[..last].join("/"), '/', levels[last])
+  }
+}
 
 pub fn spell_word(word: Str) -> Str {
   if word.is_empty() { "(empty)" } else { word }
@@ -31,14 +53,19 @@ pub fn spell_branch(branch: [Text]) -> Text {
 
 // Splits a name or a pattern into its levels.
 pub fn split(text: Str) -> List<Text> {
+  claim if succeeds { is_usable(result) and result.join("/") == text }
+
   if not is_printable(text) { fail BadSpelling.control_character }
   words = text.split('/').map(word => copy word)
+  proof parts_rejoin(text, words, "/")
   if shape_problem(words) is some(problem) { fail problem }
   words
 }
 
 // Returns what's wrong with a name whose words are each fine by themselves, if anything.
 pub fn shape_problem(words: [Text]) -> BadSpelling? {
+  claim (result is none) == is_usable(words)
+
   match words {
     [] | [""] => :empty
     // A broker strips this prefix before it matches. Read as a plain pattern, such a subscription

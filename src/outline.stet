@@ -1,6 +1,6 @@
 // The topics as a tree that folds, and the cursor in it.
 import ./moves { Move }
-import ./names { Name }
+import ./names { Name, Word }
 import ./plans { Plan }
 import ./topics { TopicId }
 
@@ -56,7 +56,7 @@ pub fn Outline.follow(edit self, plan: Frozen<Plan>, move: Move) {
 }
 
 // Shows another plan, with the cursor on one of its branches.
-pub fn Outline.show(edit self, plan: Frozen<Plan>, branch: [Text]) {
+pub fn Outline.show(edit self, plan: Frozen<Plan>, branch: [Word]) {
   @plan = plan
   @nodes = Frozen.of(nodes_of(plan))
   @open.edit_value(open => for depth in 0..branch.size { open.add(branch[..depth]) })
@@ -112,7 +112,7 @@ pub fn Outline.node_at(self, row: Size) -> Node { @nodes.value[@rows.value[row]]
 
 pub fn Outline.selected(self) -> Node { @node_at(@cursor) }
 
-pub fn Outline.branch(self, node: Node) -> [Text] { @plan.topics.names[node.first][..node.depth] }
+pub fn Outline.branch(self, node: Node) -> [Word] { @plan.topics.names[node.first][..node.depth] }
 
 pub fn Outline.is_topic(self, node: Node) -> Bool {
   @plan.topics.names[node.first].size == node.depth

@@ -1,7 +1,7 @@
 // Subscription patterns, such as home/+/temp or home/#, and which topics they match.
-import ./names { BadSpelling }
+import ./names { BadSpelling, Word }
 
-pub type Level = word(Text) | plus
+pub type Level = word(Word) | plus
 
 // `is_branch` stands for a # after the levels.
 pub data Pattern { levels: List<Level>, is_branch: Bool = false }
@@ -21,6 +21,17 @@ pub spec fn receives(pattern: Pattern, name: [Text]) -> Bool {
     }
 }
 
+// The same rule, for a pattern and a path as they're written, which is how a broker gets them.
+pub spec fn broker_delivers(pattern: [u8], path: [u8]) -> Bool {
+  levels = pattern.parts('/')
+  words = path.parts('/')
+  is_branch = levels.last() == "#"
+  fixed = if is_branch { levels.size - 1 } else { levels.size }
+  (words.size == fixed or (is_branch and words.size > fixed))
+    and (every at in 0..fixed { levels[at] == "+" or levels[at] == words[at] })
+    and not (words[0].first() == '$' and (levels[0] == "+" or levels[0] == "#"))
+}
+
 pub fn Pattern.matches(self, name: [Text]) -> Bool {
   claim result == receives(self, name)
 
@@ -36,13 +47,15 @@ pub fn Pattern.matches(self, name: [Text]) -> Bool {
 pub fn is_reserved(name: [Text]) -> Bool { name.first() is some(word) and word.starts_with("$") }
 
 // Returns the pattern that matches this name alone.
-pub fn exactly(name: [Text]) -> Pattern {
+pub fn exactly(name: [Word]) -> Pattern {
   claim every other: List<Text> { receives(result, other) == (other == name) }
 
   Pattern { levels: name.map(word => Level.word(word)) }
 }
 
 pub fn parse(text: Str) -> Pattern {
+  claim if succeeds { spelling(result) == text }
+
   var words = names.split(text)
   is_branch = words.last() == "#"
   if is_branch { words.pop() }
@@ -52,11 +65,41 @@ pub fn parse(text: Str) -> Pattern {
 fn parse_level(word: Str) -> Level {
   if word == "+" { return :plus }
   if word == "#" { fail BadSpelling.branch_not_last }
-  if names.has_wildcard(word) { fail BadSpelling.wildcard_in_word }
-  :word(word)
+  :word(Word.of(word) else fail BadSpelling.wildcard_in_word)
+}
+
+spec fn level_spelling(level: Level) -> [u8] {
+  if level is :word(word) { word } else { "+" }
+}
+
+spec fn written_levels(pattern: Pattern) -> [[u8]] {
+  levels = pattern.levels.map(level => level_spelling(level))
+  if pattern.is_branch { levels + ["#"] } else { levels }
+}
+
+pub spec fn spelling(pattern: Pattern) -> [u8] { written_levels(pattern).join("/") }
+
+// Writing a pattern and a name out doesn't change whether they match.
+pub proof fn spelling_keeps_meaning(pattern: Pattern, name: [Word]) {
+  require names.is_usable(name)
+  claim broker_delivers(spelling(pattern), name.join("/")) == receives(pattern, name)
+
+  names.levels_read_back(name)
+  levels = written_levels(pattern)
+  if levels.size > 0 {
+    names.levels_read_back(levels)
+    prove every at, level in pattern.levels {
+      levels[at] != "#" and (levels[at] == "+") == (level is :plus)
+    }
+
+    prove (levels.last() == "#") == pattern.is_branch
+    prove spelling(pattern).parts('/') == levels
+  }
 }
 
 pub fn Pattern.spell(self) -> Text {
+  claim result == spelling(self)
+
   var words: List<Text> = @levels.map(level => match level {
     :word(word) => word
     :plus => "+"

@@ -1,3 +1,5 @@
+import ./samples
+
 fn gets(pattern: Str, name: Str) -> Bool { parse(pattern).matches(names.parse(name)) }
 
 test "+ stands for exactly one level, which may be empty" {
@@ -28,4 +30,13 @@ test "a misplaced wildcard is refused" {
 test "a pattern is spelled as it was read" {
   text = each("#", "+", "/#", "a/+/b/#", "a//", "a b/c")
   expect parse(text).spell() == text
+}
+
+test "any pattern is read as it was spelled" (small: samples.SmallPattern) {
+  text = small.pattern().spell()
+  if text.is_empty() {
+    expect parse(text) fails :empty
+  } else {
+    expect parse(text) == small.pattern()
+  }
 }
