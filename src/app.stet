@@ -113,7 +113,7 @@ pub fn App.start_swap(edit self) {
 // If the move is refused, its dialog stays open and says why.
 pub fn App.make_move(edit self, move: Move) {
   // Either the move is made, or the plan is as it was and the user is told.
-  claim @plan.topics.names == (old @plan).topics.names.map(name => move.rename(name))
+  claim @plan.topics.names == moves.names_after(move, (old @plan).topics.names)
     or (identical(@plan, old @plan) and @notice is :problem(_))
 
   next = @plan.with_move(move) catch refusal {

@@ -2,12 +2,17 @@
 import ./listeners { Listener }
 import ./names { Name }
 import ./patterns { Pattern }
+import ./topics { are_distinct }
 
 pub data BadLine { number: Int, problem: names.BadSpelling }
 
 // Reads one name from each line. A name that's repeated counts once, since a dump of a broker's
 // traffic has a line for every message.
 pub fn parse_topics(text: Str) -> List<Name> {
+  claim if succeeds {
+    are_distinct(result) and every name in result { names.is_usable(name) }
+  }
+
   var found = Set<Name>()
   for (number, line) in content_lines(text) {
     found.put(names.parse(line) catch problem { fail BadLine { number, problem } })

@@ -13,20 +13,46 @@ pub type Refusal =
   | same_path(first: Name, second: Name, path: Name)
   | bad_name(name: Name, problem: BadSpelling)
 
-// Returns the name that a topic has after this move. A topic that's too short to have both of the
-// levels that are swapped stays where it is.
-pub fn Move.rename(self, name: [Word]) -> Name {
-  claim if self is :move_branch(from, to) {
-    if from.is_prefix_of(name) { result == to + name[from.size..] } else { result == name }
-  }
-
-  claim if self is :swap_levels(branch, first, second) {
-    if branch.is_prefix_of(name) and first < name.size and second < name.size {
-      result == name.with_item_at(first, name[second]).with_item_at(second, name[first])
-    } else {
-      result == name
+// The name that a topic has after a move. A topic that's too short to have both of the levels that
+// are swapped stays where it is.
+pub spec fn name_after(move: Move, name: [Word]) -> [Word] {
+  match move {
+    :move_branch(from, to) => if from.is_prefix_of(name) { to + name[from.size..] } else { name }
+    :swap_levels(branch, first, second) => {
+      if branch.is_prefix_of(name) and first < name.size and second < name.size {
+        name.with_item_at(first, name[second]).with_item_at(second, name[first])
+      } else {
+        name
+      }
     }
   }
+}
+
+pub spec fn names_after(move: Move, before: [[Word]]) -> [[Word]] {
+  before.map(name => name_after(move, name))
+}
+
+// A move is refused exactly when it would give two topics one path, or a topic no usable path.
+pub spec fn is_allowed(move: Move, before: [[Word]]) -> Bool {
+  after = names_after(move, before)
+  are_distinct(after) and every name in after { names.is_usable(name) }
+}
+
+// The names that these moves lead to, when they're made in order.
+pub spec fn replayed(moves: [Move], before: [[Word]]) -> [[Word]] {
+  claim result.size == before.size
+
+  last = moves.last() else return before
+  names_after(last, replayed(moves[..moves.size - 1], before))
+}
+
+// Whether each move is allowed when its turn comes.
+pub spec fn are_allowed(moves: [Move], before: [[Word]]) -> Bool {
+  every at, move in moves { is_allowed(move, replayed(moves[..at], before)) }
+}
+
+pub fn Move.rename(self, name: [Word]) -> Name {
+  claim result == name_after(self, name)
 
   // Nothing outside the branch is renamed.
   claim @branch().is_prefix_of(name) or result == name
@@ -49,15 +75,9 @@ pub fn Move.branch(self) -> [Word] {
   }
 }
 
-// A move is refused exactly when it would give two topics one path, or a topic no usable path.
-pub spec fn is_allowed(move: Move, before: [Name]) -> Bool {
-  are_distinct(before.map(name => move.rename(name)))
-    and every name in before { names.shape_problem(move.rename(name)) is none }
-}
-
 // Returns the same topics, with the same ids, after the move.
 pub fn Move.apply(self, before: Topics) -> Topics fails Refusal {
-  claim if succeeds { result.names == before.names.map(name => @rename(name)) }
+  claim if succeeds { result.names == names_after(self, before.names) }
 
   claim succeeds == is_allowed(self, before.names)
 

@@ -1,7 +1,7 @@
 // The moves that have been made, and all that follows from them. Subscriptions are always judged
 // against the names that were loaded, so a later move can mend what an earlier one broke.
 import ./listeners { Listener }
-import ./moves { Move, Refusal, is_allowed }
+import ./moves { Move, Refusal, are_allowed, is_allowed, names_after, replayed }
 import ./names { Name }
 import ./patterns { Pattern }
 import ./repairs { Repair, is_right }
@@ -20,6 +20,10 @@ pub type Plan {
   // One for each of the original's listeners.
   pub readonly outcomes: List<Outcome>,
 }
+  // The names are those that the moves lead to, so saving the moves is enough to get them back.
+  claim @topics.names == replayed(@moves, @original.topics.names)
+  claim are_allowed(@moves, @original.topics.names)
+
   // No topic is lost, and every subscription has the right repair.
   claim @topics.names.size == @original.topics.names.size
   claim @outcomes.size == @original.listeners.size
@@ -39,25 +43,38 @@ pub spec fn repairs_all(
 }
 
 pub fn Plan.new(original: Frozen<Inventory>, moves: [Move]) -> Plan fails Refusal {
+  claim succeeds == are_allowed(moves, original.topics.names)
+  claim if succeeds {
+    result.moves == moves and identical(result.original, original)
+  }
+
   var current = original.topics
-  for move in moves { current = move.apply(current) }
+  for at, move in moves {
+    invariant current.names == replayed(moves[..at], original.topics.names)
+    invariant are_allowed(moves[..at], original.topics.names)
+
+    current = move.apply(current)
+  }
 
   assess(original, moves, current)
 }
 
 pub fn Plan.with_move(self, move: Move) -> Plan fails Refusal {
   claim succeeds == is_allowed(move, @topics.names)
-  claim if succeeds { identical(result.original, @original) }
   claim if succeeds {
-    result.topics.names == @topics.names.map(name => move.rename(name))
+    result.moves == @moves + [move] and identical(result.original, @original)
   }
+
+  claim if succeeds { result.topics.names == names_after(move, @topics.names) }
 
   assess(@original, @moves + [move], move.apply(@topics))
 }
 
 fn assess(original: Frozen<Inventory>, take moves: List<Move>, take current: Topics) -> Plan {
   require current.names.size == original.topics.names.size
-  claim result.topics.names == current.names and identical(result.original, original)
+  proved require current.names == replayed(moves, original.topics.names)
+  proved require are_allowed(moves, original.topics.names)
+  claim result.moves == moves and identical(result.original, original)
 
   drafted = repair_each_once(original.listeners, original.topics, current)
   outcomes =

@@ -1,5 +1,5 @@
 // The known topics under one naming, with an index for finding what a pattern matches.
-import ./names { Name }
+import ./names { Name, Word, is_usable }
 import ./patterns { Pattern, receives }
 
 // A topic's position in `names`. It stays the same when the topic is renamed.
@@ -11,12 +11,13 @@ type WordIndex = Map<(Size, Text), List<TopicId>>
 pub type Topics { pub readonly names: List<Name>, all_ids: List<TopicId>, ids_by_word: WordIndex }
   // No two topics have the same path.
   claim are_distinct(@names)
+  claim every name in @names { is_usable(name) }
   claim @all_ids == range_list(0, @names.size)
   claim is_index_of(@ids_by_word, @names)
 
 pub data Collision { first: TopicId, second: TopicId, name: Name }
 
-pub spec fn are_distinct(names: [Name]) -> Bool {
+pub spec fn are_distinct(names: [[Word]]) -> Bool {
   every second in 0..names.size {
     every first in 0..second { names[first] != names[second] }
   }
@@ -39,6 +40,7 @@ spec fn is_index_of(index: WordIndex, names: [Name]) -> Bool {
 }
 
 pub fn Topics.new(take names: List<Name>) -> Topics {
+  proved require every name in names { is_usable(name) }
   claim succeeds == are_distinct(names)
   claim if succeeds { result.names == names }
 
