@@ -1,6 +1,6 @@
 // The moves that have been made, and all that follows from them. Subscriptions are always judged
 // against the names that were loaded, so a later move can mend what an earlier one broke.
-import ./listeners { Listener }
+import ./listeners { Listener, gain_count }
 import ./moves { Move, Refusal, are_allowed, is_allowed, names_after, replayed }
 import ./names { Name }
 import ./patterns { Pattern }
@@ -24,22 +24,25 @@ pub type Plan {
   claim @topics.names == replayed(@moves, @original.topics.names)
   claim are_allowed(@moves, @original.topics.names)
 
-  // No topic is lost, and every subscription has the right repair.
+  // No topic is lost, and every listener has the right counts and repairs.
   claim @topics.names.size == @original.topics.names.size
   claim @outcomes.size == @original.listeners.size
   claim every at, listener in @original.listeners {
-    repairs_all(@outcomes[at], listener, @original.topics.names, @topics.names)
+    is_outcome(@outcomes[at], listener, @original.topics.names, @topics.names)
   }
 
-pub spec fn repairs_all(
+pub spec fn is_outcome(
   outcome: Outcome,
   listener: Listener,
   before: [Name],
   after: [Name],
 ) -> Bool {
-  outcome.repairs.size == listener.patterns.size and every at, pattern in listener.patterns {
-    is_right(outcome.repairs[at], pattern, before, after)
-  }
+  outcome.gained_count == gain_count(listener, before, after)
+    and outcome.lost_count == gain_count(listener, after, before)
+    and outcome.repairs.size == listener.patterns.size
+    and every at, pattern in listener.patterns {
+      is_right(outcome.repairs[at], pattern, before, after)
+    }
 }
 
 pub fn Plan.new(original: Frozen<Inventory>, moves: [Move]) -> Plan fails Refusal {
@@ -107,7 +110,7 @@ fn outcome_for(
 ) -> Outcome {
   require before.names.size == after.names.size
   proved require are_right(drafted, before.names, after.names)
-  claim repairs_all(result, listener, before.names, after.names)
+  claim is_outcome(result, listener, before.names, after.names)
 
   fixes = listener.patterns.map(pattern => copy drafted[pattern])
   if fixes.all(fix => fix is :keep) {
@@ -126,9 +129,11 @@ pub fn Plan.is_renamed(self, id: topics.TopicId) -> Bool {
 
 // Returns the topics whose names have changed, in order of their old names.
 pub fn Plan.renamed(self) -> List<topics.TopicId> {
-  claim every id in 0..@topics.names.size {
-    result.has(id) == (@topics.names[id] != @original.topics.names[id])
+  claim every id: topics.TopicId {
+    result.has(id) == (id < @topics.names.size and @topics.names[id] != @original.topics.names[id])
   }
+
+  claim result.all_distinct(id => id)
 
   ids = List.filled_by(@topics.names.size, id => Size(id))
   ids.filter(id => @is_renamed(id)).sorted_by(id => @original.topics.names[id][..])
