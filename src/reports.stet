@@ -1,4 +1,5 @@
 // What the screen says about the listeners.
+import ./listeners { gains }
 import ./patterns { Pattern }
 import ./plans { Plan }
 import ./topics { TopicId }
@@ -15,13 +16,40 @@ pub type Line =
 
 // Returns the listeners' positions in the plan, by name, with those that need rewriting first.
 pub fn ranked(plan: Plan) -> List<Size> {
+  // Every listener is there once.
+  claim result.size == plan.outcomes.size
+    and every position in 0..plan.outcomes.size { result.has(position) }
+  claim every position in result { position < plan.outcomes.size }
+
   List.filled_by(plan.outcomes.size, at => Size(at)).sorted_by(at => {
     (plan.outcomes[at].rewrite_count() == 0, plan.original.listeners[at].name[..])
   })
 }
 
+// Whether these lines name just the topics that a listener would gain, and those that it would
+// lose.
+pub spec fn name_the_stakes(lines: [Line], plan: Plan, position: Size) -> Bool {
+  (before, after) = (plan.original.topics.names, plan.topics.names)
+  listener = plan.original.listeners.get(position) else return false
+  every id: TopicId {
+    lines.has(:gained(id)) == (id < before.size and gains(listener, before[id], after[id]))
+      and lines.has(:lost(id)) == (id < before.size and gains(listener, after[id], before[id]))
+  }
+}
+
 // Returns a listener's subscriptions, and then the topics that are at stake.
 pub fn details(plan: Plan, position: Size) -> List<Line> {
+  claim name_the_stakes(result, plan, position)
+
+  impact = plan.original.listeners[position].impact(plan.original.topics, plan.topics)
+  subscription_lines(plan, position)
+    + by_old_name(plan, impact.lost).map(id => Line.lost(id))
+    + by_old_name(plan, impact.gained).map(id => Line.gained(id))
+}
+
+fn subscription_lines(plan: Plan, position: Size) -> List<Line> {
+  claim every line in result { line is not :lost(_) | :gained(_) }
+
   listener = plan.original.listeners[position]
   var lines = List<Line>()
   for at, pattern in listener.patterns {
@@ -35,9 +63,6 @@ pub fn details(plan: Plan, position: Size) -> List<Line> {
     }
   }
 
-  impact = listener.impact(plan.original.topics, plan.topics)
-  lines.append(by_old_name(plan, impact.lost).map(id => Line.lost(id)))
-  lines.append(by_old_name(plan, impact.gained).map(id => Line.gained(id)))
   lines
 }
 
@@ -56,5 +81,7 @@ fn replacement_lines(plan: Plan, set: [Pattern]) -> List<Line> {
 }
 
 fn by_old_name(plan: Plan, ids: Set<TopicId>) -> List<TopicId> {
+  claim every id: TopicId { result.has(id) == ids.has(id) }
+
   ids.keys().sorted_by(id => plan.original.topics.names[id][..])
 }
