@@ -1,6 +1,6 @@
 // The state of the interface, and what the user can do to it. Nothing here uses a port.
 import ./forms { MoveForm, SwapForm }
-import ./moves { Move }
+import ./moves { Move, are_allowed, is_allowed, names_after }
 import ./names
 import ./outline { Outline }
 import ./plan_file
@@ -33,16 +33,28 @@ pub type App {
   // The moves for which that file is up to date, if there are any.
   saved_moves: List<Move>? = some([]),
   // The listeners' positions in the plan, in the order that they're shown.
-  pub readonly ranking: Frozen<List<Size>> = Frozen.of([]),
+  pub readonly ranking: Frozen<List<Size>>,
   pub readonly listener_row: Size = 0,
-  pub readonly details: Frozen<List<reports.Line>> = Frozen.of([]),
+  pub readonly details: Frozen<List<reports.Line>>,
 }
+  // Whatever has been undone can be redone.
+  claim are_allowed(@plan.moves + @undone.reversed(), @plan.original.topics.names)
+
+  // What's shown of the listeners is never left over from an earlier plan.
+  claim reports.lists_everyone(@ranking.value, @plan)
+  claim if @ranking.value.get(@listener_row) is some(position) {
+    reports.name_the_stakes(@details.value, @plan, position)
+  }
+
+  // No key swaps the inputs for others.
+  claim every method { identical(@plan.original, (old @plan).original) }
 
 pub fn App.new(take first_plan: Plan) -> App {
+  claim identical(result.plan.value, first_plan)
+
   plan = Frozen.of(first_plan)
-  var app = App { plan, outline: Outline.new(plan) }
-  app.rank_listeners()
-  app
+  ranking = Frozen.of(reports.ranked(plan))
+  App { plan, outline: Outline.new(plan), ranking, details: details_of(plan, ranking.value.get(0)) }
 }
 
 // `plan` has the moves that are in `contents`, but the input files may have changed since.
@@ -112,9 +124,17 @@ pub fn App.start_swap(edit self) {
 
 // If the move is refused, its dialog stays open and says why.
 pub fn App.make_move(edit self, move: Move) {
-  // Either the move is made, or the plan is as it was and the user is told.
-  claim @plan.topics.names == moves.names_after(move, (old @plan).topics.names)
-    or (identical(@plan, old @plan) and @notice is :problem(_))
+  // An allowed move that renames something is made. Otherwise only the notice changes.
+  spec before = (old @plan).topics.names
+  claim if is_allowed(move, before) and names_after(move, before) != before {
+    @plan.moves == (old @plan).moves + [move]
+      and @plan.topics.names == names_after(move, before)
+      and @undone.is_empty()
+      and @mode is :browsing
+      and @notice is :done(_)
+  } else {
+    identical(self, App { ..old self, notice: @notice }) and @notice is :problem(_)
+  }
 
   next = @plan.with_move(move) catch refusal {
     @notice = :problem("Refused: {refusal.describe()}.")
@@ -126,58 +146,74 @@ pub fn App.make_move(edit self, move: Move) {
     return
   }
 
-  @undone.clear()
-  @advance(next, move)
+  @show_plan(next, undone: [])
+  @follow(move)
 }
 
-fn App.advance(edit self, take next: Plan, move: Move) {
-  @plan = Frozen.of(next)
+fn App.follow(edit self, move: Move) {
   @outline.follow(@plan, move)
-  @rank_listeners()
   @mode = :browsing
   @notice = :done("Done: {move.describe()}.")
 }
 
 pub fn App.undo(edit self) {
+  claim if (old @plan).moves.last() is some(move) {
+    @plan.moves + [move] == (old @plan).moves and @undone == old @undone + [move]
+  } else {
+    identical(self, App { ..old self, notice: @notice })
+  }
+
   move = copy @plan.moves.last() else {
     @notice = :problem("There's nothing to undo.")
     return
   }
 
-  earlier = Plan.new(@plan.original, @plan.moves[..@plan.moves.size - 1]) catch _ {
-    panic("these moves were accepted before")
-  }
-
-  @undone.push(move)
-  @plan = Frozen.of(earlier)
+  kept = @plan.moves[..@plan.moves.size - 1]
+  prove are_allowed(kept, @plan.original.topics.names)  // So this can't panic.
+  earlier = Plan.new(@plan.original, kept) catch _ { panic("these moves were accepted before") }
+  @show_plan(earlier, undone: @undone + [move])
   @outline.show(@plan, move.branch())
-  @rank_listeners()
   @notice = :done("Undone: {move.describe()}.")
 }
 
 pub fn App.redo(edit self) {
-  move = @undone.pop() else {
+  claim if (old @undone).last() is some(move) {
+    @plan.moves == (old @plan).moves + [move] and @undone + [move] == old @undone
+  } else {
+    identical(self, App { ..old self, notice: @notice })
+  }
+
+  move = copy @undone.last() else {
     @notice = :problem("There's nothing to redo.")
     return
   }
 
-  @advance(@plan.with_move(move) catch _ { panic("this move was accepted before") }, move)
+  prove is_allowed(move, @plan.topics.names)  // So this can't panic.
+  next = @plan.with_move(move) catch _ { panic("this move was accepted before") }
+  @show_plan(next, undone: copy @undone[..@undone.size - 1])
+  @follow(move)
+}
+
+// These change together, since App's claims tie them to each other.
+fn App.show_plan(edit self, take plan: Plan, take undone: List<Move>) {
+  proved require identical(plan.original, @plan.original)
+  proved require are_allowed(plan.moves + undone.reversed(), plan.original.topics.names)
+
+  @plan = Frozen.of(plan)
+  @undone = undone
+  @ranking = Frozen.of(reports.ranked(@plan))
+  @listener_row = 0
+  @details = details_of(@plan, @ranking.value.get(0))
 }
 
 pub fn App.selected_listener(self) -> Size? { @ranking.value.get(@listener_row) }
 
 pub fn App.select_listener(edit self, row: Size) {
-  if row != @listener_row { @show_listener(row) }
-}
-
-fn App.rank_listeners(edit self) {
-  @ranking = Frozen.of(reports.ranked(@plan))
-  @show_listener(0)
-}
-
-fn App.show_listener(edit self, row: Size) {
+  if row == @listener_row { return }
   @listener_row = row
-  if @selected_listener() is some(position) {
-    @details = Frozen.of(reports.details(@plan, position))
-  }
+  @details = details_of(@plan, @ranking.value.get(row))
+}
+
+fn details_of(plan: Plan, listener: Size?) -> Frozen<List<reports.Line>> {
+  Frozen.of(if listener is some(position) { reports.details(plan, position) } else { [] })
 }

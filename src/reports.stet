@@ -14,12 +14,17 @@ pub type Line =
   | lost(TopicId)
   | gained(TopicId)
 
+// Whether these are the positions of all the plan's listeners, each once.
+pub spec fn lists_everyone(positions: [Size], plan: Plan) -> Bool {
+  count = plan.original.listeners.size
+  positions.size == count
+    and (every position in 0..count { positions.has(position) })
+    and every position in positions { position < count }
+}
+
 // Returns the listeners' positions in the plan, by name, with those that need rewriting first.
 pub fn ranked(plan: Plan) -> List<Size> {
-  // Every listener is there once.
-  claim result.size == plan.outcomes.size
-    and every position in 0..plan.outcomes.size { result.has(position) }
-  claim every position in result { position < plan.outcomes.size }
+  claim lists_everyone(result, plan)
 
   List.filled_by(plan.outcomes.size, at => Size(at)).sorted_by(at => {
     (plan.outcomes[at].rewrite_count() == 0, plan.original.listeners[at].name[..])
