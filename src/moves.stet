@@ -69,6 +69,9 @@ pub fn Move.rename(self, name: [Word]) -> Name {
 }
 
 pub fn Move.branch(self) -> [Word] {
+  claim if self is :move_branch(from, _) { result == from }
+  claim if self is :swap_levels(branch, _, _) { result == branch }
+
   match self {
     :move_branch(from, _) => from
     :swap_levels(branch, _, _) => branch

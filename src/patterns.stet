@@ -23,6 +23,7 @@ pub spec fn receives(pattern: Pattern, name: [Text]) -> Bool {
 
 // The same rule, for a pattern and a path as they're written, which is how a broker gets them.
 pub spec fn broker_delivers(pattern: [u8], path: [u8]) -> Bool {
+  opaque
   levels = pattern.parts('/')
   words = path.parts('/')
   is_branch = levels.last() == "#"
@@ -77,7 +78,10 @@ spec fn written_levels(pattern: Pattern) -> [[u8]] {
   if pattern.is_branch { levels + ["#"] } else { levels }
 }
 
-pub spec fn spelling(pattern: Pattern) -> [u8] { written_levels(pattern).join("/") }
+pub spec fn spelling(pattern: Pattern) -> [u8] {
+  opaque
+  written_levels(pattern).join("/")
+}
 
 // Writing a pattern and a name out doesn't change whether they match.
 pub proof fn spelling_keeps_meaning(pattern: Pattern, name: [Word]) {

@@ -3,7 +3,9 @@
 import json { Json }
 import ./moves { Move }
 import ./names
+import ./patterns { broker_delivers, spelling }
 import ./plans { Plan }
+import ./repairs
 
 // `moves` is there for carrying on later. The rest is worked out from it again then.
 data SavedPlan {
@@ -41,29 +43,172 @@ fn is_word(text: Str) -> Bool {
   not text.has('/') and not names.has_wildcard(text) and names.is_printable(text)
 }
 
+// The rules below are about the text that's in the file, as a broker would take it.
+
+spec fn old_path(plan: Plan, id: Int) -> [u8] {
+  (plan.original.topics.names.get(id) else []).join("/")
+}
+
+spec fn new_path(plan: Plan, id: Int) -> [u8] { (plan.topics.names.get(id) else []).join("/") }
+
+spec fn is_row_of(row: SavedName, plan: Plan, id: Int) -> Bool {
+  row.old_name == old_path(plan, id) and row.new_name == new_path(plan, id)
+}
+
+// Every topic whose path has changed has one row, and there are no others.
+spec fn lists_names(rows: [SavedName], plan: Plan) -> Bool {
+  count = plan.topics.names.size
+  (every id in 0..count {
+    old_path(plan, id) == new_path(plan, id) or any row in rows { is_row_of(row, plan, id) }
+  })
+    and (every row in rows {
+      row.old_name != row.new_name and any id in 0..count { is_row_of(row, plan, id) }
+    })
+    and rows.all_distinct(row => row.old_name)
+}
+
+spec fn must_change(pattern: [u8], plan: Plan) -> Bool {
+  any id in 0..plan.topics.names.size {
+    broker_delivers(pattern, new_path(plan, id)) != broker_delivers(pattern, old_path(plan, id))
+  }
+}
+
+// A broker that's given the new patterns delivers the same topics as it did for the old one.
+spec fn is_exact(row: SavedReplacement, plan: Plan) -> Bool {
+  every id in 0..plan.topics.names.size {
+    (any pattern in row.new_patterns { broker_delivers(pattern, new_path(plan, id)) })
+      == broker_delivers(row.old_pattern, old_path(plan, id))
+  }
+}
+
+spec fn is_subscribed(row: SavedReplacement, plan: Plan) -> Bool {
+  any listener in plan.original.listeners {
+    listener.name == row.listener
+      and any pattern in listener.patterns { spelling(pattern) == row.old_pattern }
+  }
+}
+
+spec fn has_row(rows: [SavedReplacement], listener: Text, pattern: [u8]) -> Bool {
+  any row in rows { row.listener == listener and row.old_pattern == pattern }
+}
+
+// Every subscription that must change has an exact replacement, and there are no others.
+spec fn lists_replacements(rows: [SavedReplacement], plan: Plan) -> Bool {
+  (every listener in plan.original.listeners {
+    every pattern in listener.patterns {
+      if must_change(spelling(pattern), plan) { has_row(rows, listener.name, spelling(pattern)) }
+    }
+  })
+    and every row in rows {
+      is_subscribed(row, plan) and must_change(row.old_pattern, plan) and is_exact(row, plan)
+    }
+}
+
 pub fn encode(plan: Plan) -> Text {
+  claim json.try_decode<SavedPlan>(result) is some(file)
+    and lists_names(file.names, plan)
+    and lists_replacements(file.replacements, plan)
+
+  // std doesn't claim that its strict reader accepts what `pretty` writes, so that's only tested.
+  claim if decode_moves(result) returns steps { steps == plan.moves }
+
   saved = SavedPlan {
-    names: plan.renamed().map(id => SavedName {
-      old_name: names.spell(plan.original.topics.names[id]),
-      new_name: names.spell(plan.topics.names[id]),
-    }),
+    names: name_rows(plan),
     replacements: replacements(plan),
     moves: plan.moves.map(move => saved_move(move)),
   }
 
-  json.pretty(json.encode(saved)) + "\n"
+  written(saved)
+}
+
+fn written(saved: SavedPlan) -> Text {
+  claim json.try_decode<SavedPlan>(result) == saved
+  claim if json.decode_strict<SavedPlan>(result) returns file { file == saved }
+
+  text = json.pretty(json.encode(saved)) + "\n"
+  prove json.is_lossless_when_strict<SavedPlan>()
+  prove json.means(text, saved)
+  prove json.value_of(text) is not none
+  prove text[0] != 0xef
+  prove json.unmarked(text) == text
+  text
+}
+
+fn name_rows(plan: Plan) -> List<SavedName> {
+  claim lists_names(result, plan)
+
+  prove every id, name in plan.topics.names { new_path(plan, id).parts('/') == name } by {
+    names.levels_read_back(name)
+  }
+
+  prove every id, name in plan.original.topics.names { old_path(plan, id).parts('/') == name } by {
+    names.levels_read_back(name)
+  }
+
+  plan.renamed().map(id => SavedName {
+    old_name: names.spell(plan.original.topics.names[id]),
+    new_name: names.spell(plan.topics.names[id]),
+  })
+}
+
+// As text, a pattern matches the same topics as it does in the program, under either naming.
+proof fn written_out(pattern: patterns.Pattern, plan: Plan) {
+  claim every id, name in plan.topics.names {
+    broker_delivers(spelling(pattern), new_path(plan, id)) == patterns.receives(pattern, name)
+  } by {
+    patterns.spelling_keeps_meaning(pattern, name)
+  }
+
+  claim every id, name in plan.original.topics.names {
+    broker_delivers(spelling(pattern), old_path(plan, id)) == patterns.receives(pattern, name)
+  } by {
+    patterns.spelling_keeps_meaning(pattern, name)
+  }
+}
+
+// Returns none if this listener's subscription still works.
+fn replacement_row(plan: Plan, position: Size, at: Size) -> SavedReplacement? {
+  spec subscriber = plan.original.listeners[position]
+  require position < plan.original.listeners.size
+  require at < plan.original.listeners[position].patterns.size
+  claim (result is not none) == must_change(spelling(subscriber.patterns[at]), plan)
+  claim if result is some(row) {
+    row.listener == subscriber.name
+      and row.old_pattern == spelling(subscriber.patterns[at])
+      and is_exact(row, plan)
+  }
+
+  listener = plan.original.listeners[position]
+  proof written_out(listener.patterns[at], plan)
+  :replace(set) = plan.outcomes[position].repairs[at] else return none
+  prove every pattern in set {
+    every id, name in plan.topics.names {
+      broker_delivers(spelling(pattern), new_path(plan, id)) == patterns.receives(pattern, name)
+    }
+  } by {
+    written_out(pattern, plan)
+  }
+
+  new_patterns = set.map(new_pattern => new_pattern.spell())
+  prove every id, name in plan.topics.names {
+    (any text in new_patterns { broker_delivers(text, new_path(plan, id)) })
+      == repairs.any_receives(set, name)
+  }
+
+  SavedReplacement {
+    listener: listener.name,
+    old_pattern: listener.patterns[at].spell(),
+    new_patterns,
+  }
 }
 
 fn replacements(plan: Plan) -> List<SavedReplacement> {
+  claim lists_replacements(result, plan)
+
   var rows = List<SavedReplacement>()
   for position, listener in plan.original.listeners {
-    for at, pattern in listener.patterns {
-      :replace(set) = plan.outcomes[position].repairs[at] else continue
-      rows.push(SavedReplacement {
-        listener: listener.name,
-        old_pattern: pattern.spell(),
-        new_patterns: set.map(new_pattern => new_pattern.spell()),
-      })
+    for at in 0..listener.patterns.size {
+      if replacement_row(plan, position, at) is some(row) { rows.push(row) }
     }
   }
 

@@ -48,6 +48,15 @@ pub fn Topics.new(take names: List<Name>) -> Topics {
   Topics { all_ids: List.filled_by(names.size, id => id), ids_by_word: index_words(names), names }
 }
 
+// Different topics have different paths as text too.
+pub proof fn paths_differ(known: Topics, first: TopicId, second: TopicId) {
+  require first < second < known.names.size
+  claim known.names[first].join("/") != known.names[second].join("/")
+
+  names.levels_read_back(known.names[first])
+  names.levels_read_back(known.names[second])
+}
+
 fn find_collision(names: [Name]) -> Collision? {
   claim (result is none) == are_distinct(names)
 
