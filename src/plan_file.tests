@@ -1,3 +1,4 @@
+import ./model { SmallBroker }
 import ./sample_home { home_plan, move, plan_of }
 
 fn compact(text: Str) -> Text { text.words().list().join("") }
@@ -38,4 +39,34 @@ test "a file that isn't a plan is refused" {
   expect decode_moves(each("", "home/hall/temp", `{}`, `{"moves":[]}`)) fails json.Error { .. }
   expect decode_moves(good.replace(`"house"`, each(`"a/b"`, `"+"`, `"\n"`))) fails json.Error { .. }
   expect decode_moves(good.replace(`"first": 1`, `"first": 0`)) fails json.Error { .. }
+}
+
+// The file is read without the program's own types, as whoever applies it would read it.
+test "the file has what the model says must change, and nothing else" (small: SmallBroker) {
+  broker = small.broker()
+  text = encode(plan_of(broker.topics_text, broker.subscriptions_text, broker.moves))
+  file = json.parse(text)
+
+  var rows = List<(Text, Text)>()
+  for row in file.at("names").items() { rows.push((row.at("old").text(), row.at("new").text())) }
+  renamed = broker.topics.filter(topic => topic.old_path != topic.new_path)
+  expect rows.sorted() == renamed.map(topic => (topic.old_path, topic.new_path)).sorted()
+
+  var replaced = List<(Text, Text)>()
+  for row in file.at("replacements").items() {
+    old_pattern = row.at("old").text()
+    replaced.push((row.at("listener").text(), old_pattern))
+    new_patterns = row.at("new").decode<List<Text>>()
+    for pattern in new_patterns { expect patterns.parse(pattern) succeeds }
+    for topic in broker.topics {
+      expect new_patterns.any(pattern => model.matches(pattern, topic.new_path))
+        == model.matches(old_pattern, topic.old_path)
+    }
+  }
+
+  expect replaced.sorted()
+    == broker.subscriptions.filter(((_, pattern)) => broker.must_change(pattern)).sorted()
+
+  // Carrying on from the file gives the same file.
+  expect encode(plan_of(broker.topics_text, broker.subscriptions_text, decode_moves(text))) == text
 }

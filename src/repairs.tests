@@ -1,3 +1,4 @@
+import ./model
 import ./samples { SmallName, SmallPattern, small_renaming, topics_of }
 
 // The two lists give the same topics in the same order, under their old and new names.
@@ -36,37 +37,21 @@ test "bad proposals are dropped, and what they leave out is listed by name" {
   expect set.map(pattern => pattern.spell()) == ["a/+", "b/x"]
 }
 
-// MQTT's rule on the text of a pattern, which shares no code with the program.
-fn model_matches(pattern: Str, name: Str) -> Bool {
-  if name.starts_with("$") and (pattern.starts_with("+") or pattern.starts_with("#")) {
-    return false
-  }
-
-  model_matches_levels(pattern.split('/').list(), name.split('/').list())
-}
-
-fn model_matches_levels(pattern: [Str], name: [Str]) -> Bool {
-  level = pattern.first() else return name.is_empty()
-  if level == "#" { return true }
-  word = name.first() else return false
-  (level == "+" or level == word) and model_matches_levels(pattern[1..], name[1..])
-}
-
 test "as written out, a repair gives the same topics as before" (
   small: List<(SmallName, SmallName?)>,
   small_pattern: SmallPattern,
 ) {
   renaming = small_renaming(small)
   pattern = small_pattern.pattern()
-  gets = renaming.before.names.map(name => model_matches(pattern.spell(), name.join("/")))
-  would_get = renaming.after.names.map(name => model_matches(pattern.spell(), name.join("/")))
+  gets = renaming.before.names.map(name => model.matches(pattern.spell(), name.join("/")))
+  would_get = renaming.after.names.map(name => model.matches(pattern.spell(), name.join("/")))
   match repair(pattern, renaming.before, renaming.after) {
     :keep => expect would_get == gets
     :replace(set) => {
       expect would_get != gets
       expect set.all(new_pattern => patterns.parse(new_pattern.spell()) == new_pattern)
       expect gets == renaming.after.names.map(name => {
-        set.any(new_pattern => model_matches(new_pattern.spell(), name.join("/")))
+        set.any(new_pattern => model.matches(new_pattern.spell(), name.join("/")))
       })
     }
   }

@@ -32,6 +32,12 @@ pub fn SmallPattern.pattern(self) -> Pattern {
   Pattern { levels, is_branch: @is_branch }
 }
 
+pub fn SmallPattern.text(self) -> Text {
+  var levels = @levels[..@size].map(word => word?.text else "+")
+  if @is_branch { levels.push("#") }
+  levels.join("/")
+}
+
 // Leaves out repeats, and the one name that would be written as nothing, as loading a file does.
 pub fn small_topics(small: [SmallName]) -> Topics {
   Topics.new(Set.of(small.map(each_name => each_name.name()).filter(name => name != [""])).keys())

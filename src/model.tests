@@ -1,0 +1,118 @@
+// A slow, plain version of the rules, on text. It calls none of the program's code.
+import ./moves { Move }
+import ./names
+import ./samples { SmallName, SmallPattern }
+
+// MQTT's rule.
+pub fn matches(pattern: Str, path: Str) -> Bool {
+  if path.starts_with("$") and (pattern.starts_with("+") or pattern.starts_with("#")) {
+    return false
+  }
+
+  matches_levels(pattern.split('/').list(), path.split('/').list())
+}
+
+fn matches_levels(pattern: [Str], name: [Str]) -> Bool {
+  level = pattern.first() else return name.is_empty()
+  if level == "#" { return true }
+  word = name.first() else return false
+  (level == "+" or level == word) and matches_levels(pattern[1..], name[1..])
+}
+
+// Writes each word with a slash after it, so that a branch is a prefix of its topics.
+fn closed(words: [Text]) -> Text { words.map(word => "{word}/").join("") }
+
+fn renamed(path: Str, move: Move) -> Text {
+  match move {
+    :move_branch(from, to) => {
+      whole = "{path}/"
+      rest = whole.strip_prefix(closed(from)) else return copy path
+      copy "{closed(to)}{rest}".trim_suffix("/")
+    }
+    :swap_levels(branch, first, second) => {
+      var words = path.split('/').list()
+      if "{path}/".starts_with(closed(branch)) and max(first, second) < words.size {
+        words.swap(first, second)
+      }
+
+      words.join("/")
+    }
+  }
+}
+
+pub data Topic { old_path: Text, new_path: Text }
+
+pub data Broker {
+  topics: List<Topic>,
+  // A listener's name, and one of its patterns.
+  subscriptions: List<(Text, Text)>,
+  moves: List<Move> = [],
+  topics_text: Text,
+  subscriptions_text: Text,
+}
+
+// Makes the move, unless it would rename nothing or leave a path that's shared or empty.
+fn Broker.try_move(edit self, move: Move) {
+  after = @topics.map(topic => Topic { ..topic, new_path: renamed(topic.new_path, move) })
+  paths = Set.of(after.map(topic => copy topic.new_path))
+  if after == @topics or paths.size < after.size or paths.has("") { return }
+  @topics = after
+  @moves.push(move)
+}
+
+pub fn Broker.must_change(self, pattern: Str) -> Bool {
+  @topics.any(topic => matches(pattern, topic.old_path) != matches(pattern, topic.new_path))
+}
+
+pub fn Broker.gets(self, listener: Str, path: Str) -> Bool {
+  @subscriptions.any(((name, pattern)) => name == listener and matches(pattern, path))
+}
+
+pub table Listener | text: Str {
+  fan              | "fan"
+  log              | "log"
+  odd              | "\"ö\\"
+}
+
+pub type Depth = Int where 0 <= it <= 3
+
+// A move starts from the first `depth` words of one of the topics, so that it usually renames some.
+pub data SmallMove { topic: u8, depth: Depth, change: Change }
+pub type Change = lift | move_to(SmallName) | swap(Depth, Depth)
+
+pub data SmallBroker {
+  topics: [SmallName; 8],
+  subscriptions: [(Listener, SmallPattern); 6],
+  moves: [SmallMove; 4],
+}
+
+// One of the few words that are drawn stands for one that JSON has to escape.
+fn with_odd_word(text: Str) -> Text { text.replace("c", "\"é \\😀") }
+
+pub fn SmallBroker.broker(self) -> Broker {
+  paths = @topics.map(small => with_odd_word(small.name().join("/"))) + ["a/b"]
+  subscriptions = @subscriptions
+    .map(((listener, small)) => (copy listener.text, with_odd_word(small.text())))
+    .filter(((_, pattern)) => not pattern.is_empty())
+
+  // The files keep the repeats and the blank lines.
+  var broker = Broker {
+    topics: Set.of(paths.filter(path => not path.is_empty()))
+      .map(path => Topic { old_path: path, new_path: path }),
+    subscriptions: Set.of(subscriptions).keys(),
+    topics_text: paths.join("\n"),
+    subscriptions_text: subscriptions.map(((name, pattern)) => "{name} {pattern}\n").join(""),
+  }
+
+  for small in @moves {
+    words = broker.topics[small.topic % broker.topics.size].new_path.split('/').list()
+    branch = words.first_items(small.depth).map(word => names.Word(word))
+    broker.try_move(match small.change {
+      :lift => :move_branch(branch, [])
+      :move_to(to) => :move_branch(branch, to.name().map(word => names.Word(with_odd_word(word))))
+      :swap(first, second) => :swap_levels(branch, first, second)
+    })
+  }
+
+  broker
+}
