@@ -1,4 +1,7 @@
 // A Session runs the view with no terminal.
+import json
+import ./model { Broker, SmallBroker }
+import ./plan_file
 import ./plans { Plan }
 import ./reports
 import ./sample_home { home_plan, move, plan_of }
@@ -248,4 +251,89 @@ test "whatever is pressed, at any size, undoing every move brings back the names
 
   editor.press(escape + "u".repeat(strokes.size))
   expect editor.names() == Editor().names() and not editor.app.is_unsaved()
+}
+
+// Returns the rows of the panel that has this title, with single spaces between their words.
+fn Editor.panel_rows(self, title: Str) -> List<Text> {
+  lines = @frame.text().lines().map(line => copy line)
+  top = lines.find_where(line => line.contains(title)) else return []
+  var rows = List<Text>()
+  for line in lines[top + 1..] {
+    cells = line.split_text("│").list()
+    if cells.size < 3 { break }
+    row = cells[cells.size - 2].words().list().join(" ")
+    if not row.is_empty() { rows.push(row) }
+  }
+
+  rows
+}
+
+// Returns the rows that the details should have for the topics that a listener gains or loses.
+fn stakes(broker: Broker, listener: Str) -> List<Text> {
+  broker.topics.filter_map(topic => {
+    match (broker.gets(listener, topic.old_path), broker.gets(listener, topic.new_path)) {
+      (true, false) => some("loses {topic.old_path} → {topic.new_path}")
+      (false, true) => some("gains {topic.old_path} → {topic.new_path}")
+      else => none
+    }
+  })
+}
+
+fn expected_verdict(broker: Broker, listener: Str) -> Text {
+  var verdicts = List<Text>()
+  for verb in ["loses", "gains"] {
+    count = stakes(broker, listener).count(row => row.starts_with(verb))
+    if count > 0 { verdicts.push("{verb} {count}") }
+  }
+
+  if not verdicts.is_empty() { return verdicts.join(" ") }
+  must_change =
+    broker.subscriptions.any(((name, pattern)) => name == listener and broker.must_change(pattern))
+  if must_change { "regrouped" } else { "unchanged" }
+}
+
+// Returns the rows that the details should begin with, for a listener's replacements in this file.
+fn saved_patterns(file: Str, listener: Str) -> List<Text> {
+  var rows = List<Text>()
+  for row in json.parse(file).at("replacements").items() {
+    if row.at("listener").text() != listener { continue }
+    rows.push("old {row.at("old").text()} ")
+    for pattern in row.at("new").items() { rows.push("new {pattern.text()} ") }
+  }
+
+  rows
+}
+
+test "the screen has the model's gains and losses, and the patterns that are saved" (
+  small: SmallBroker,
+) {
+  set_time_limit(120s)
+  broker = small.broker()
+  var editor = Editor(plan_of(broker.topics_text, broker.subscriptions_text))
+  editor.session.resize((200, 100))
+  for step in broker.moves { editor.app.make_move(step) }
+  editor.press("\t")
+
+  listeners = Set.of(broker.subscriptions.map(((name, _)) => copy name))
+  rows = editor.panel_rows("Listeners:")
+  expect rows.sorted() == listeners.map(name => "{name} {expected_verdict(broker, name)}").sorted()
+
+  file = plan_file.encode(editor.app.plan)
+  for row in rows {
+    name = row.cut(' ').0
+    details = editor.panel_rows("Subscriptions of {name}")
+    expect details.filter(line => line.starts_with("gains ") or line.starts_with("loses ")).sorted()
+      == stakes(broker, name).sorted()
+
+    shown = details.filter(line => line.starts_with("old ") or line.starts_with("new "))
+    saved = saved_patterns(file, name)
+    expect shown.size == saved.size
+    for at, line in shown { expect line.starts_with(saved[at]) }
+    editor.press(down)
+  }
+
+  editor.press("t")
+  renamed = broker.topics.filter(topic => topic.old_path != topic.new_path)
+  expect editor.shows(" {renamed.size.with_noun("topic", "topics")} renamed")
+  expect renamed.all(topic => editor.has_row("│ {topic.old_path} {topic.new_path} │"))
 }
