@@ -1,0 +1,139 @@
+// Runs the view with its real saves on a fake disk, and judges it by the file and the screen.
+import system { FakeDisk, FakeLog }
+import extra/term_ui as ui
+import ./app { App }
+import ./moves { Move }
+import ./plan_file
+import ./sample_home { home_plan, move }
+import ./saving
+import ./view
+
+with Fs, Disk, FileInfo, FileControl = FakeDisk.new(), Log = FakeLog.new()
+
+table Key     | typed: Str {
+  move_to_top | "m\x15top\r"
+  swap_levels | "s\r"
+  start_move  | "m"
+  show_names  | "t"
+  undo        | "u"
+  redo        | "r"
+  save        | "w"
+  quit        | "q"
+  interrupt   | "\x03"
+  discard     | "d"
+  yes         | "y"
+  cancel      | "\x1b"
+}
+
+type Editor {
+  app: App,
+  session: ui.Session,
+  screen: Text = "",
+  // The moves that were in the file when this editor last read or changed it.
+  kept_moves: List<Move>,
+  // Whether someone else has replaced the file since then.
+  is_overwritten: Bool = false,
+}
+
+fn Editor.start() -> Editor {
+  var app = App.new(home_plan())
+  if Fs.files.get("plan") is some(contents) {
+    app = App.resume(home_plan(plan_file.decode_moves(contents)), contents)
+  }
+
+  var editor = Editor { kept_moves: app.plan.moves, app, session: ui.Session.new((80, 24)) }
+  editor.render()
+  editor
+}
+
+fn Editor.render(edit self) {
+  frame = @session.render((edit provider) => with ui.View = edit provider {
+    view.show(edit @app, (edit current) => saving.save(edit current, "plan"))
+  })
+
+  @screen = frame.text()
+}
+
+// Presses a key, and checks what came of it. If the editor quits, this starts it again.
+fn Editor.press(edit self, key: Key) {
+  (screen_before, file_before) = (copy @screen, copy Fs.files.get("plan"))
+  was_browsing = @app.mode is :browsing
+  @session.send_keys(key.typed, uses_alt: false)
+  @render()
+
+  if Fs.files.get("plan") != file_before {
+    expect Fs.files["plan"] == plan_file.encode(@app.plan).bytes
+    expect if @is_overwritten {
+      key == :yes and screen_before.contains("Someone else")
+    } else {
+      key is :save | :yes
+    }
+
+    (@kept_moves, @is_overwritten) = (@app.plan.moves, false)
+  }
+
+  if key is :quit | :interrupt and was_browsing {
+    expect @session.has_quit() != screen_before.contains("unsaved")
+  }
+
+  if not @session.has_quit() {
+    expect @app.plan.moves == @kept_moves or @screen.contains("unsaved")
+    return
+  }
+
+  has_agreed = screen_before.contains("The plan isn't saved.") and key is :discard | :interrupt
+  expect @app.plan.moves == @kept_moves or has_agreed
+  self = Editor.start()
+}
+
+// A save makes about six changes to the disk.
+type ChangeCount = Int where 0 <= it <= 6
+
+type Step =
+  | press(Key)
+  // These would seldom be drawn a key at a time.
+  | make_move
+  | save_and_press(Key)
+  | quit_and_press(Key)
+  // While this step is taken, the disk fails one change after so many have passed.
+  | failing_save(ChangeCount, is_quitting: Bool)
+  | someone_else_saves
+
+fn take_steps(steps: [Step]) {
+  var editor = Editor.start()
+  for at, step in steps {
+    match step {
+      :press(key) => editor.press(key)
+      :make_move => for key in [Key.cancel, :swap_levels] { editor.press(key) }
+      :save_and_press(next) => for key in [Key.save, next] { editor.press(key) }
+      :quit_and_press(next) => for key in [Key.quit, next] { editor.press(key) }
+      :failing_save(count, is_quitting) => {
+        if is_quitting { editor.press(:quit) }
+        Fs.failing_changes = [count]
+        editor.press(:save)
+        Fs.failing_changes = []
+      }
+      :someone_else_saves => {
+        Fs.files["plan"] = plan_file.encode(home_plan([move("office", "office{at}")])).into_bytes()
+        editor.is_overwritten = true
+      }
+    }
+  }
+}
+
+test "whatever is pressed, and whatever befalls the file, no move is dropped without asking" (
+  steps: [Step; 20],
+) {
+  set_time_limit(120s)
+  take_steps(steps)
+}
+
+test "any two keys after a save that may have failed drop no move without asking" {
+  set_time_limit(120s)
+  take_steps([
+    :make_move,
+    :failing_save(each(0, 5), is_quitting: false),
+    :press(each(Key.all)),
+    :press(each(Key.all)),
+  ])
+}
