@@ -46,11 +46,17 @@ pub type App {
     reports.name_the_stakes(@details.value, @plan, position)
   }
 
+  // Only a save can make other moves count as saved.
+  claim every method except [mark_saved] {
+    @saved_moves is none or @saved_moves == old @saved_moves
+  }
+
   // No key swaps the inputs for others.
   claim every method { identical(@plan.original, (old @plan).original) }
 
 pub fn App.new(take first_plan: Plan) -> App {
   claim identical(result.plan.value, first_plan)
+  claim result.is_unsaved() == (first_plan.moves.size > 0)
 
   plan = Frozen.of(first_plan)
   ranking = Frozen.of(reports.ranked(plan))
@@ -59,6 +65,9 @@ pub fn App.new(take first_plan: Plan) -> App {
 
 // `plan` has the moves that are in `contents`, but the input files may have changed since.
 pub fn App.resume(take plan: Plan, take contents: List<u8>) -> App {
+  claim identical(result.plan.value, plan)
+  claim result.is_unsaved() == (plan_file.encode(plan).bytes != contents)
+
   var app = App.new(plan)
   if plan_file.encode(app.plan).bytes == contents {
     app.saved_moves = app.plan.moves
@@ -73,7 +82,11 @@ pub fn App.resume(take plan: Plan, take contents: List<u8>) -> App {
   app
 }
 
-pub fn App.is_unsaved(self) -> Bool { @saved_moves != @plan.moves }
+pub fn App.is_unsaved(self) -> Bool {
+  claim result or (@saved_moves is some(saved) and saved == @plan.moves)
+
+  @saved_moves != @plan.moves
+}
 
 pub fn App.mark_saved(edit self, take contents: List<u8>) {
   @file_contents = Frozen.of(contents)

@@ -99,13 +99,26 @@ fn name_row(old_name: Str, new_name: Str, style: tui.Style) {
   })
 }
 
+pub fn quit_if_saved(app: App) {
+  claim before ui.quit() { not app.is_unsaved() }
+
+  if not app.is_unsaved() { ui.quit() }
+}
+
+// This is the only way for the view to quit with unsaved moves.
+fn offer_to_discard() {
+  claim before ui.quit() { last ui.is_pressed(:char('d'), _, _) returned true }
+
+  ui.text("The plan isn't saved.")
+  if ui.is_pressed(:char('d')) { ui.quit() }
+}
+
 fn quit_dialog(edit app: App, save: fn(edit App)) {
   ui.dialog("quit", "Quit", width: :fixed(56), () => {
-    ui.text("The plan isn't saved.")
-    if ui.is_pressed(:char('d')) { ui.quit() }
+    offer_to_discard()
     if ui.is_pressed(:char('w')) {
       save(edit app)
-      if not app.is_unsaved() { ui.quit() }
+      quit_if_saved(app)
     }
 
     dialog_keys(edit app, "w save and quit  d discard and quit")

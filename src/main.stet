@@ -6,12 +6,20 @@ import system
 import terminal
 import extra/term_ui as ui
 import ./app { App }
+import ./dialogs
 import ./inputs
 import ./plan_file
 import ./plans { Inventory, Plan }
 import ./saving
 import ./topics { Topics }
 import ./view
+
+// Nothing else writes a file, or counts the plan as saved.
+claim never uses files except [files.read, saving.save]
+claim never uses App.mark_saved except [saving.save]
+
+// There's no other way for the view to quit. Ctrl-C is the library's, and the view intercepts it.
+claim never uses ui.quit except [dialogs.quit_if_saved, dialogs.offer_to_discard]
 
 // Moves branches in a tree of topics, and rewrites the subscriptions to match.
 data Options {

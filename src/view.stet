@@ -26,7 +26,7 @@ pub fn show(edit app: App, save: fn(edit App)) {
 
   if ui.is_pressed(:char('w'), help: "save") { save(edit app) }
   if ui.is_pressed(:char('q'), help: "quit") {
-    if app.is_unsaved() { app.open(:confirming_quit) } else { ui.quit() }
+    if app.is_unsaved() { app.open(:confirming_quit) } else { dialogs.quit_if_saved(app) }
   }
 
   ask_before_interrupting(edit app)
