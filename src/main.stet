@@ -32,6 +32,10 @@ Options is cli.Cli {
   topics as "TOPICS", subscriptions as "SUBSCRIPTIONS", plan as "PLAN"
 }
 
+fn Options.files(self) -> saving.Files {
+  saving.Files { topics: @topics.path(), subscriptions: @subscriptions.path(), plan: @plan.path() }
+}
+
 // How long the program has to finish after a signal such as SIGTERM.
 const time_to_stop = 5s
 
@@ -66,15 +70,13 @@ fn load_inventory(options: Options) -> Inventory {
 // Returns none if there's no such file yet.
 fn read_saved_plan(options: Options) -> List<u8>? {
   {
-    path = options.plan.path()
-    if io.is_same_file(path, options.topics.path())
-        or io.is_same_file(path, options.subscriptions.path()) {
+    if options.files().would_replace_input() {
       fail CannotStart {
         message: "{options.plan.text()} is an input, so the plan can't be saved there",
       }
     }
 
-    some(io.read(path))
+    some(io.read(options.plan.path()))
   } catch io.Error(e) {
     if e.reason is :missing { return none }
     fail CannotStart { message: "{e.unquoted()}" }
@@ -100,10 +102,10 @@ fn load(options: Options) -> App {
 }
 
 // Takes over the terminal, runs the view until it ends, and then puts the terminal back.
-fn run_on_screen(edit app: App, plan_path: Path) -> ui.Ending {
+fn run_on_screen(edit app: App, files: saving.Files) -> ui.Ending {
   (ending, received) = terminal.full_screen(time_to_stop, screen => with ScreenIo = screen.io() {
     ui.run(edit app, (edit draft, edit provider) => with ui.View = edit provider {
-      view.show(edit draft, (edit current) => saving.save(edit current, plan_path))
+      view.show(edit draft, (edit current) => saving.save(edit current, files))
     })
   })
 
@@ -118,7 +120,7 @@ fn main() -> u8 {
     return io.report(1, "topic-mover: {system.unquoted_line(e.message)}")
   }
 
-  ending = run_on_screen(edit app, options.plan.path()) catch e {
+  ending = run_on_screen(edit app, options.files()) catch e {
     return io.report(1, "topic-mover: can't use the terminal: {e}")
   }
 

@@ -114,6 +114,8 @@ test "it won't start if saving would replace a file that isn't a plan" with scen
   with_files(() => {
     expect run_command("topics subscriptions ./topics")
       == refusal("./topics is an input, so the plan can't be saved there")
+    expect run_command("topics subscriptions subscriptions")
+      == refusal("subscriptions is an input, so the plan can't be saved there")
     write_file("plan", "shopping list")
     expect run_command(arguments).stderr.contains("plan isn't a plan, so it's left alone")
   })

@@ -48,7 +48,7 @@ fn Editor.start() -> Editor {
 
 fn Editor.render(edit self) {
   frame = @session.render((edit provider) => with ui.View = edit provider {
-    view.show(edit @app, (edit current) => saving.save(edit current, "plan"))
+    view.show(edit @app, (edit current) => saving.save(edit current, sample_home.files()))
   })
 
   @screen = frame.text()

@@ -3,6 +3,7 @@ import ./inputs
 import ./moves { Move }
 import ./names
 import ./plans { Inventory, Plan }
+import ./saving { Files }
 import ./topics { Topics }
 
 pub const topics_text = """
@@ -31,3 +32,7 @@ pub fn plan_of(known: Str, subscribed: Str, moves: [Move] = []) -> Plan {
 pub fn home_plan(moves: [Move] = []) -> Plan { plan_of(topics_text, subscriptions_text, moves) }
 
 pub fn move(from: Str, to: Str) -> Move { :move_branch(names.parse(from), names.parse(to)) }
+
+pub fn files() -> Files {
+  Files { topics: "topics", subscriptions: "subscriptions", plan: "plan" }
+}

@@ -3,11 +3,26 @@ import io
 import ./app { App }
 import ./plan_file
 
+pub data Files { topics: Path, subscriptions: Path, plan: Path }
+
 type ChangedOnDisk { contents: List<u8> }
 
-pub fn save(edit app: App, path: Path) {
+// Returns true if the plan's path leads to one of the inputs, as it may through a link.
+pub fn Files.would_replace_input(self) -> Bool {
+  claim if succeeds and not result {
+    io.is_same_file(@plan, @topics) returned false
+      and io.is_same_file(@plan, @subscriptions) returned false
+  }
+
+  io.is_same_file(@plan, @topics) or io.is_same_file(@plan, @subscriptions)
+}
+
+pub fn save(edit app: App, files: Files) {
   claim identical(app.plan, (old app).plan)
-  claim before io.update(target, _, _, _) { target == path }
+  claim before io.update(target, _, _, _) {
+    target == files.plan and last Files.would_replace_input(files) returned false
+  }
+
   claim before App.mark_saved(marked, written) {
     last io.update returned _ and written == plan_file.encode(marked.plan).bytes
   }
@@ -15,7 +30,14 @@ pub fn save(edit app: App, path: Path) {
   claim if not app.is_unsaved() { io.update returned _ }
 
   contents = plan_file.encode(app.plan).into_bytes()
-  io.update(path, had => {
+
+  // This was checked at the start too, but a link may have been made since.
+  is_input = files.would_replace_input() catch e { return app.mark_save_failed("{e.unquoted()}") }
+  if is_input {
+    return app.mark_save_failed("the plan's file is now one of the inputs")
+  }
+
+  io.update(files.plan, had => {
     claim if succeeds { result == contents }
 
     // A save that seemed to fail may have left these same contents.

@@ -1,3 +1,5 @@
+import file_details
+import io
 import sim
 import system { FakeDisk, FakeLog }
 import ./sample_home { home_plan, move }
@@ -22,7 +24,7 @@ test "whatever fails, the file is the old plan or the new one, and Saved is only
       simulate(() => sim.with_crashes(() => {
         var app = App.resume(home_plan(), old_plan())
         app.make_move(step)
-        save(edit app, "plan")
+        save(edit app, sample_home.files())
         expect app.is_unsaved() == (app.notice != :done("Saved."))
         if not app.is_unsaved() { Log.line("told saved") }
       }))
@@ -38,7 +40,21 @@ test "a save that seemed to fail may have happened, so an undo doesn't make the 
   var app = App.resume(home_plan(), old_plan())
   app.make_move(move("home", "house"))
   Fs.failing_changes = [each(0..8)]
-  save(edit app, "plan")
+  save(edit app, sample_home.files())
   app.undo()
   expect app.is_unsaved() or Fs.files["plan"] == old_plan()
+}
+
+test "a save leaves an input alone, even if the plan's path has become a link to it" {
+  var app = App.resume(home_plan(), old_plan())
+  input: Path = each("topics", "subscriptions")
+  io.save(input, "a/b")
+  io.remove("plan")
+  file_details.make_symlink(input, "plan")
+
+  save(edit app, sample_home.files())
+  app.allow_overwrite()
+  save(edit app, sample_home.files())
+  expect io.read_text(input) == "a/b" and app.is_unsaved()
+  expect app.notice == :problem("Not saved: the plan's file is now one of the inputs")
 }
