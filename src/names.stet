@@ -37,10 +37,7 @@ pub proof fn levels_read_back(levels: [[u8]]) {
   claim levels.join("/").parts('/') == levels
 
   last = levels.size - 1
-  if last > 0 {
-    levels_read_back(levels[..last])
-    parts_join(levels[..last].join("/"), '/', levels[last])
-  }
+  if last > 0 { levels_read_back(levels[..last]) }
 }
 
 pub fn spell_word(word: Str) -> Str {

@@ -125,13 +125,7 @@ fn written(saved: SavedPlan) -> Text {
   claim json.try_decode<SavedPlan>(result) == saved
   claim if json.decode_strict<SavedPlan>(result) returns file { file == saved }
 
-  text = json.pretty(json.encode(saved)) + "\n"
-  prove json.is_lossless_when_strict<SavedPlan>()
-  prove json.means(text, saved)
-  prove json.value_of(text) is not none
-  prove text[0] != 0xef
-  prove json.unmarked(text) == text
-  text
+  json.pretty(json.encode(saved)) + "\n"
 }
 
 fn name_rows(plan: Plan) -> List<SavedName> {

@@ -53,8 +53,9 @@ pub fn Plan.new(original: Frozen<Inventory>, moves: [Move]) -> Plan fails Refusa
 
   var current = original.topics
   for at, move in moves {
-    invariant current.names == replayed(moves[..at], original.topics.names)
+    // The moves so far were allowed, and led to these names.
     invariant are_allowed(moves[..at], original.topics.names)
+      and current.names == replayed(moves[..at], original.topics.names)
 
     current = move.apply(current)
   }

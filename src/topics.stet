@@ -62,7 +62,6 @@ fn find_collision(names: [Name]) -> Collision? {
 
   var owners = Map<Name, TopicId>()
   for second, name in names {
-    invariant every id in 0..second { owners.has(names[id]) }
     invariant every key, id in owners { id < second and names[id] == key }
 
     if owners.get(name) is some(first) { return Collision { first, second, name } }
