@@ -51,12 +51,12 @@ pub type App {
     @saved_moves is none or @saved_moves == old @saved_moves
   }
 
-  // No key swaps the inputs for others.
+  // The inputs stay as they were loaded.
   claim every method { identical(@plan.original, (old @plan).original) }
 
 pub fn App.new(take first_plan: Plan) -> App {
   claim identical(result.plan.value, first_plan)
-  claim result.is_unsaved() == (first_plan.moves.size > 0)
+  claim result.saved_moves is some([])
 
   plan = Frozen.of(first_plan)
   ranking = Frozen.of(reports.ranked(plan))
@@ -67,6 +67,7 @@ pub fn App.new(take first_plan: Plan) -> App {
 pub fn App.resume(take plan: Plan, take contents: List<u8>) -> App {
   claim identical(result.plan.value, plan)
   claim result.is_unsaved() == (plan_file.encode(plan).bytes != contents)
+  claim result.saved_moves is none or result.saved_moves == plan.moves
 
   var app = App.new(plan)
   if plan_file.encode(app.plan).bytes == contents {
@@ -89,6 +90,8 @@ pub fn App.is_unsaved(self) -> Bool {
 }
 
 pub fn App.mark_saved(edit self, take contents: List<u8>) {
+  claim @saved_moves == @plan.moves and identical(@plan, old @plan)
+
   @file_contents = Frozen.of(contents)
   @saved_moves = @plan.moves
   @mode = :browsing
