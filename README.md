@@ -33,19 +33,61 @@ Replacements are exact for the topics that you listed. For a topic that's added 
 more or less than the old pattern would have, so read them before you apply them.
 
 ## What's proved
+These hold for any topics and subscriptions once they've been read, and for any moves.
+
+**Subscriptions**
 - A subscription is left alone exactly when it still matches the same topics. Otherwise its
   replacements match exactly the known topics that it did, under their new names.
-- No two topics have the same path. A move is refused exactly when it would give two topics one
-  path, or a topic an unusable one, and the plan is then as it was.
+- Each listener's counts of gained and lost topics are right. The list that's given to the screen
+  has every listener once, and the selected one's details name just the topics that it would gain
+  and lose under the current plan. Drawing them is only tested.
+
+**Moves**
+- No two topics have the same path, and none has an unusable one.
+- A move is made unless it would break that rule or rename nothing. If it isn't made, only the
+  notice changes. Turning keys into a move is only tested.
 - A move loses no topic, gives each the name that it should, and renames nothing outside its branch.
-- The sets of topics that a listener would gain and lose are right, as is the set of renamed topics.
+- A plan's names are always those that its moves lead to from the names that were loaded. Replaying
+  a list of moves is refused exactly when one of them would, in its turn, give two topics one path
+  or a topic an unusable one.
+- Undo takes back just the last move, and redo makes the last undone one again. Neither can be
+  refused.
+
+**The plan's text, read back as JSON**
+- `names` has one row for each topic whose path has changed, and no others.
+- `replacements` has a row for each subscription that must change, and for no other. As written, a
+  row's new patterns match the same topics as its old one, by MQTT's rule. That no row is repeated,
+  and that the new patterns are ones that the program would read back, is only tested.
+- If the program accepts that text to carry on from, it gets the plan's own moves. That it does
+  accept it is only tested.
+
+**Saving and quitting**
+- Only a save writes a file, and only to the plan's path. It first checks that this doesn't lead to
+  an input. A link that's made in the instant after that check would be missed.
+- A plan that has moves counts as saved only if its text is what the editor carried on from, or
+  after a write of that text has succeeded.
+- The view quits only if the plan counts as saved, or `d` is pressed. Ctrl-C is outside this proof,
+  since the terminal library ends the program for it.
+
+The proofs are about calls that return, so they don't rule out a panic. They take on trust the
+terminal library's keys and the system's file calls.
+
+## What's checked as it runs
+- No word of a name or a pattern has `/`, `+` or `#`, and a plan's file has the right shape.
+- Indexes and arithmetic that the compiler hasn't proved safe.
 
 ## What's only tested
 - That drafts are short. For up to a dozen topics they're compared with the shortest possible. On
   large trees the search has a budget, and a draft may be longer than it needs to be.
-- Reading the files, writing names and patterns as text, and everything on the screen, including its
-  counts.
-- That undo, redo and carrying on replay the right moves.
-- That a save is whole or absent after a crash, and doesn't overwrite someone else's without asking.
+- Reading the input files into topics and listeners, and handing those and the saved moves to the
+  plan. Small brokers and moves are drawn at random, and the file that comes of their text is
+  compared with a plain model (src/model.tests).
+- Everything that's drawn. The listeners' rows, their gains and losses, the tree's counts and the
+  table of names are compared with that model, and the patterns on the screen with those that are
+  saved. Each pattern's count of topics, and the warning of an overlap, have only examples.
+- That Ctrl-C asks first, that `d` only quits as an answer to that question, and that a save doesn't
+  overwrite someone else's without asking. Random keys move, undo, save and quit, while the disk
+  fails and someone else saves (src/quitting.tests).
+- That a save is whole or absent after a crash.
 - Size. test/large.py reshapes 100,000 topics with 10,000 subscriptions, and checks the saved plan
   with a matcher of its own. A move takes one or two seconds there, and the screen waits for it.
