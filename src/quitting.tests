@@ -130,10 +130,24 @@ test "whatever is pressed, and whatever befalls the file, no move is dropped wit
 
 test "any two keys after a save that may have failed drop no move without asking" {
   set_time_limit(120s)
+
+  // A first save fails before it has made the file at 0, and after it at 4.
   take_steps([
     :make_move,
-    :failing_save(each(0, 5), is_quitting: false),
+    :failing_save(each(0, 4), is_quitting: false),
     :press(each(Key.all)),
     :press(each(Key.all)),
+  ])
+}
+
+test "wherever a save fails, going back and quitting drops no move without asking" {
+  take_steps([
+    :make_move,
+    :press(each(Key.cancel, Key.save)),
+    :press(:move_to_top),
+    :failing_save(each(0..=6), is_quitting: false),
+    :press(:undo),
+    :press(each(Key.cancel, Key.undo)),
+    :press(each(Key.quit, Key.interrupt)),
   ])
 }
