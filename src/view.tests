@@ -310,7 +310,9 @@ test "the screen has the model's gains and losses, and the patterns that are sav
   set_time_limit(120s)
   broker = small.broker()
   var editor = Editor(plan_of(broker.topics_text, broker.subscriptions_text))
-  editor.session.resize((200, 100))
+
+  // No row wraps at this width, though four moves can give a name 20 words of 7 columns.
+  editor.session.resize((340, 100))
   for step in broker.moves { editor.app.make_move(step) }
   editor.press("\t")
 
@@ -336,4 +338,10 @@ test "the screen has the model's gains and losses, and the patterns that are sav
   renamed = broker.topics.filter(topic => topic.old_path != topic.new_path)
   expect editor.shows(" {renamed.size.with_noun("topic", "topics")} renamed")
   expect renamed.all(topic => editor.has_row("│ {topic.old_path} {topic.new_path} │"))
+}
+
+test "a name that's too long for its column of the table wraps, and isn't cut" {
+  var editor = Editor(plan_of("a", "", [move("a", "long/".repeat(12) + "end")]))
+  editor.press("t")
+  expect editor.shows("/end")
 }
