@@ -1,5 +1,5 @@
 import ./model { SmallBroker }
-import ./sample_home { plan_of }
+import ./sample_home { home_plan, plan_of }
 
 test "the tree has each branch once, with the model's counts" (small: SmallBroker) {
   broker = small.broker()
@@ -18,4 +18,17 @@ test "the tree has each branch once, with the model's counts" (small: SmallBroke
   expect outline.nodes.value.map(node => {
     (outline.branch(node).map(word => "{word}"), Int(node.topic_count), Int(node.renamed_count))
   }) == counts.map((branch, count) => (copy branch, count.0, count.1)).sorted()
+}
+
+test "trying one place after another for the whole tree doesn't pile up open branches" {
+  start = Frozen.of(home_plan())
+  var outline = Outline.new(start)
+  for attempt in 0..10 {
+    step = Move.move_branch([], [Word("site{attempt}")])
+    outline.follow(Frozen.of(home_plan([step])), step)
+    outline.show(start, [])
+  }
+
+  // Each of the eleven trees has at most seven branches to open.
+  expect outline.open.value.size <= 11 * 7
 }
