@@ -32,3 +32,28 @@ test "trying one place after another for the whole tree doesn't pile up open bra
   // Each of the eleven trees has at most seven branches to open.
   expect outline.open.value.size <= 11 * 7
 }
+
+// That keeps the outline's memory, and so the cost of a move, in line with the trees themselves.
+test "through any moves and undos, only branches that have been shown are remembered as open" (
+  small: SmallBroker,
+) {
+  broker = small.broker()
+  plan_after = List.filled_by(broker.moves.size + 1, count => {
+    Frozen.of(plan_of(broker.topics_text, "", broker.moves[..count]))
+  })
+
+  var shown = Set<Name>()
+  for plan in plan_after {
+    for name in plan.topics.names {
+      for depth in 0..=name.size { shown.add(name[..depth]) }
+    }
+  }
+
+  var outline = Outline.new(plan_after[0])
+  for at, step in broker.moves {
+    outline.follow(plan_after[at + 1], step)
+    outline.show(plan_after[at], step.branch())
+    outline.follow(plan_after[at + 1], step)
+    expect outline.open.value.difference(shown).is_empty()
+  }
+}
