@@ -38,6 +38,17 @@ test "a name with many levels doesn't make the search explode" {
   expect draft("w/+", before.join(" "), after.join(" ")).words().count() == 60
 }
 
+test "when two deep trees merge, the level that tells them apart is found" {
+  set_time_limit(120s)
+
+  // 512 places, each nine levels down.
+  places = List.filled_by(512, n => List.filled_by(9, level => "p{n >> (8 - level)}").join("/"))
+  readings = places.map(place => "plant/{place}/temp")
+  before = readings + places.map(place => "cmd/{place}/set cmd/{place}/reset")
+  after = readings + places.map(place => "plant/{place}/set plant/{place}/reset")
+  expect draft("cmd/#", before.join(" "), after.join(" ")).words().count() == 2
+}
+
 // Returns every pattern that matches this name.
 fn patterns_for(name: [Text]) -> List<Pattern> {
   var all = List<Pattern>(), prefixes: List<List<Level>> = [[]]
