@@ -10,9 +10,10 @@ import ./topics { TopicId, Topics }
 data Candidate { pattern: Pattern, topics: List<TopicId>, depth: Size? = none }
 
 // Trying both a + and the words at every level would double the search's work each time. So it may
-// put only this many topics under a +, in all, and then tries just the words, which can make a
+// put only so many topics under a +, in all, and then tries just the words, which can make a
 // draft longer.
-fn plus_allowance(wanted_count: Size) -> Int { 50_000 + 8 * wanted_count }
+const usual_allowance = 50_000
+const allowance_for_each_topic = 8
 
 // `wanted` is the topics that the pattern matched before.
 pub fn propose(
@@ -20,6 +21,7 @@ pub fn propose(
   wanted: [TopicId],
   before: Topics,
   after: Topics,
+  allowance: Size = usual_allowance,
 ) -> List<Pattern> {
   require before.names.size == after.names.size
 
@@ -38,7 +40,7 @@ pub fn propose(
   first_draft = goal.fewest(familiar)
   is_complete = Set.of(familiar.flat_map(candidate => candidate.topics)).size == wanted.size
   if is_complete and first_draft.size <= 1 { return first_draft }
-  second_draft = goal.fewest(familiar + goal.search())
+  second_draft = goal.fewest(familiar + goal.search(allowance))
   if is_complete and first_draft.size <= second_draft.size { first_draft } else { second_draft }
 }
 
@@ -71,8 +73,9 @@ type Group { topics: List<TopicId>, depth: Size }
 fn Goal.allows(self, pattern: Pattern) -> Bool { @known.stays_within(pattern, @wanted) }
 
 // Splits the wanted topics level by level, until each group fits one pattern.
-fn Goal.search(self) -> List<Candidate> {
-  var found = List<Candidate>(), pending = Deque<Group>(), allowance = plus_allowance(@wanted.size)
+fn Goal.search(self, base_allowance: Size) -> List<Candidate> {
+  var found = List<Candidate>(), pending = Deque<Group>()
+  var allowance = base_allowance + allowance_for_each_topic * @wanted.size
 
   // No wildcard can join a topic that begins with $ to one with another first word.
   by_reserved_word = @wanted.keys().group_by(id => {

@@ -49,6 +49,41 @@ test "when two deep trees merge, the level that tells them apart is found" {
   expect draft("cmd/#", before.join(" "), after.join(" ")).words().count() == 2
 }
 
+type LevelCount = Int where 0 <= it <= 12
+type KindCount = Int where 1 <= it <= 3
+
+// Every place has a topic of each wanted kind, and one that isn't wanted. The kind comes after
+// `levels_above` other levels, and each place has its own number of levels below that.
+data Merger { levels_above: LevelCount, levels_below: [LevelCount; 16], kind_count: KindCount }
+
+// With `has_devices`, a name ends in a word that would also tell the topics apart, a few at a time.
+test "however deep the level that tells topics apart, a draft has one pattern for each word there" (
+  merger: Merger,
+  has_devices: Bool,
+) {
+  var before = List<Text>(), after = List<Text>()
+  for place, levels_below in merger.levels_below {
+    words =
+      List.filled_by(merger.levels_above + levels_below, level => "p{(place >> (level % 4)) & 1}")
+    for kind in 0..=merger.kind_count {
+      side = if kind == 0 { "other" } else { "wanted" }
+      var name = words + [if has_devices { "{side}{place}" } else { "device{place}" }]
+      name.insert(merger.levels_above, "kind{kind}")
+      before.push("{side}/{before.size}")
+      after.push(name.join("/"))
+    }
+  }
+
+  // With so small an allowance, these trees are large.
+  (old_topics, new_topics) = (topics_of(before.join(" ")), topics_of(after.join(" ")))
+  pattern = patterns.parse(each("wanted/+", "wanted/#"))
+  set = propose(pattern, old_topics.matching(pattern), old_topics, new_topics, allowance: 0)
+  expect set.size <= merger.kind_count
+  for id, name in new_topics.names {
+    expect set.any(new_pattern => new_pattern.matches(name)) == before[id].starts_with("wanted")
+  }
+}
+
 // Returns every pattern that matches this name.
 fn patterns_for(name: [Text]) -> List<Pattern> {
   var all = List<Pattern>(), prefixes: List<List<Level>> = [[]]
