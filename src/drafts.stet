@@ -5,13 +5,13 @@ import ./names { Word }
 import ./patterns { Level, Pattern }
 import ./topics { TopicId, Topics }
 
-// A pattern that matches only wanted topics, and those topics. If the search found it, `depth` is
-// that of its group.
+// A pattern that matches only wanted topics, and those topics. If it may be restyled as a whole
+// branch, `depth` is how many of its levels have to stay.
 data Candidate { pattern: Pattern, topics: List<TopicId>, depth: Size? = none }
 
 // Trying both a + and the words at every level would double the search's work each time. So it may
-// put only so many topics under a +, in all, and then tries just the words, which can make a
-// draft longer.
+// put only so many topics under a +, in all, and then tries just the words. What it misses in a
+// deep tree is left to `Goal.grow`.
 const usual_allowance = 50_000
 const allowance_for_each_topic = 8
 
@@ -40,7 +40,7 @@ pub fn propose(
   first_draft = goal.fewest(familiar)
   is_complete = Set.of(familiar.flat_map(candidate => candidate.topics)).size == wanted.size
   if is_complete and first_draft.size <= 1 { return first_draft }
-  second_draft = goal.fewest(familiar + goal.search(allowance))
+  second_draft = goal.fewest(familiar + goal.search(allowance) + goal.grow())
   if is_complete and first_draft.size <= second_draft.size { first_draft } else { second_draft }
 }
 
@@ -110,13 +110,68 @@ fn Goal.split(self, group: Group, edit allowance: Int) -> List<Group> {
   parts.map(topics => Group { topics, depth: group.depth + 1 })
 }
 
-// Returns the narrowest pattern that matches all of these topics. If that matches too much, so does
-// every other, and this returns none.
+// Grows a pattern from each wanted topic that no earlier one matches. Unlike the search, this takes
+// one try for each level, so it finds the word that tells topics apart however deep that lies.
+fn Goal.grow(self) -> List<Candidate> {
+  var word_counts = Map<(Size, Text), Int>()
+  for id in @wanted {
+    for level, word in @known.names[id] { word_counts.increment((level, word)) }
+  }
+
+  var found = List<Candidate>(), covered = Set<TopicId>(), too_wide = Set<Pattern>()
+  for id in @wanted {
+    if covered.has(id) { continue }
+    name = @known.names[id]
+    var pattern = patterns.exactly(name)
+
+    // The rarest words give way first, so that those that stay are shared by many topics.
+    levels = List.filled_by(name.size, level => Size(level))
+    for level in levels.sorted_by(level => word_counts[(level, name[level])]) {
+      if level == 0 and patterns.is_reserved(name) { continue }
+      var wider = pattern
+      wider.levels[level] = :plus
+      if @allows_memoized(wider, edit too_wide) { pattern = wider }
+    }
+
+    depth = pattern.levels.find_last_where(level => level is :word(_)).map(at => at + 1) else 0
+    for size in depth..=name.size {
+      branch = Pattern { levels: copy pattern.levels[..size], is_branch: true }
+      if @allows_memoized(branch, edit too_wide) {
+        pattern = branch
+        break
+      }
+    }
+
+    topics = @known.matching(pattern)
+    covered.extend(topics)
+    found.push(Candidate { pattern: @narrowest(topics), topics, depth })
+  }
+
+  found
+}
+
+// Many topics lead to the same pattern that's too wide, so those are remembered.
+fn Goal.allows_memoized(self, pattern: Pattern, edit too_wide: Set<Pattern>) -> Bool {
+  if too_wide.has(pattern) { return false }
+  is_allowed = @allows(pattern)
+  if not is_allowed { too_wide.put(pattern) }
+  is_allowed
+}
+
+// Returns none if every pattern that matches all of these topics matches too much.
 fn Goal.fit(self, topics: [TopicId]) -> Pattern? {
-  first = try topics.first()
-  var pattern = patterns.exactly(@known.names[first])
-  for id in topics[1..] { widen(edit pattern, @known.names[id]) }
+  if topics.is_empty() { return none }
+  pattern = @narrowest(topics)
   if topics.size == 1 or @allows(pattern) { pattern } else { none }
+}
+
+// Returns the narrowest pattern that matches all of these topics.
+fn Goal.narrowest(self, topics: [TopicId]) -> Pattern {
+  require topics.size > 0
+
+  var pattern = patterns.exactly(@known.names[topics[0]])
+  for id in topics[1..] { widen(edit pattern, @known.names[id]) }
+  pattern
 }
 
 // Changes a pattern as little as it can to match this name too.
