@@ -30,6 +30,13 @@ test "patterns overlap where that makes the set shorter" {
   expect draft("w/+", before, "a/x a/y a/z b/x c/x b/y c/z") == "+/x a/+"
 }
 
+test "patterns don't overlap where one of them needn't" {
+  // The old pattern stays, and yard/# would deliver yard/loft/temp a second time.
+  before = "home/loft/door home/loft/lamp office/loft/door yard/loft/temp office/hall"
+  after = "yard/door yard/lamp office/loft/door yard/loft/temp office/hall"
+  expect draft("+/loft/#", before, after) == "+/loft/# yard/+"
+}
+
 test "a name with many levels doesn't make the search explode" {
   // Topic n has an x at level n. The last has none, so any pattern for two of them matches it too.
   before = List.filled_by(60, n => "w/{n}") + ["other"]
