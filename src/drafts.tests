@@ -114,7 +114,8 @@ fn can_cover(left: [List<Text>], unwanted: [List<Text>], count: Int) -> Bool {
   rests.any(rest => can_cover(rest, unwanted, count - 1))
 }
 
-// A draft is exact by itself, has no spare pattern, and for a few topics is the shortest.
+// A draft is exact by itself, has no spare pattern and none that overlaps more than it has to, and
+// for a few topics is the shortest.
 fn expect_good_draft(pattern: Pattern, renaming: Renaming) {
   var wanted = List<List<Text>>(), unwanted = List<List<Text>>()
   for id, name in renaming.after.names {
@@ -125,7 +126,14 @@ fn expect_good_draft(pattern: Pattern, renaming: Renaming) {
   expect wanted.all(name => set.any(each_pattern => each_pattern.matches(name)))
   expect not unwanted.any(name => set.any(each_pattern => each_pattern.matches(name)))
   for needed in set {
-    expect wanted.any(name => set.filter(other => other.matches(name)) == [needed])
+    own = wanted.filter(name => set.filter(other => other.matches(name)) == [needed])
+    expect not own.is_empty()
+    for other in patterns_for(own[0]) {
+      if own.all(name => other.matches(name)) {
+        expect wanted.count(name => other.matches(name))
+          >= wanted.count(name => needed.matches(name))
+      }
+    }
   }
 
   expect not can_cover(wanted, unwanted, set.size - 1)
