@@ -6,8 +6,9 @@
 - **Is "the same topics" meant for each subscription, or for a listener's all together?** For each
   subscription, since a listener may give each one its own handler. So when a topic moves from one of
   a listener's subscriptions to another, both are rewritten, though it gains and loses nothing.
-- **May replacement patterns overlap?** Yes, where that makes the set shorter. Some brokers deliver a
-  copy for each pattern that matches, so the screen warns of it.
+- **May replacement patterns overlap?** Yes, where no pattern of the shortest set that was found can
+  be narrowed to avoid it. Some brokers deliver a copy for each pattern that matches, so the screen
+  warns of it, though the saved plan doesn't. The alternative is longer sets that never overlap.
 
 ## What must always hold
 1. With its replacement patterns, a listener gets every known topic that it got before, under the
@@ -32,7 +33,8 @@
   isn't made.
 - A swap leaves a topic in place if it's too short to have both levels.
 - Subscriptions are judged against the names that were loaded, and not against the last move.
-- The fewest patterns win. Between sets of one size, the one that keeps the old wildcards does.
+- The fewest patterns win. Between sets of one size, the one that keeps the old wildcards does, but a
+  wildcard is given up to avoid an overlap.
 - A subscription that matches no known topic is left alone. If a move would bring it some, it's
   replaced by no patterns at all.
 - If the inputs have changed since a plan was saved, its moves are made again on the new ones, and it

@@ -41,14 +41,40 @@ pub fn propose(
   is_complete = Set.of(familiar.flat_map(candidate => candidate.topics)).size == wanted.size
   if is_complete and first_draft.size <= 1 { return first_draft }
   second_draft = goal.fewest(familiar + goal.search(allowance) + goal.grow())
-  if is_complete and first_draft.size <= second_draft.size { first_draft } else { second_draft }
+  is_first_best = is_complete and first_draft.size <= second_draft.size
+  goal.with_less_overlap(if is_first_best { first_draft } else { second_draft }, pattern)
+    .sorted_by(new_pattern => new_pattern.spell())
 }
 
 fn Goal.fewest(self, candidates: [Candidate]) -> List<Pattern> {
   chosen = cover.choose(candidates.map(candidate => candidate.topics[..]))
-  chosen
-    .map(position => @in_preferred_style(candidates[position]))
-    .sorted_by(pattern => pattern.spell())
+  chosen.map(position => @in_preferred_style(candidates[position]))
+}
+
+// Some brokers deliver a copy for each pattern that matches, so this narrows each pattern to the
+// topics that only it has. The old pattern and the broad ones are the last to give way.
+fn Goal.with_less_overlap(self, draft: [Pattern], old_pattern: Pattern) -> List<Pattern> {
+  var members = draft.map(pattern => Candidate { pattern, topics: @known.matching(pattern) })
+  members.sort_by(member => (member.pattern == old_pattern, member.topics.size))
+  var copies = Map<TopicId, Int>()
+  for member in members {
+    for id in member.topics { copies.increment(id) }
+  }
+
+  var narrowed = List<Pattern>()
+  for member in members {
+    own = member.topics.filter(id => copies[id] == 1)
+    var given_up = copy member.topics
+    if not own.is_empty() {
+      narrow = @narrowest(own)
+      given_up.retain(id => not narrow.matches(@known.names[id]))
+      narrowed.push(if given_up.is_empty() { member.pattern } else { narrow })
+    }
+
+    for id in given_up { copies[id] -= 1 }
+  }
+
+  narrowed
 }
 
 // Guesses how a pattern's author would have written it for a topic's new name: each word that a
