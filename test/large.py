@@ -17,6 +17,9 @@ import time
 METRICS = "temp humidity power state door light motion battery signal error".split()
 HOME, DOWN, CLEAR = "\x1b[H", "\x1b[B", "\x15"
 
+# A step takes a second or two. One that goes through every topic for every listener takes 40 or more.
+MOST_SECONDS = 20
+
 sites = [f"site{n:02}" for n in range(100)]
 devices = [f"dev{n:02}" for n in range(100)]
 topics = [f"plant/{s}/{d}/{m}" for s in sites for d in devices for m in METRICS]
@@ -26,6 +29,7 @@ subscriptions = (
     + [(f"panel-{s}", f"plant/{s}/#") for s in sites]
     + [(f"vendor-{d}", f"plant/+/{d}/+") for d in devices]
     + [(f"agent-{s}-{d}", f"plant/{s}/{d}/+") for s in sites for d in devices]
+    + [(f"logger-{n}", "plant/#") for n in range(10_000)]
 )
 
 
@@ -67,7 +71,7 @@ def press(keys, expected):
     start, output = time.monotonic(), b""
     os.write(keyboard, (keys + "\x0c").encode())
     while squeezed(expected.encode()) not in squeezed(output):
-        assert select.select([keyboard], [], [], 60)[0], f"never showed {expected}"
+        assert select.select([keyboard], [], [], MOST_SECONDS)[0], f"too slow to show {expected}"
         output += os.read(keyboard, 65536)
     print(f"{time.monotonic() - start:5.2f} s  {expected}")
 
@@ -103,11 +107,13 @@ with open("plan.json") as file:
 assert [(row["old"], row["new"]) for row in plan["names"]] == [(t, new_name(t)) for t in sorted(topics)]
 
 before, after = tree_of(topics), tree_of(map(new_name, topics))
-replacements = {(row["listener"], row["old"]): row["new"] for row in plan["replacements"]}
-for listener, pattern in subscriptions:
+replacements = {(row["listener"], row["old"]): tuple(row["new"]) for row in plan["replacements"]}
+
+# Listeners that have the same pattern and the same replacements are checked once.
+for pattern, replacement in {(pattern, replacements.get((listener, pattern))) for listener, pattern in subscriptions}:
     wanted = set(matching(before, pattern.split("/")))
     still_works = set(matching(after, pattern.split("/"))) == wanted
-    assert still_works == ((listener, pattern) not in replacements), pattern
-    new_patterns = replacements.get((listener, pattern), [pattern])
+    assert still_works == (replacement is None), pattern
+    new_patterns = [pattern] if still_works else replacement
     assert {topic for new in new_patterns for topic in matching(after, new.split("/"))} == wanted, pattern
     assert len(new_patterns) <= 3, (pattern, new_patterns)
