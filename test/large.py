@@ -30,6 +30,13 @@ subscriptions = (
     + [(f"vendor-{d}", f"plant/+/{d}/+") for d in devices]
     + [(f"agent-{s}-{d}", f"plant/{s}/{d}/+") for s in sites for d in devices]
     + [(f"logger-{n}", "plant/#") for n in range(10_000)]
+    # No two agents have the same patterns, but they share broad ones, which may break or still work.
+    + [
+        (f"agent-{s}-{d}", pattern)
+        for s in sites
+        for n, d in enumerate(devices)
+        for pattern in [["#"], ["plant/#"], ["+/+/+/+", f"plant/{s}/#"], ["plant/#", "plant/+/+/state"]][n % 4]
+    ]
 )
 
 
