@@ -1,6 +1,7 @@
 // The moves that have been made, and all that follows from them. Subscriptions are always judged
 // against the names that were loaded, so a later move can mend what an earlier one broke.
-import ./listeners { Listener, gain_count }
+import ./counting { Counter, gain_count }
+import ./listeners { Listener }
 import ./moves { Move, Refusal, are_allowed, is_allowed, names_after, replayed }
 import ./names { Name }
 import ./patterns { Pattern }
@@ -37,8 +38,8 @@ pub spec fn is_outcome(
   before: [Name],
   after: [Name],
 ) -> Bool {
-  outcome.gained_count == gain_count(listener, before, after)
-    and outcome.lost_count == gain_count(listener, after, before)
+  outcome.gained_count == gain_count(listener.patterns, before, after)
+    and outcome.lost_count == gain_count(listener.patterns, after, before)
     and outcome.repairs.size == listener.patterns.size
     and every at, pattern in listener.patterns {
       is_right(outcome.repairs[at], pattern, before, after)
@@ -81,8 +82,9 @@ fn assess(original: Frozen<Inventory>, take moves: List<Move>, take current: Top
   claim result.moves == moves and identical(result.original, original)
 
   drafted = repair_each_once(original.listeners, original.topics, current)
-  outcomes =
-    original.listeners.map(listener => outcome_for(listener, drafted, original.topics, current))
+  var counter = Counter.new(original.listeners, original.topics, current)
+  var outcomes = List<Outcome>()
+  for listener in original.listeners { outcomes.push(outcome_for(listener, drafted, edit counter)) }
   Plan { original, moves, topics: current, outcomes }
 }
 
@@ -106,20 +108,18 @@ fn repair_each_once(listeners: [Listener], before: Topics, after: Topics) -> Map
 fn outcome_for(
   listener: Listener,
   drafted: Map<Pattern, Repair>,
-  before: Topics,
-  after: Topics,
+  edit counter: Counter,
 ) -> Outcome {
-  require before.names.size == after.names.size
-  proved require are_right(drafted, before.names, after.names)
-  claim is_outcome(result, listener, before.names, after.names)
+  proved require are_right(drafted, counter.before.names, counter.after.names)
+  claim is_outcome(result, listener, counter.before.names, counter.after.names)
 
   fixes = listener.patterns.map(pattern => copy drafted[pattern])
   if fixes.all(fix => fix is :keep) {
     return Outcome { repairs: fixes, gained_count: 0, lost_count: 0 }
   }
 
-  impact = listener.impact(before, after)
-  Outcome { repairs: fixes, gained_count: impact.gained.size, lost_count: impact.lost.size }
+  counts = counter.count(listener)
+  Outcome { repairs: fixes, gained_count: counts.gained, lost_count: counts.lost }
 }
 
 pub fn Outcome.rewrite_count(self) -> Size { @repairs.count(fix => fix is :replace(_)) }

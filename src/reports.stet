@@ -37,8 +37,9 @@ pub spec fn name_the_stakes(lines: [Line], plan: Plan, position: Size) -> Bool {
   (before, after) = (plan.original.topics.names, plan.topics.names)
   listener = plan.original.listeners.get(position) else return false
   every id: TopicId {
-    lines.has(:gained(id)) == (id < before.size and gains(listener, before[id], after[id]))
-      and lines.has(:lost(id)) == (id < before.size and gains(listener, after[id], before[id]))
+    lines.has(:gained(id)) == (id < before.size and gains(listener.patterns, before[id], after[id]))
+      and lines.has(:lost(id))
+        == (id < before.size and gains(listener.patterns, after[id], before[id]))
   }
 }
 
