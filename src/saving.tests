@@ -2,6 +2,7 @@ import file_details
 import io
 import sim
 import system { FakeDisk, FakeLog }
+import tasks
 import ./sample_home { home_plan, move }
 
 fn old_plan() -> List<u8> { plan_file.encode(home_plan()).into_bytes() }
@@ -57,4 +58,25 @@ test "a save leaves an input alone, even if the plan's path has become a link to
   save(edit app, sample_home.files())
   expect io.read_text(input) == "a/b" and app.is_unsaved()
   expect app.notice == :problem("Not saved: the plan's file is now one of the inputs")
+}
+
+test "a save gives up if another editor is stuck in its own, and can be tried again" {
+  var app = App.resume(home_plan(), old_plan())
+  app.make_move(move("home", "house"))
+  tasks.all(
+    () => {
+      _ = tasks.sleep(1s)
+      start = Clock.monotonic()
+      save(edit app, sample_home.files())
+      expect Clock.monotonic() - start < 10s
+    },
+    () => io.update("plan", _ => {
+      _ = tasks.sleep(1h)
+      old_plan()
+    }),
+  )
+
+  expect app.is_unsaved() and app.notice is :problem(_) and Fs.files["plan"] == old_plan()
+  save(edit app, sample_home.files())
+  expect not app.is_unsaved() and Fs.files["plan"] == plan_file.encode(app.plan).bytes
 }
