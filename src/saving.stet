@@ -23,6 +23,9 @@ pub fn save(edit app: App, files: Files) {
     target == files.plan and last Files.would_replace_input(files) returned false
   }
 
+  // No key works during a save, so it never waits long for another editor's.
+  claim before io.update(_, _, wait, _) { wait < 10s }
+
   claim before App.mark_saved(marked, written) {
     last io.update returned _ and written == plan_file.encode(marked.plan).bytes
   }
