@@ -40,6 +40,7 @@
 - If the inputs have changed since a plan was saved, its moves are made again on the new ones, and it
   counts as unsaved. If they'd now be refused, the program says why and doesn't start.
 - A plan's path that leads to an input is refused, at the start and again at each save.
+- A save fails if another editor's save of the same plan holds it up for five seconds.
 - After a save fails, the plan counts as unsaved until one succeeds, even if its moves are undone.
 - With unsaved moves, `q` and Ctrl-C ask first. A second Ctrl-C or a signal ends the program without
   saving.

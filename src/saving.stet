@@ -5,6 +5,9 @@ import ./plan_file
 
 pub data Files { topics: Path, subscriptions: Path, plan: Path }
 
+// How long a save waits for its turn. Even a large plan takes well under a second to write.
+const longest_wait = 5s
+
 type ChangedOnDisk { contents: List<u8> }
 
 // Returns true if the plan's path leads to one of the inputs, as it may through a link.
@@ -40,7 +43,7 @@ pub fn save(edit app: App, files: Files) {
     return app.mark_save_failed("the plan's file is now one of the inputs")
   }
 
-  io.update(files.plan, had => {
+  io.update(files.plan, wait: longest_wait, had => {
     claim if succeeds { result == contents }
 
     // A save that seemed to fail may have left these same contents.
