@@ -22,6 +22,7 @@ pub fn Files.would_replace_input(self) -> Bool {
 
 pub fn save(edit app: App, files: Files) {
   claim identical(app.plan, (old app).plan)
+  claim never uses files except [files.read, io.update]
   claim before io.update(target, _, _, _) {
     target == files.plan and last Files.would_replace_input(files) returned false
   }
