@@ -9,6 +9,22 @@
 - **May replacement patterns overlap?** Yes, where no pattern of the shortest set that was found can
   be narrowed to avoid it. Some brokers deliver a copy for each pattern that matches, so the screen
   warns of it, though the saved plan doesn't. The alternative is longer sets that never overlap.
+- **Can a listener's name have a space?** No: the name ends at the first one, since a pattern may
+  have spaces. So `Home Assistant home/#` is read as `Home` with a pattern that matches no topic,
+  and is listed as unchanged after any move. So is a pattern with a broker's own prefix, such as
+  `$queue/`. Only the details say "no known topic". The alternatives are to part the columns by a
+  tab, or to flag such listeners in the list.
+- **Can a topic begin or end with a space?** MQTT allows it, but the inputs are trimmed. So
+  `home/temp ` is taken for `home/temp`, and the plan never names the real one. A swap can also turn
+  `a /x` into `x/a `, which is saved exactly but can't be listed in a later input. The alternative is
+  to keep those spaces, or to refuse them.
+- **What if a plan has already been applied to the broker?** With fresh inputs, its moves are made
+  again, so a swap is swapped back. The screen says that the plan was redrafted, and `w` replaces it,
+  along with any edits made by hand. The alternative is to refuse a plan whose inputs have changed.
+- **Should the broker's own topics, such as `$SYS/uptime`, be movable?** They are, and a move or a
+  swap of all topics takes them along, though no broker would rename them.
+- **Should unsaved moves survive a closed terminal or a signal?** They don't. That would need a
+  second file, which the program doesn't write.
 
 ## What must always hold
 1. With its replacement patterns, a listener gets every known topic that it got before, under the
@@ -22,7 +38,7 @@
 
 ## Other rules
 - `a/#` matches `a` itself. A pattern that begins with a wildcard doesn't match a topic that begins
-  with `$`. Such topics can be moved like any others, and a move of all topics takes them along.
+  with `$`.
 - A level may be empty, as in `/a`, and case matters. Spaces around a line or a typed path are
   dropped, and a repeated line counts once.
 - A name is unusable if it's empty or its first level is `$share`. A shared subscription has to be

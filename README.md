@@ -21,8 +21,8 @@ Go down to `home`, press `s` and Enter, and then Tab and Down to see that `heati
 
 ## Files
 The first file has a topic on each line. The second has a listener's name, a space and one pattern
-on each line. Patterns are MQTT's: `+` is one level, and a final `#` is a whole branch. Blank lines
-and those that begin with `#` are skipped.
+on each line, so that name has to be one word. Patterns are MQTT's: `+` is one level, and a final `#`
+is a whole branch. Blank lines and those that begin with `#` are skipped.
 
 The plan is JSON. `names` has the old and new name of each renamed topic. `replacements` has each
 subscription that must change, as `{"listener": "heating", "old": "home/+/temp", "new":
@@ -57,7 +57,7 @@ These hold for any topics and subscriptions once they've been read, and for any 
 - `names` has one row for each topic whose path has changed, and no others.
 - `replacements` has a row for each subscription that must change, and for no other. As written, a
   row's new patterns match the same topics as its old one, by MQTT's rule. That no row is repeated,
-  and that the new patterns are ones that the program would read back, is only tested.
+  and that the new patterns are well formed, is only tested.
 - If the program accepts that text to carry on from, it gets the plan's own moves. That it does
   accept it is only tested.
 
@@ -77,8 +77,9 @@ terminal library's keys and the system's file calls.
 - Indexes and arithmetic that the compiler hasn't proved safe.
 
 ## What's only tested
-- That drafts are short. For up to a dozen topics they're compared with the shortest possible. On
-  large trees the search has a budget, and a draft may be longer than it needs to be.
+- That drafts are short, and that none of their patterns could be narrowed to overlap less. For up
+  to a dozen topics they're compared with the shortest possible, and so are deep trees in which one
+  level tells the topics apart. On other large trees a draft may be longer than it needs to be.
 - Reading the input files into topics and listeners, and handing those and the saved moves to the
   plan. Small brokers and moves are drawn at random, and the file that comes of their text is
   compared with a plain model (src/model.tests).
@@ -89,5 +90,6 @@ terminal library's keys and the system's file calls.
   overwrite someone else's without asking. Random keys move, undo, save and quit, while the disk
   fails and someone else saves (src/quitting.tests).
 - That a save is whole or absent after a crash.
-- Size. test/large.py reshapes 100,000 topics with 10,000 subscriptions, and checks the saved plan
-  with a matcher of its own. A move takes one or two seconds there, and the screen waits for it.
+- Size. test/large.py reshapes 100,000 topics with 35,000 subscriptions, and checks the saved plan
+  with a matcher of its own. A move takes one or two seconds there, and the screen waits for it. It
+  can take ten if every level has only a few different words.
