@@ -6,6 +6,7 @@ import ./plans { Plan }
 import ./reports
 import ./sample_home { home_plan, move, plan_of }
 
+const first_row = "\x1b[H"
 const down = "\x1b[B"
 const right = "\x1b[C"
 const left = "\x1b[D"
@@ -44,6 +45,16 @@ fn Editor.names(self) -> Text {
 }
 
 fn Editor.selected(self) -> Text { names.spell(@app.outline.branch(@app.outline.selected())) }
+
+// Returns the replacements that would be saved, each as "listener: new patterns".
+fn Editor.replacements(self) -> List<Text> {
+  var rows = List<Text>()
+  for row in json.parse(plan_file.encode(@app.plan)).at("replacements").items() {
+    rows.push("{row.at("listener").text()}: {row.at("new").decode<List<Text>>().join(" ")}")
+  }
+
+  rows
+}
 
 test "a small tree starts open, with its branches in order and counted" {
   editor = Editor(plan_of("b/y\na\nb/x\n/z\na/k", ""))
@@ -185,6 +196,42 @@ test "a swap needs two levels below the branch" {
   expect editor.shows("needs two levels") and editor.app.mode is :browsing
 }
 
+test "a move of all topics leaves the broker's own, which can still be moved by themselves" {
+  var editor =
+    Editor(plan_of("$SYS/uptime\nhome/hall/temp", "monitor $SYS/#\nlog #\nheat home/+/temp"))
+  editor.press("msite1\r")
+  expect editor.names() == "$SYS/uptime site1/home/hall/temp"
+  expect json.parse(plan_file.encode(editor.app.plan)).at("names").items().count() == 1
+  expect editor.has_row("monitor unchanged") and editor.has_row("log unchanged")
+  expect editor.replacements() == ["heat: site1/home/+/temp"]
+
+  editor.press(first_row + down + "m" + clear + "stats\r")
+  expect editor.names() == "stats/uptime site1/home/hall/temp"
+  expect editor.replacements().has("monitor: stats/#")
+}
+
+test "a swap of all topics leaves the broker's own" {
+  var editor = Editor(plan_of("$SYS/broker/uptime\nhome/hall/temp", ""))
+  editor.press("s\r")
+  expect editor.names() == "$SYS/broker/uptime hall/home/temp"
+}
+
+test "the broker's own topics still count for collisions" {
+  var editor = Editor(plan_of("$SYS/uptime\nuptime", ""))
+  editor.press("m$SYS\r")
+  expect editor.shows("Refused: $SYS/uptime and uptime would both be $SYS/uptime")
+  expect editor.app.plan.moves.is_empty()
+}
+
+test "the dialogs for all topics don't count the broker's own, or take one for their example" {
+  var editor = Editor(plan_of("$SYS/broker/load/uptime\nhome/hall/temp", ""))
+  editor.press("msite1")
+  expect editor.shows("Move all topics (1 topic) to") and editor.shows("→ site1/home/hall/temp")
+  editor.press(escape + "s")
+  expect editor.has_row("[x] level 1 home │") and not editor.shows("level 4")
+  expect editor.shows("→ hall/home/temp")
+}
+
 test "the plan is unsaved whenever its moves aren't those that were saved" {
   var editor = Editor()
   for (keys, is_unsaved) in [("", false), ("s\r", true), ("u", false), ("rw", false), ("u", true)] {
@@ -216,7 +263,7 @@ test "t shows the table of old and new names" {
 table Stroke         | keys: Str {
   next_row           | down
   last_row           | "\x1b[F"
-  first_row          | "\x1b[H"
+  first_row          | first_row
   fold               | left
   unfold             | right
   next_panel         | "\t"
