@@ -23,6 +23,8 @@ fn matches_levels(pattern: [Str], name: [Str]) -> Bool {
 fn closed(words: [Text]) -> Text { words.map(word => "{word}/").join("") }
 
 fn renamed(path: Str, move: Move) -> Text {
+  is_of_all_topics = move is :move_branch([], _) | :swap_levels([], _, _)
+  if is_of_all_topics and path.starts_with("$") { return copy path }
   match move {
     :move_branch(from, to) => {
       whole = "{path}/"

@@ -84,6 +84,13 @@ pub fn Move.apply(self, before: Topics) -> Topics fails Refusal {
 
   claim succeeds == is_allowed(self, before.names)
 
+  // No broker would rename its own topics, so those aren't among "all topics".
+  claim if succeeds and @branch().is_empty() {
+    every id, name in before.names {
+      if name[0].starts_with("$") { result.names[id] == name }
+    }
+  }
+
   renamed = before.names.map(name => @rename(name))
   for id, name in renamed {
     if names.shape_problem(name) is some(problem) {
