@@ -21,8 +21,6 @@
 - **What if a plan has already been applied to the broker?** With fresh inputs, its moves are made
   again, so a swap is swapped back. The screen says that the plan was redrafted, and `w` replaces it,
   along with any edits made by hand. The alternative is to refuse a plan whose inputs have changed.
-- **Should the broker's own topics, such as `$SYS/uptime`, be movable?** They are, and a move or a
-  swap of all topics takes them along, though no broker would rename them.
 - **Should unsaved moves survive a closed terminal or a signal?** They don't. That would need a
   second file, which the program doesn't write.
 
@@ -35,6 +33,7 @@
 5. The screen names every listener that would gain or lose messages, and the right topics.
 6. What I save is what I saw, whole. Saving never harms my input files, and quitting never drops my
    moves without asking.
+7. A move or a swap of all topics never renames a topic that begins with `$`.
 
 ## Other rules
 - `a/#` matches `a` itself. A pattern that begins with a wildcard doesn't match a topic that begins
@@ -47,6 +46,8 @@
   start, with exit code 1.
 - A branch may merge with another, as long as no two topics collide. A move that renames nothing
   isn't made.
+- It's a topic's name at the time of a move that decides whether it begins with `$`. One that stays
+  for that reason still counts for collisions, but isn't counted or shown in the move's dialog.
 - A swap leaves a topic in place if it's too short to have both levels.
 - Subscriptions are judged against the names that were loaded, and not against the last move.
 - The fewest patterns win. Between sets of one size, the one that keeps the old wildcards does, but a

@@ -19,6 +19,9 @@ Go down to `home`, press `s` and Enter, and then Tab and Down to see that `heati
 | t | Show the table of old and new names |
 | w, q | Save, and quit |
 
+A move or a swap of "all topics" leaves in place those that begin with `$`, such as `$SYS/uptime`,
+since they're the broker's own. To move such a branch, select it.
+
 ## Files
 The first file has a topic on each line. The second has a listener's name, a space and one pattern
 on each line, so that name has to be one word. Patterns are MQTT's: `+` is one level, and a final `#`
@@ -47,6 +50,7 @@ These hold for any topics and subscriptions once they've been read, and for any 
 - A move is made unless it would break that rule or rename nothing. If it isn't made, only the
   notice changes. Turning keys into a move is only tested.
 - A move loses no topic, gives each the name that it should, and renames nothing outside its branch.
+  A move or a swap of all topics renames none that begins with `$`.
 - A plan's names are always those that its moves lead to from the names that were loaded. Replaying
   a list of moves is refused exactly when one of them would, in its turn, give two topics one path
   or a topic an unusable one.

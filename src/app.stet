@@ -121,10 +121,12 @@ pub fn App.open(edit self, take mode: Mode) {
 pub fn App.start_move(edit self) {
   node = @outline.selected()
   from = copy @outline.branch(node)
+  known = @plan.topics.names
+  taken = List.filled_by(known.size, id => id).filter(id => moves.takes(from, known[id]))
   @open(:moving(MoveForm {
     typed: names.spell(from),
-    example: @plan.topics.names[node.first],
-    topic_count: node.topic_count,
+    example: known[taken.min_by(id => known[id][..]) else node.first],
+    topic_count: taken.size,
     from,
   }))
 }

@@ -2,7 +2,7 @@
 import ./moves { Move }
 import ./names { Name, Word }
 
-// `example` is one of the topics in the branch.
+// `topic_count` is how many topics would move, and `example` is one of them if there are any.
 pub data MoveForm { from: Name, example: Name, topic_count: Size, typed: Text }
 
 // As with mv, a path that ends in a slash is the branch to move into. With no path at all, what's
@@ -43,7 +43,7 @@ pub data SwapForm {
 pub fn SwapForm.of(branch: [Word], known: [Name]) -> SwapForm? {
   var form = SwapForm { branch: copy branch, example: [], topic_count: 0, levels: [] }
   for name in known {
-    if not name.starts_with(branch) { continue }
+    if not moves.takes(branch, name) { continue }
     form.topic_count += 1
     if name.size > form.example.size { form.example = name }
     form.levels.grow_to(name.size - branch.size, LevelSummary {})

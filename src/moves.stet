@@ -1,9 +1,10 @@
 // The two ways to reshape the tree, and what they do to the topics' names.
 import ./names { BadSpelling, Name, Word }
+import ./patterns
 import ./topics { Topics, are_distinct }
 
-// A branch is the words that its topics begin with, so the empty one is the whole tree. Levels
-// count from 0, at the top of the tree.
+// A branch is the words that its topics begin with, and the empty one is "all topics". Levels count
+// from 0, at the top of the tree.
 pub type Move =
   | move_branch(from: Name, to: Name)
   | swap_levels(branch: Name, first: Size, second: Size)
@@ -13,13 +14,20 @@ pub type Refusal =
   | same_path(first: Name, second: Name, path: Name)
   | bad_name(name: Name, problem: BadSpelling)
 
+// Whether a move or a swap of this branch applies to a topic. No broker would rename its own, such
+// as $SYS/uptime, so those are left out unless the branch itself begins with $.
+pub spec fn is_taken(branch: [Word], name: [Word]) -> Bool {
+  branch.is_prefix_of(name)
+    and not (branch.size == 0 and name.size > 0 and name[0].size > 0 and name[0][0] == '$')
+}
+
 // The name that a topic has after a move. A topic that's too short to have both of the levels that
 // are swapped stays where it is.
 pub spec fn name_after(move: Move, name: [Word]) -> [Word] {
   match move {
-    :move_branch(from, to) => if from.is_prefix_of(name) { to + name[from.size..] } else { name }
+    :move_branch(from, to) => if is_taken(from, name) { to + name[from.size..] } else { name }
     :swap_levels(branch, first, second) => {
-      if branch.is_prefix_of(name) and first < name.size and second < name.size {
+      if is_taken(branch, name) and first < name.size and second < name.size {
         name.with_item_at(first, name[second]).with_item_at(second, name[first])
       } else {
         name
@@ -51,13 +59,19 @@ pub spec fn are_allowed(moves: [Move], before: [[Word]]) -> Bool {
   every at, move in moves { is_allowed(move, replayed(moves[..at], before)) }
 }
 
+pub fn takes(branch: [Word], name: [Word]) -> Bool {
+  claim result == is_taken(branch, name)
+
+  if branch.is_empty() { not patterns.is_reserved(name) } else { name.starts_with(branch) }
+}
+
 pub fn Move.rename(self, name: [Word]) -> Name {
   claim result == name_after(self, name)
 
   // Nothing outside the branch is renamed.
   claim @branch().is_prefix_of(name) or result == name
 
-  if not name.starts_with(@branch()) { return copy name }
+  if not takes(@branch(), name) { return copy name }
   match self {
     :move_branch(from, to) => to + name[from.size..]
     :swap_levels(_, first, second) => {
@@ -84,7 +98,7 @@ pub fn Move.apply(self, before: Topics) -> Topics fails Refusal {
 
   claim succeeds == is_allowed(self, before.names)
 
-  // No broker would rename its own topics, so those aren't among "all topics".
+  // A move or a swap of all topics never renames one of the broker's own.
   claim if succeeds and @branch().is_empty() {
     every id, name in before.names {
       if name[0].starts_with("$") { result.names[id] == name }

@@ -42,8 +42,25 @@ test "nothing can be named $share, whose branch would be drafted as a shared sub
   expect after(move("a", ""), "a/$share") fails :bad_name(["a", "$share"], :shared)
 }
 
-test "swapping the same levels twice changes nothing" (small: List<SmallName>) {
+test "a swap of all topics may put a topic under $, and from then on leaves it there" {
+  swap = Move.swap_levels([], 0, 1)
+  expect after(swap, "a/$b c/d") == "$b/a d/c" and after(swap, "$b/a d/c") == "$b/a c/d"
+  expect after(swap, "a/$b $b/a") fails :same_path(_, _, ["$b", "a"])
+  expect after(:swap_levels(["$b"], 1, 2), "$b/x/y") == "$b/y/x"
+}
+
+test "swapping the same levels twice changes nothing, but for what the first swap put under $" (
+  small: List<SmallName>,
+) {
   before = small_topics(small)
   swap = Move.swap_levels([], each(0, 1), each(2, 3))
-  expect swap.apply(swap.apply(before)).names == before.names
+  once = swap.apply(before) catch refusal {
+    // Only a topic that stays under $ can be in the way.
+    expect refusal is :same_path(_, _, ["$s", ..])
+    return
+  }
+
+  for id, name in swap.apply(once).names {
+    expect name == if once.names[id][0] == "$s" { once.names[id] } else { before.names[id] }
+  }
 }
