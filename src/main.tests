@@ -110,6 +110,74 @@ test "a saved plan is redrafted for topics that are new, unless they'd collide" 
   })
 }
 
+// Swaps the two levels below the first branch, saves and quits. Returns the plan's text.
+fn swap_and_save(known: Str, subscribed: Str) -> Text {
+  write_file("topics", known)
+  write_file("subscriptions", subscribed)
+  process = start()
+  press(process, "\x1b[Bs\rw", "Saved.")
+  process.type_text("q")
+  expect process.wait_for_exit(10s) == 0
+  read_file("plan") else panic("it wasn't saved")
+}
+
+fn applied_refusal(name: Str) -> CommandResult {
+  refusal(
+    "the plan seems to have been applied, since topics lists its new name {name}. "
+      + "plan is left alone, so give another path for a new plan"
+  )
+}
+
+test "it won't start on a plan that has been applied, even in part" with scenarios {
+  with_files(() => {
+    saved = swap_and_save("home/hall/temp\nhome/shed/temp", "heat home/+/temp")
+    write_file("subscriptions", "heat home/temp/+")
+    write_file("topics", "home/temp/hall\nhome/temp/shed")
+    expect run_command(arguments) == applied_refusal("home/temp/hall")
+    write_file("topics", "home/hall/temp\nhome/temp/shed")
+    expect run_command(arguments) == applied_refusal("home/temp/shed")
+    expect read_file("plan") == saved
+  })
+}
+
+test "a plan that was applied is recognized even if its moves would now collide" with scenarios {
+  with_files(() => {
+    write_file("plan", plan_text("home"))
+    write_file("topics", "home/hall/lamp\nhomes/hall/lamp")
+    expect run_command(arguments) == applied_refusal("homes/hall/lamp")
+  })
+}
+
+test "a plan that was applied is recognized by a name that the inputs trim" with scenarios {
+  with_files(() => {
+    write_file(
+      "plan",
+      """
+        \{"names": [\{"old": "a /x", "new": "x/a "}], "replacements": [],
+         "moves": [\{"type": "swap", "branch": [], "first": 1, "second": 2}]}
+        """,
+    )
+    write_file("topics", "x/a ")
+    expect run_command(arguments) == applied_refusal("x/a")
+  })
+}
+
+test "a swap that hasn't been applied is redrafted for a new topic" with scenarios {
+  with_files(() => {
+    _ = swap_and_save("home/hall/temp\nhome/shed/temp", "heat home/+/temp")
+    write_file("topics", "home/hall/temp\nhome/shed/temp\nhome/loft/temp")
+    shown = screen(start())
+    expect shown.contains("redrafted") and shown.contains("(3 renamed)")
+  })
+}
+
+test "a plan that only exchanges names carries on" with scenarios {
+  with_files(() => {
+    _ = swap_and_save("d/1/2\nd/2/1", "")
+    expect screen(start()).contains("Carrying on")
+  })
+}
+
 test "it won't start if saving would replace a file that isn't a plan" with scenarios {
   with_files(() => {
     expect run_command("topics subscriptions ./topics")
