@@ -5,7 +5,8 @@ import server/scenarios {
   write_file,
 }
 
-import ./sample_home { home_plan, move }
+import ./model { SmallBroker }
+import ./sample_home { home_plan, move, plan_of }
 
 const arguments = "topics subscriptions plan"
 
@@ -159,6 +160,31 @@ test "a plan that was applied is recognized by a name that the inputs trim" with
     )
     write_file("topics", "x/a ")
     expect run_command(arguments) == applied_refusal("x/a")
+  })
+}
+
+test "whichever topics have their new names, it refuses just the plans that this gives away" (
+  small: SmallBroker,
+  is_applied: [Bool; 9],
+) with scenarios {
+  broker = small.broker()
+  saved = plan_file.encode(plan_of(broker.topics_text, broker.subscriptions_text, broker.moves))
+  listed = List.filled_by(broker.topics.size, at => {
+    if is_applied[at] { broker.topics[at].new_path } else { broker.topics[at].old_path }
+  })
+
+  telltales = listed.filter(path => not broker.topics.any(topic => topic.old_path == path))
+  with_files(() => {
+    write_file("plan", saved)
+    write_file("topics", listed.join("\n"))
+    outcome = run_command(arguments)
+    if telltales.is_empty() {
+      expect not outcome.stderr.contains("applied")
+    } else {
+      expect telltales.any(path => outcome == applied_refusal(path))
+    }
+
+    expect read_file("plan") == saved
   })
 }
 
