@@ -18,9 +18,6 @@
   `home/temp ` is taken for `home/temp`, and the plan never names the real one. A swap can also turn
   `a /x` into `x/a `, which is saved exactly but can't be listed in a later input. The alternative is
   to keep those spaces, or to refuse them.
-- **What if a plan has already been applied to the broker?** With fresh inputs, its moves are made
-  again, so a swap is swapped back. The screen says that the plan was redrafted, and `w` replaces it,
-  along with any edits made by hand. The alternative is to refuse a plan whose inputs have changed.
 - **Should unsaved moves survive a closed terminal or a signal?** They don't. That would need a
   second file, which the program doesn't write.
 
@@ -54,8 +51,9 @@
   wildcard is given up to avoid an overlap.
 - A subscription that matches no known topic is left alone. If a move would bring it some, it's
   replaced by no patterns at all.
-- If the inputs have changed since a plan was saved, its moves are made again on the new ones, and it
-  counts as unsaved. If they'd now be refused, the program says why and doesn't start.
+- If the inputs have changed since a plan was saved, and it doesn't seem to have been applied, its
+  moves are made again on the new ones, and it counts as unsaved. If they'd now be refused, the
+  program says why and doesn't start.
 - A plan's path that leads to an input is refused, at the start and again at each save.
 - A save fails if another editor's save of the same plan holds it up for five seconds.
 - After a save fails, the plan counts as unsaved until one succeeds, even if its moves are undone.

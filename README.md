@@ -35,6 +35,11 @@ pattern can be both. `moves` is for carrying on.
 Replacements are exact for the topics that you listed. For a topic that's added later they can match
 more or less than the old pattern would have, so read them before you apply them.
 
+Once you've applied a plan, give another path for the next one. If the topics file lists a name that
+the saved plan has as new and not as old, the program takes the plan for applied. It names that
+topic, leaves the file alone and exits with code 1. A plan that only exchanges names, such as `d/1/2`
+with `d/2/1`, can't be recognized this way, and carries on as if it hadn't been applied.
+
 ## What's proved
 These hold for any topics and subscriptions once they've been read, and for any moves.
 
@@ -64,6 +69,8 @@ These hold for any topics and subscriptions once they've been read, and for any 
   and that the new patterns are well formed, is only tested.
 - If the program accepts that text to carry on from, it gets the plan's own moves. That it does
   accept it is only tested.
+- A plan's file that has the right shape gives no moves exactly when one of the topics has a name
+  that's new in it and not old. That the program then stops, and what it says, is only tested.
 
 **Saving and quitting**
 - Only a save writes a file, and only to the plan's path. It first checks that this doesn't lead to

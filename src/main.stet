@@ -1,6 +1,7 @@
 // Loads the files, and runs the editor on the terminal.
 import cli
 import io
+import json
 import screen_io { ScreenIo }
 import system
 import terminal
@@ -88,8 +89,15 @@ fn load(options: Options) -> App {
   contents = read_saved_plan(options)
     else return App.new(Plan.new(original, []) catch _ { panic("there's no move to refuse") })
 
-  moves = plan_file.decode_moves(contents) catch e {
-    fail CannotStart { message: "{options.plan.text()} isn't a plan, so it's left alone: {e}" }
+  moves = plan_file.decode_moves(contents, original.topics.names) catch e {
+    fail CannotStart {
+      message: match e {
+        json.Error(problem) => "{options.plan.text()} isn't a plan, so it's left alone: {problem}"
+        plan_file.AlreadyApplied(topic) =>
+          "the plan seems to have been applied, since {options.topics.text()} lists its new name "
+            + "{topic.path}. {options.plan.text()} is left alone, so give another path for a new plan"
+      },
+    }
   }
 
   plan = Plan.new(original, moves) catch refusal {

@@ -2,7 +2,7 @@
 // that a crash can't leave one newer than the other.
 import json { Json }
 import ./moves { Move }
-import ./names
+import ./names { Name }
 import ./patterns { broker_delivers, spelling }
 import ./plans { Plan }
 import ./repairs
@@ -110,7 +110,9 @@ pub fn encode(plan: Plan) -> Text {
     and lists_replacements(file.replacements, plan)
 
   // std doesn't claim that its strict reader accepts what `pretty` writes, so that's only tested.
-  claim if decode_moves(result) returns steps { steps == plan.moves }
+  claim every known: List<Name> {
+    if decode_moves(result, known) returns steps { steps == plan.moves }
+  }
 
   saved = SavedPlan {
     names: name_rows(plan),
@@ -219,11 +221,41 @@ fn saved_move(move: Move) -> SavedMove {
 
 fn words(name: [Text]) -> List<Word> { name.map(word => Word(word)) }
 
-pub fn decode_moves(contents: [u8]) -> List<Move> {
-  json.decode_strict<SavedPlan>(contents).moves.map(saved => match saved {
+// One of the known topics has a path that it seems to have got from the plan.
+pub data AlreadyApplied { path: Text }
+
+spec fn is_only_new(rows: [SavedName], path: [u8]) -> Bool {
+  (any row in rows { row.new_name.trim() == path }) and every row in rows { row.old_name != path }
+}
+
+// `known` is the topics that the moves are to be made on. If they were made there already, making
+// them again would turn a swap around, and a save would replace the table of names.
+pub fn decode_moves(contents: [u8], known: [Name]) -> List<Move> {
+  claim if json.decode_strict<SavedPlan>(contents) returns file {
+    fails == any name in known { is_only_new(file.names, name.join("/")) }
+  }
+
+  file = json.decode_strict<SavedPlan>(contents)
+  if find_only_new(file.names, known) is some(path) { fail AlreadyApplied { path } }
+  file.moves.map(saved => match saved {
     :move(move) => Move.move_branch(name_of(move.branch), name_of(move.to))
     :swap(swap) => Move.swap_levels(name_of(swap.branch), swap.first - 1, swap.second - 1)
   })
 }
 
-fn name_of(saved: [Word]) -> names.Name { saved.map(word => "{word}") }
+fn find_only_new(rows: [SavedName], known: [Name]) -> Text? {
+  claim (result is not none) == any name in known { is_only_new(rows, name.join("/")) }
+  claim if result is some(path) { is_only_new(rows, path) }
+
+  // A plan from an earlier version may have a name that the topics file lists only as trimmed.
+  new_paths = Set.of(rows.map(row => copy row.new_name.trim()))
+  old_paths = Set.of(rows.map(row => copy row.old_name))
+  for name in known {
+    path = names.spell(name)
+    if new_paths.has(path) and not old_paths.has(path) { return path }
+  }
+
+  none
+}
+
+fn name_of(saved: [Word]) -> Name { saved.map(word => "{word}") }

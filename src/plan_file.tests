@@ -1,3 +1,4 @@
+import ./inputs
 import ./model { SmallBroker }
 import ./sample_home { home_plan, move, plan_of }
 
@@ -31,14 +32,18 @@ test "the moves read back, even those of the whole tree or of an empty word" {
     Move.move_branch([], ["\"é\\ ", ""]),
     Move.swap_levels([], 0, 2),
   ]
-  expect decode_moves(encode(plan_of("/a\nb", "", steps))) == steps
+  plan = plan_of("/a\nb", "", steps)
+  expect decode_moves(encode(plan), plan.original.topics.names) == steps
 }
 
 test "a file that isn't a plan is refused" {
   good = encode(home_plan([move("home", "house"), Move.swap_levels([], 0, 1)]))
-  expect decode_moves(each("", "home/hall/temp", `{}`, `{"moves":[]}`)) fails json.Error { .. }
-  expect decode_moves(good.replace(`"house"`, each(`"a/b"`, `"+"`, `"\n"`))) fails json.Error { .. }
-  expect decode_moves(good.replace(`"first": 1`, `"first": 0`)) fails json.Error { .. }
+  expect decode_moves(each("", "home/hall/temp", `{}`, `{"moves":[]}`), []) fails json.Error { .. }
+  expect decode_moves(good.replace(`"house"`, each(`"a/b"`, `"+"`, `"\n"`)), []) fails json.Error {
+    ..,
+  }
+
+  expect decode_moves(good.replace(`"first": 1`, `"first": 0`), []) fails json.Error { .. }
 }
 
 // The file is read without the program's own types, as whoever applies it would read it.
@@ -68,5 +73,6 @@ test "the file has what the model says must change, and nothing else" (small: Sm
     == broker.subscriptions.filter(((_, pattern)) => broker.must_change(pattern)).sorted()
 
   // Carrying on from the file gives the same file.
-  expect encode(plan_of(broker.topics_text, broker.subscriptions_text, decode_moves(text))) == text
+  steps = decode_moves(text, inputs.parse_topics(broker.topics_text))
+  expect encode(plan_of(broker.topics_text, broker.subscriptions_text, steps)) == text
 }

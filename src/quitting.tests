@@ -38,7 +38,7 @@ type Editor {
 fn Editor.start() -> Editor {
   var app = App.new(home_plan())
   if Fs.files.get("plan") is some(contents) {
-    app = App.resume(home_plan(plan_file.decode_moves(contents)), contents)
+    app = App.resume(home_plan(plan_file.decode_moves(contents, app.plan.topics.names)), contents)
   }
 
   var editor = Editor { kept_moves: app.plan.moves, app, session: ui.Session.new((80, 24)) }
