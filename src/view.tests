@@ -112,6 +112,28 @@ test "it points out a subscription with no topics, and replacements that overlap
   expect Editor(plan).shows("these overlap, so 1 topic may arrive twice")
 }
 
+test "a listener's name may have spaces if a tab follows it" {
+  var editor = Editor(plan_of("home/hall/temp", "Home Assistant\thome/#\nheat\thome/+/temp"))
+  editor.press(down + "m" + clear + "house\r")
+  expect editor.replacements() == ["Home Assistant: house/#", "heat: house/+/temp"]
+  expect editor.has_row("Home Assistant loses 1") and not editor.shows("unchecked")
+}
+
+test "a listener with a subscription that matches no topic is unchecked, and not unchanged" {
+  subscribed =
+    "Home Assistant home/#\ngate yard/gate\nheat home/+/temp\nsmoke yard/#\nsmoke home/+/smoke"
+  var editor = Editor(plan_of("home/hall/temp\nyard/gate", subscribed))
+  expect editor.panel_rows("Listeners:")
+    == ["Home unchecked", "smoke unchecked", "gate unchanged", "heat unchanged"]
+  expect editor.shows("Listeners: 0 of 4 to rewrite, 2 unchecked")
+
+  editor.press(down + "m" + clear + "house\r")
+  expect editor.panel_rows("Listeners:")
+    == ["heat loses 1", "Home unchecked", "smoke unchecked", "gate unchanged"]
+  expect editor.shows("Listeners: 1 of 4 to rewrite, 2 unchecked")
+  expect editor.replacements() == ["heat: house/+/temp"]
+}
+
 test "a long list of details scrolls, and starts at the top for the next listener" {
   known = List.filled_by(50, n => "a/{n.zero_pad(2)}").join("\n")
   var editor = Editor(plan_of(known, "first a/+\nsecond a/#", [move("a", "b")]))
