@@ -66,6 +66,10 @@ pub fn Broker.must_change(self, pattern: Str) -> Bool {
   @topics.any(topic => matches(pattern, topic.old_path) != matches(pattern, topic.new_path))
 }
 
+pub fn Broker.has_topic_for(self, pattern: Str) -> Bool {
+  @topics.any(topic => matches(pattern, topic.old_path))
+}
+
 pub fn Broker.gets(self, listener: Str, path: Str) -> Bool {
   @subscriptions.any(((name, pattern)) => name == listener and matches(pattern, path))
 }
@@ -74,6 +78,7 @@ pub table Listener | text: Str {
   fan              | "fan"
   log              | "log"
   odd              | "\"ö\\"
+  two_words        | "fan club"
 }
 
 pub type Depth = Int where 0 <= it <= 3
@@ -91,6 +96,10 @@ pub data SmallBroker {
 // One of the few words that are drawn stands for one that JSON has to escape.
 fn with_odd_word(text: Str) -> Text { text.replace("c", "\"é \\😀") }
 
+fn line_for(listener: Str, pattern: Str) -> Text {
+  if listener.has(' ') { " {listener} \t {pattern}\n" } else { "{listener} {pattern}\n" }
+}
+
 pub fn SmallBroker.broker(self) -> Broker {
   paths = @topics.map(small => with_odd_word(small.name().join("/"))) + ["a/b"]
   subscriptions = @subscriptions
@@ -103,7 +112,7 @@ pub fn SmallBroker.broker(self) -> Broker {
       .map(path => Topic { old_path: path, new_path: path }),
     subscriptions: Set.of(subscriptions).keys(),
     topics_text: paths.join("\n"),
-    subscriptions_text: subscriptions.map(((name, pattern)) => "{name} {pattern}\n").join(""),
+    subscriptions_text: subscriptions.map(((name, pattern)) => line_for(name, pattern)).join(""),
   }
 
   for small in @moves {

@@ -356,9 +356,9 @@ fn expected_verdict(broker: Broker, listener: Str) -> Text {
   }
 
   if not verdicts.is_empty() { return verdicts.join(" ") }
-  must_change =
-    broker.subscriptions.any(((name, pattern)) => name == listener and broker.must_change(pattern))
-  if must_change { "regrouped" } else { "unchanged" }
+  own = broker.subscriptions.filter(((name, _)) => name == listener)
+  if own.any(((_, pattern)) => broker.must_change(pattern)) { return "regrouped" }
+  if own.all(((_, pattern)) => broker.has_topic_for(pattern)) { "unchanged" } else { "unchecked" }
 }
 
 // Returns the rows that the details should begin with, for a listener's replacements in this file.
@@ -385,13 +385,21 @@ test "the screen has the model's gains and losses, and the patterns that are sav
   for step in broker.moves { editor.app.make_move(step) }
   editor.press("\t")
 
-  listeners = Set.of(broker.subscriptions.map(((name, _)) => copy name))
-  rows = editor.panel_rows("Listeners:")
-  expect rows.sorted() == listeners.map(name => "{name} {expected_verdict(broker, name)}").sorted()
+  listeners = Set.of(broker.subscriptions.map(((name, _)) => copy name)).keys().sorted_by(name => {
+    verdict = expected_verdict(broker, name)
+    (verdict == "unchanged", verdict == "unchecked", name[..])
+  })
+
+  expect editor.panel_rows("Listeners:")
+    == listeners.map(name => "{name} {expected_verdict(broker, name)}")
+
+  unchecked = listeners.count(name => expected_verdict(broker, name) == "unchecked")
+  unchanged = listeners.count(name => expected_verdict(broker, name) == "unchanged")
+  title = "Listeners: {listeners.size - unchecked - unchanged} of {listeners.size} to rewrite"
+  expect editor.shows(if unchecked > 0 { "{title}, {unchecked} unchecked " } else { "{title} " })
 
   file = plan_file.encode(editor.app.plan)
-  for row in rows {
-    name = row.cut(' ').0
+  for name in listeners {
     details = editor.panel_rows("Subscriptions of {name}")
     expect details.filter(line => line.starts_with("gains ") or line.starts_with("loses ")).sorted()
       == stakes(broker, name).sorted()
