@@ -9,11 +9,6 @@
 - **May replacement patterns overlap?** Yes, where no pattern of the shortest set that was found can
   be narrowed to avoid it. Some brokers deliver a copy for each pattern that matches, so the screen
   warns of it, though the saved plan doesn't. The alternative is longer sets that never overlap.
-- **Can a listener's name have a space?** No: the name ends at the first one, since a pattern may
-  have spaces. So `Home Assistant home/#` is read as `Home` with a pattern that matches no topic,
-  and is listed as unchanged after any move. So is a pattern with a broker's own prefix, such as
-  `$queue/`. Only the details say "no known topic". The alternatives are to part the columns by a
-  tab, or to flag such listeners in the list.
 - **Can a topic begin or end with a space?** MQTT allows it, but the inputs are trimmed. So
   `home/temp ` is taken for `home/temp`, and the plan never names the real one. A swap can also turn
   `a /x` into `x/a `, which is saved exactly but can't be listed in a later input. The alternative is
@@ -31,6 +26,8 @@
 6. What I save is what I saw, whole. Saving never harms my input files, and quitting never drops my
    moves without asking.
 7. A move or a swap of all topics never renames a topic that begins with `$`.
+8. "Unchanged" means that each of the listener's subscriptions matches some known topic, and the
+   same ones as before.
 
 ## Other rules
 - `a/#` matches `a` itself. A pattern that begins with a wildcard doesn't match a topic that begins
@@ -51,6 +48,8 @@
   wildcard is given up to avoid an overlap.
 - A subscription that matches no known topic is left alone. If a move would bring it some, it's
   replaced by no patterns at all.
+- The listeners to rewrite come first, then the unchecked and then the unchanged, each by name. The
+  title counts just those that read "unchecked", and the tree's panel narrows to make room for it.
 - If the inputs have changed since a plan was saved, and it doesn't seem to have been applied, its
   moves are made again on the new ones, and it counts as unsaved. If they'd now be refused, the
   program says why and doesn't start.

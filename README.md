@@ -24,8 +24,11 @@ since they're the broker's own. To move such a branch, select it.
 
 ## Files
 The first file has a topic on each line. The second has a listener's name, a space and one pattern
-on each line, so that name has to be one word. Patterns are MQTT's: `+` is one level, and a final `#`
-is a whole branch. Blank lines and those that begin with `#` are skipped.
+on each line. If that name has spaces, put a tab before the pattern. Patterns are MQTT's: `+` is one
+level, and a final `#` is a whole branch. Blank lines and those that begin with `#` are skipped.
+
+A listener with nothing to rewrite reads "unchecked" if one of its subscriptions matches none of the
+topics that you listed. That may be a slip in its line or a topic that's missing, so look at it.
 
 The plan is JSON. `names` has the old and new name of each renamed topic. `replacements` has each
 subscription that must change, as `{"listener": "heating", "old": "home/+/temp", "new":
@@ -46,6 +49,9 @@ These hold for any topics and subscriptions once they've been read, and for any 
 **Subscriptions**
 - A subscription is left alone exactly when it still matches the same topics. Otherwise its
   replacements match exactly the known topics that it did, under their new names.
+- A listener counts as unchanged exactly when each of its subscriptions matches some known topic,
+  and the same ones as before. It counts as one to rewrite exactly when one of them must change, and
+  otherwise as unchecked. The words on the screen, and their order, are only tested.
 - Each listener's counts of gained and lost topics are right. The list that's given to the screen
   has every listener once, and the selected one's details name just the topics that it would gain
   and lose under the current plan. Drawing them is only tested.

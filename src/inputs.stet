@@ -32,10 +32,12 @@ pub fn parse_listeners(text: Str) -> List<Listener> {
   found.map((name, set) => Listener { name, patterns: set.keys() })
 }
 
+// A pattern may have spaces, so a listener's name can only have them if a tab shows where it ends.
 fn parse_subscription(line: Str) -> (Text, Pattern) {
-  end = line.find_in(ascii_set(" \t")) else fail names.BadSpelling.no_pattern
-  if not names.is_printable(line[..end]) { fail names.BadSpelling.control_character }
-  (line[..end], patterns.parse(line[end..].trim()))
+  end = line.find('\t') else line.find(' ') else fail names.BadSpelling.no_pattern
+  name = line[..end].trim_chars(" ")
+  if not names.is_printable(name) { fail names.BadSpelling.control_character }
+  (name, patterns.parse(line[end..].trim()))
 }
 
 // Returns the lines that aren't blank or comments, with their numbers.
@@ -63,6 +65,12 @@ test "a listener's lines are gathered, and a pattern may have spaces" {
   expect found.map(listener => listener.name) == ["log", "fan"]
   expect found[0].patterns.map(pattern => pattern.spell()) == ["#", "$SYS/#"]
   expect found[1].patterns.map(pattern => pattern.spell()) == ["a/living room/+"]
+}
+
+test "a listener's name is all that comes before a tab, but a tab around the line doesn't count" {
+  found = parse_listeners(" Home  Assistant \t\ta b\n\tHome Assistant c\t")
+  expect found.map(listener => listener.name) == ["Home  Assistant", "Home"]
+  expect found.map(listener => listener.patterns[0].spell()) == ["a b", "Assistant c"]
 }
 
 test "a bad subscription is reported with its line" {

@@ -8,22 +8,35 @@ import ./reports { Line }
 import ./styles
 import ./topics { TopicId }
 
-pub fn list_panel(edit app: App) {
-  outcomes = app.plan.outcomes
-  title = "Listeners: {outcomes.count(outcome => outcome.rewrite_count() > 0).with_commas()} of {outcomes.size.with_commas()} to rewrite"
+pub fn list_title(plan: Plan) -> Text {
+  verdicts = List.filled_by(plan.outcomes.size, position => plan.verdict(position))
+  to_rewrite = verdicts.count(verdict => verdict is :to_rewrite)
+  unchecked = verdicts.count(verdict => verdict is :unchecked)
+  title = "Listeners: {to_rewrite.with_commas()} of {verdicts.size.with_commas()} to rewrite"
+  if unchecked > 0 { "{title}, {unchecked.with_commas()} unchecked" } else { title }
+}
+
+pub fn list_panel(edit app: App, title: Str) {
   ui.panel(title, width: :fill, () => {
     app.select_listener(ui.list("listeners", app.ranking.value.size, app.listener_row, row => {
       position = app.ranking.value[row]
       ui.row(gap: 1, () => {
         ui.label(app.plan.original.listeners[position].name, width: :fill)
-        ui.styled_text(verdict(app.plan.outcomes[position]), wraps: false)
+        ui.styled_text(verdict_runs(app.plan, position), wraps: false)
       })
     }))
   })
 }
 
-fn verdict(outcome: Outcome) -> List<Run> {
-  if outcome.rewrite_count() == 0 { return [Run { text: "unchanged", style: styles.muted }] }
+fn verdict_runs(plan: Plan, position: Size) -> List<Run> {
+  match plan.verdict(position) {
+    :to_rewrite => stakes_runs(plan.outcomes[position])
+    :unchecked => [Run { text: "unchecked", style: styles.changed }]
+    :unchanged => [Run { text: "unchanged", style: styles.muted }]
+  }
+}
+
+fn stakes_runs(outcome: Outcome) -> List<Run> {
   var runs = List<Run>()
   if outcome.lost_count > 0 {
     runs.push(Run { text: " loses {outcome.lost_count.with_commas()}", style: styles.removed })

@@ -5,7 +5,7 @@ import ./listeners { Listener }
 import ./moves { Move, Refusal, are_allowed, is_allowed, names_after, replayed }
 import ./names { Name }
 import ./patterns { Pattern }
-import ./repairs { Repair, is_right }
+import ./repairs { Repair, has_topic, is_right, still_works }
 import ./topics { Topics }
 
 // What the input files hold.
@@ -13,6 +13,9 @@ pub data Inventory { topics: Topics, listeners: List<Listener> }
 
 // `repairs` has one item for each of the listener's patterns.
 pub data Outcome { repairs: List<Repair>, gained_count: Size, lost_count: Size }
+
+// What a plan means for a listener, with what most needs attention first.
+pub type Verdict = to_rewrite | unchecked | unchanged
 
 pub type Plan {
   pub readonly original: Frozen<Inventory>,
@@ -114,7 +117,7 @@ fn outcome_for(
   claim is_outcome(result, listener, counter.before.names, counter.after.names)
 
   fixes = listener.patterns.map(pattern => copy drafted[pattern])
-  if fixes.all(fix => fix is :keep) {
+  if fixes.all(fix => fix is not :replace(_)) {
     return Outcome { repairs: fixes, gained_count: 0, lost_count: 0 }
   }
 
@@ -122,7 +125,22 @@ fn outcome_for(
   Outcome { repairs: fixes, gained_count: counts.gained, lost_count: counts.lost }
 }
 
-pub fn Outcome.rewrite_count(self) -> Size { @repairs.count(fix => fix is :replace(_)) }
+pub fn Plan.verdict(self, position: Size) -> Verdict {
+  require position < @outcomes.size
+  spec subscribed = @original.listeners[position].patterns
+  spec before = @original.topics.names
+  claim (result is :to_rewrite)
+    == any pattern in subscribed { not still_works(pattern, before, @topics.names) }
+
+  // Each of its subscriptions matches some known topic, and the same ones as before.
+  claim (result is :unchanged) == every pattern in subscribed {
+    has_topic(pattern, before) and still_works(pattern, before, @topics.names)
+  }
+
+  fixes = @outcomes[position].repairs
+  if fixes.any(fix => fix is :replace(_)) { return :to_rewrite }
+  if fixes.any(fix => fix is :unchecked) { :unchecked } else { :unchanged }
+}
 
 pub fn Plan.is_renamed(self, id: topics.TopicId) -> Bool {
   @topics.names[id] != @original.topics.names[id]

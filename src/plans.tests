@@ -15,7 +15,7 @@ test "each listener gets its counts and its repairs" {
 
 test "moving a branch back leaves every subscription alone" {
   plan = home_plan([move("home", "house"), move("house", "home")])
-  expect plan.outcomes.all(outcome => outcome.rewrite_count() == 0)
+  expect List.filled_by(3, position => plan.verdict(position)).all(verdict => verdict is :unchanged)
 }
 
 test "making moves one at a time gives the same plan as replaying them" {

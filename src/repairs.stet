@@ -5,7 +5,13 @@ import ./names { Name }
 import ./patterns { Pattern, receives }
 import ./topics { TopicId, Topics }
 
-pub type Repair = keep | replace(List<Pattern>)
+// An unchecked subscription is left alone too, but it matches no known topic, so nothing shows that
+// it still works.
+pub type Repair = keep | unchecked | replace(List<Pattern>)
+
+pub spec fn has_topic(pattern: Pattern, known: [Name]) -> Bool {
+  any name in known { receives(pattern, name) }
+}
 
 pub spec fn still_works(pattern: Pattern, before: [Name], after: [Name]) -> Bool {
   before.size == after.size and every id in 0..before.size {
@@ -21,7 +27,8 @@ pub spec fn any_receives(set: [Pattern], name: [Text]) -> Bool {
 // that it did, under their new names, and no others.
 pub spec fn is_right(repair: Repair, pattern: Pattern, before: [Name], after: [Name]) -> Bool {
   before.size == after.size and match repair {
-    :keep => still_works(pattern, before, after)
+    :keep => still_works(pattern, before, after) and has_topic(pattern, before)
+    :unchecked => still_works(pattern, before, after) and not has_topic(pattern, before)
     :replace(set) => not still_works(pattern, before, after) and every id in 0..before.size {
       any_receives(set, after[id]) == receives(pattern, before[id])
     }
@@ -35,7 +42,7 @@ pub fn repair(pattern: Pattern, before: Topics, after: Topics) -> Repair {
   wanted = before.matching(pattern)
   loses_nothing = wanted.all(id => pattern.matches(after.names[id]))
   if loses_nothing and after.matching(pattern).all(id => pattern.matches(before.names[id])) {
-    return :keep
+    return if wanted.is_empty() { :unchecked } else { :keep }
   }
 
   :replace(make_exact(drafts.propose(pattern, wanted, before, after), wanted, after))

@@ -5,13 +5,14 @@ import ./samples { SmallName, SmallPattern, small_renaming, topics_of }
 fn fix(pattern: Str, before: Str, after: Str) -> Text {
   match repair(patterns.parse(pattern), topics_of(before), topics_of(after)) {
     :keep => "keep"
+    :unchecked => "unchecked"
     :replace(set) => set.map(each_pattern => each_pattern.spell()).sorted().join(" ")
   }
 }
 
 test "a subscription that still works is left alone, even if its topics were renamed" {
-  expect fix(each("a/+/t", "a/#", "#", "+/+/+", "z/#"), "a/x/t a/y/t b", "a/new/t a/y/t b")
-    == "keep"
+  expect fix(each("a/+/t", "a/#", "#", "+/+/+"), "a/x/t a/y/t b", "a/new/t a/y/t b") == "keep"
+  expect fix("z/#", "a/x/t a/y/t b", "a/new/t a/y/t b") == "unchecked"
 }
 
 test "a replacement keeps the wildcards that its author chose" {
@@ -46,7 +47,8 @@ test "as written out, a repair gives the same topics as before" (
   gets = renaming.before.names.map(name => model.matches(pattern.spell(), name.join("/")))
   would_get = renaming.after.names.map(name => model.matches(pattern.spell(), name.join("/")))
   match repair(pattern, renaming.before, renaming.after) {
-    :keep => expect would_get == gets
+    :keep => expect would_get == gets and gets.has(true)
+    :unchecked => expect would_get == gets and not gets.has(true)
     :replace(set) => {
       expect would_get != gets
       expect set.all(new_pattern => patterns.parse(new_pattern.spell()) == new_pattern)

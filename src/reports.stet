@@ -22,12 +22,12 @@ pub spec fn lists_everyone(positions: [Size], plan: Plan) -> Bool {
     and every position in positions { position < count }
 }
 
-// Returns the listeners' positions in the plan, by name, with those that need rewriting first.
+// Returns the listeners' positions in the plan, by verdict and then by name.
 pub fn ranked(plan: Plan) -> List<Size> {
   claim lists_everyone(result, plan)
 
   List.filled_by(plan.outcomes.size, at => Size(at)).sorted_by(at => {
-    (plan.outcomes[at].rewrite_count() == 0, plan.original.listeners[at].name[..])
+    (Int(plan.verdict(at)), plan.original.listeners[at].name[..])
   })
 }
 
@@ -61,7 +61,7 @@ fn subscription_lines(plan: Plan, position: Size) -> List<Line> {
   for at, pattern in listener.patterns {
     topic_count = plan.original.topics.matching(pattern).size
     match plan.outcomes[position].repairs[at] {
-      :keep => lines.push(:kept(pattern, topic_count))
+      :keep | :unchecked => lines.push(:kept(pattern, topic_count))
       :replace(set) => {
         lines.push(:replaced(pattern, topic_count))
         lines.append(replacement_lines(plan, set))

@@ -9,10 +9,11 @@ import ./outline { Node }
 import ./styles
 
 pub fn show(edit app: App, save: fn(edit App)) {
-  ui.row(height: :percent(58), () => {
-    topics_panel(edit app)
-    listener_view.list_panel(edit app)
-  })
+  ui.with_size(height: :percent(58), (columns, _) => ui.row(height: :fill, () => {
+    title = listener_view.list_title(app.plan)
+    topics_panel(edit app, topics_width(columns, title))
+    listener_view.list_panel(edit app, title)
+  }))
 
   listener_view.details_panel(app)
   status_line(app)
@@ -58,8 +59,14 @@ fn status_line(app: App) {
   })
 }
 
-fn topics_panel(edit app: App) {
-  ui.panel("Topics", width: :percent(58), () => {
+// The tree gives way, down to a third of the screen, so that the counts in the listeners' title
+// aren't cut off. A title has a corner and a space on each side.
+fn topics_width(columns: Size, listeners_title: Str) -> Size {
+  (columns - listeners_title.size - 4).clamp(columns / 3, columns * 58 / 100)
+}
+
+fn topics_panel(edit app: App, width: Size) {
+  ui.panel("Topics", width: :fixed(width), () => {
     app.outline.select(ui.list("topics", app.outline.row_count(), app.outline.cursor, row => {
       topic_row(app, app.outline.node_at(row))
     }))
