@@ -168,6 +168,21 @@ test "a move that's refused changes nothing, and can be corrected" {
   expect editor.selected() == "home/shed/hall"
 }
 
+test "a move is refused if a name would begin with a space, but one may be inside it" {
+  var editor = Editor(plan_of("a/ b\na/c", ""))
+  editor.press(down + "m" + clear + "\r")
+  expect editor.shows("Refused: a/ b would have no usable name: it begins or ends with a")
+  expect editor.app.plan.moves.is_empty() and editor.names() == "a/ b a/c"
+  editor.press("z\r")
+  expect editor.names() == "z/ b z/c"
+}
+
+test "a swap is refused if a name would end with a space" {
+  var editor = Editor(plan_of("a /x", ""))
+  editor.press("s\r")
+  expect editor.shows("Refused: a /x would have no usable name") and editor.names() == "a /x"
+}
+
 test "a bad path, an unchanged one and Escape make no move" {
   var editor = Editor()
   editor.press(down + "m\r")
