@@ -104,10 +104,24 @@ spec fn lists_replacements(rows: [SavedReplacement], plan: Plan) -> Bool {
     }
 }
 
+// The input files trim their lines, so they could list no other name or pattern.
+spec fn survives_trimming(text: [u8]) -> Bool { text.size > 0 and text.trim() == text }
+
+spec fn can_be_listed(file: SavedPlan) -> Bool {
+  (every row in file.names {
+    survives_trimming(row.old_name) and survives_trimming(row.new_name)
+  })
+    and every row in file.replacements {
+      every pattern in row.new_patterns { survives_trimming(pattern) }
+    }
+}
+
 pub fn encode(plan: Plan) -> Text {
   claim json.try_decode<SavedPlan>(result) is some(file)
     and lists_names(file.names, plan)
     and lists_replacements(file.replacements, plan)
+
+  claim json.try_decode<SavedPlan>(result) is some(file) and can_be_listed(file)
 
   // std doesn't claim that its strict reader accepts what `pretty` writes, so that's only tested.
   claim every known: List<Name> {

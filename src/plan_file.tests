@@ -62,7 +62,10 @@ test "the file has what the model says must change, and nothing else" (small: Sm
     old_pattern = row.at("old").text()
     replaced.push((row.at("listener").text(), old_pattern))
     new_patterns = row.at("new").decode<List<Text>>()
-    for pattern in new_patterns { expect patterns.parse(pattern) succeeds }
+    for pattern in new_patterns {
+      expect_subscription_read_back(row.at("listener").text(), pattern)
+    }
+
     for topic in broker.topics {
       expect new_patterns.any(pattern => model.matches(pattern, topic.new_path))
         == model.matches(old_pattern, topic.old_path)
@@ -75,4 +78,70 @@ test "the file has what the model says must change, and nothing else" (small: Sm
   // Carrying on from the file gives the same file.
   steps = decode_moves(text, inputs.parse_topics(broker.topics_text))
   expect encode(plan_of(broker.topics_text, broker.subscriptions_text, steps)) == text
+}
+
+// Words that a line of an input file may lose something of, if they're at its edge.
+table EdgeWord | text: Str {
+  plain        | "a"
+  empty        | ""
+  space        | " "
+  space_before | " a"
+  space_after  | "a "
+  marked       | "\u{feff}a"
+  wide_space   | "\u{a0}"
+}
+
+type EdgeMove = lift | into(EdgeWord) | swap(model.Depth, model.Depth)
+
+fn EdgeMove.of(self, branch: [names.Word]) -> Move {
+  match self {
+    :lift => :move_branch(copy branch, [])
+    :into(word) => :move_branch(copy branch, [names.Word(word.text)])
+    :swap(first, second) => :swap_levels(copy branch, first, second)
+  }
+}
+
+fn is_name_read_back(path: Str) -> Bool {
+  found = inputs.parse_topics(path) catch _ { return false }
+  found.map(name => name.join("/")) == [path]
+}
+
+fn expect_subscription_read_back(listener: Str, pattern: Str) {
+  found = inputs.parse_listeners("{listener}\t{pattern}")
+  expect found.map(one => (one.name, one.patterns.map(read_back => read_back.spell())))
+    == [(copy listener, [copy pattern])]
+}
+
+// Returns true if a move renames each topic to a path of its own that a topics file can list.
+fn is_harmless(step: Move, known: [Name]) -> Bool {
+  paths = known.map(name => step.rename(name).join("/"))
+  Set.of(paths).size == paths.size and paths.all(path => is_name_read_back(path))
+}
+
+test "whatever moves are tried, each saved name and pattern is read back from the input files" (
+  middles: [[EdgeWord; 2]; 3],
+  steps: [(model.Depth, EdgeMove); 4],
+) {
+  known = middles[..].map(words => "t/{words[0].text}/{words[1].text}/x") + ["t/a"]
+  subscribed = known.map(path => "log {path}") + ["my log\t#", "log t/#", "log t/+/+/x", "log +/a"]
+  var plan = plan_of(known.join("\n"), subscribed.join("\n"))
+  for (depth, change) in steps {
+    step = change.of(plan.topics.names[0].first_items(depth))
+    was_harmless = is_harmless(step, plan.topics.names)
+    plan = plan.with_move(step) catch _ {
+      expect not was_harmless
+      continue
+    }
+
+    file = json.parse(encode(plan))
+    for row in file.at("names").items() {
+      expect is_name_read_back(row.at("old").text()) and is_name_read_back(row.at("new").text())
+    }
+
+    for row in file.at("replacements").items() {
+      for pattern in [row.at("old").text()] + row.at("new").decode<List<Text>>() {
+        expect_subscription_read_back(row.at("listener").text(), pattern)
+      }
+    }
+  }
 }
