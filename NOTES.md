@@ -9,10 +9,6 @@
 - **May replacement patterns overlap?** Yes, where no pattern of the shortest set that was found can
   be narrowed to avoid it. Some brokers deliver a copy for each pattern that matches, so the screen
   warns of it, though the saved plan doesn't. The alternative is longer sets that never overlap.
-- **Can a topic begin or end with a space?** MQTT allows it, but the inputs are trimmed. So
-  `home/temp ` is taken for `home/temp`, and the plan never names the real one. A swap can also turn
-  `a /x` into `x/a `, which is saved exactly but can't be listed in a later input. The alternative is
-  to keep those spaces, or to refuse them.
 - **Should unsaved moves survive a closed terminal or a signal?** They don't. That would need a
   second file, which the program doesn't write.
 
@@ -28,14 +24,18 @@
 7. A move or a swap of all topics never renames a topic that begins with `$`.
 8. "Unchanged" means that each of the listener's subscriptions matches some known topic, and the
    same ones as before.
+9. Every name and pattern in a saved plan can be put in the input files, and is read back the same.
 
 ## Other rules
 - `a/#` matches `a` itself. A pattern that begins with a wildcard doesn't match a topic that begins
   with `$`.
-- A level may be empty, as in `/a`, and case matters. Spaces around a line or a typed path are
-  dropped, and a repeated line counts once.
-- A name is unusable if it's empty or its first level is `$share`. A shared subscription has to be
-  listed without its `$share/GROUP/`, and its replacements need that put back.
+- A level may be empty, as in `/a`, and case matters. Spaces around a typed path are dropped, and a
+  repeated line counts once.
+- A name is unusable if it's empty, if trimming would change it, or if its first level is `$share`.
+  A shared subscription has to be listed without its `$share/GROUP/`, and its replacements need that
+  put back.
+- A move is also refused if a new name would begin with a byte-order mark, since a file's first line
+  loses that. A topic that was loaded with one, from a later line, may keep its name.
 - A bad line, a file with no topics, or a plan's file that isn't a plan stops the program at the
   start, with exit code 1.
 - A branch may merge with another, as long as no two topics collide. A move that renames nothing

@@ -27,6 +27,9 @@ The first file has a topic on each line. The second has a listener's name, a spa
 on each line. If that name has spaces, put a tab before the pattern. Patterns are MQTT's: `+` is one
 level, and a final `#` is a whole branch. Blank lines and those that begin with `#` are skipped.
 
+Each line is trimmed, and so is its pattern, so a topic `home/temp ` is taken for `home/temp`. A move
+or a swap that would make a name begin or end with a space is refused.
+
 A listener with nothing to rewrite reads "unchecked" if one of its subscriptions matches none of the
 topics that you listed. That may be a slip in its line or a topic that's missing, so look at it.
 
@@ -57,8 +60,9 @@ These hold for any topics and subscriptions once they've been read, and for any 
   and lose under the current plan. Drawing them is only tested.
 
 **Moves**
-- No two topics have the same path, and none has an unusable one.
-- A move is made unless it would break that rule or rename nothing. If it isn't made, only the
+- No two topics have the same path, and none has an unusable one, as NOTES.md defines that. No move
+  gives a topic a new name that begins with a byte-order mark.
+- A move is made unless it would break those rules or rename nothing. If it isn't made, only the
   notice changes. Turning keys into a move is only tested.
 - A move loses no topic, gives each the name that it should, and renames nothing outside its branch.
   A move or a swap of all topics renames none that begins with `$`.
@@ -71,8 +75,10 @@ These hold for any topics and subscriptions once they've been read, and for any 
 **The plan's text, read back as JSON**
 - `names` has one row for each topic whose path has changed, and no others.
 - `replacements` has a row for each subscription that must change, and for no other. As written, a
-  row's new patterns match the same topics as its old one, by MQTT's rule. That no row is repeated,
-  and that the new patterns are well formed, is only tested.
+  row's new patterns match the same topics as its old one, by MQTT's rule. That no row is repeated
+  is only tested.
+- No name and no new pattern in it is empty, or would be changed by trimming. That the input files'
+  readers give back each name and pattern whole is only tested.
 - If the program accepts that text to carry on from, it gets the plan's own moves. That it does
   accept it is only tested.
 - A plan's file that has the right shape gives no moves exactly when one of the topics has a name

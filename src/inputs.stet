@@ -43,7 +43,7 @@ fn parse_subscription(line: Str) -> (Text, Pattern) {
 // Returns the lines that aren't blank or comments, with their numbers.
 fn content_lines(text: Str) -> List<(Int, Str)> {
   var lines = List<(Int, Str)>()
-  for index, whole in text.trim_prefix("\u{feff}").lines() {
+  for index, whole in text.trim_prefix(names.byte_order_mark).lines() {
     line = whole.trim()
     if not line.is_empty() and not line.starts_with("#") { lines.push((index + 1, line)) }
   }

@@ -40,10 +40,13 @@ pub spec fn names_after(move: Move, before: [[Word]]) -> [[Word]] {
   before.map(name => name_after(move, name))
 }
 
-// A move is refused exactly when it would give two topics one path, or a topic no usable path.
+// A move is refused exactly when it would give two topics one path, or a topic no usable path. Nor
+// may a new name begin with a byte-order mark, which would be lost on the first line of a file.
 pub spec fn is_allowed(move: Move, before: [[Word]]) -> Bool {
   after = names_after(move, before)
-  are_distinct(after) and every name in after { names.is_usable(name) }
+  are_distinct(after) and every id, name in after {
+    names.is_usable(name) and (name == before[id] or not name[0].starts_with(names.byte_order_mark))
+  }
 }
 
 // The names that these moves lead to, when they're made in order.
@@ -109,6 +112,10 @@ pub fn Move.apply(self, before: Topics) -> Topics fails Refusal {
   for id, name in renamed {
     if names.shape_problem(name) is some(problem) {
       fail Refusal.bad_name(before.names[id], problem)
+    }
+
+    if name[0].starts_with(names.byte_order_mark) and name != before.names[id] {
+      fail Refusal.bad_name(before.names[id], :byte_order_mark)
     }
   }
 

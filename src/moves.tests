@@ -37,6 +37,11 @@ test "a move that leaves a topic with no usable name is refused" {
   expect after(:swap_levels([], 0, 1), "a/$share") fails :bad_name(["a", "$share"], :shared)
 }
 
+test "no move makes a name that begins with a byte-order mark, but one that was loaded may stay" {
+  expect after(move("a", ""), "a/\u{feff}b") fails :bad_name(_, :byte_order_mark)
+  expect after(move("a", "z"), "a \u{feff}b") == "z \u{feff}b"
+}
+
 test "nothing can be named $share, whose branch would be drafted as a shared subscription" {
   expect names.parse("$share") fails :shared
   expect after(move("a", ""), "a/$share") fails :bad_name(["a", "$share"], :shared)

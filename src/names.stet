@@ -14,12 +14,41 @@ pub table BadSpelling | message: Str {
   wildcard_in_word    | "+ and # have to fill a whole level"
   branch_not_last     | "# has to be the last level"
   shared              | "$share/GROUP/ isn't part of a name, so leave it off"
+  outer_space         | "it begins or ends with a space, which the input files would drop"
+  byte_order_mark     | "it begins with a byte-order mark, which the input files would drop"
   no_pattern          | "expected a listener's name, a space and a pattern"
 }
 
-// A broker takes no empty name, and gives $share a meaning of its own.
-pub spec fn is_usable(name: [Text]) -> Bool {
-  name.size > 0 and not (name.size == 1 and name[0] == "") and name[0] != "$share"
+// A broker takes no empty name, and gives $share a meaning of its own. The input files are trimmed,
+// so they can't list a name that has a space at either end.
+pub spec fn is_usable(name: [[u8]]) -> Bool {
+  name.size > 0
+    and not (name.size == 1 and name[0] == "")
+    and name[0] != "$share"
+    and not (name[0].first() is some(first) and first.is_space())
+    and not (name[name.size - 1].last() is some(last) and last.is_space())
+}
+
+pub spec fn survives_trimming(text: [u8]) -> Bool {
+  opaque
+  text.size > 0 and text.trim() == text
+}
+
+pub proof fn usable_survives_trimming(name: [[u8]]) {
+  require is_usable(name)
+  claim survives_trimming(name.join("/"))
+
+  edges_of_path(name)
+}
+
+proof fn edges_of_path(name: [[u8]]) {
+  require name.size > 0
+
+  spec slash = if name.size > 1 { some(u8('/')) } else { none }
+  claim name.join("/").first() == (name[0].first() else slash)
+  claim name.join("/").last() == (name[name.size - 1].last() else slash)
+
+  if name.size > 1 { edges_of_path(name[..name.size - 1]) }
 }
 
 pub fn parse(text: Str) -> Name {
@@ -68,9 +97,13 @@ pub fn shape_problem(words: [Text]) -> BadSpelling? {
     // A broker strips this prefix before it matches. Read as a plain pattern, such a subscription
     // would match nothing, and would seem to survive every move.
     ["$share", ..] => :shared
+    [first, ..] if first.bytes.first() is some(byte) and byte.is_space() => :outer_space
+    [.., last] if last.bytes.last() is some(byte) and byte.is_space() => :outer_space
     else => none
   }
 }
+
+pub const byte_order_mark = "\u{feff}"
 
 pub fn has_wildcard(word: Str) -> Bool { word.has('+') or word.has('#') }
 
@@ -81,6 +114,8 @@ pub fn is_printable(text: Str) -> Bool {
 expect parse("home/living room/°C") == ["home", "living room", "°C"]
 expect parse("/a//b/") == ["", "a", "", "b", ""]
 expect parse("") fails :empty
+expect parse(each(" a/b", "a/b ", "a/ ")) fails :outer_space
+expect parse("/ a / b /") == ["", " a ", " b ", ""]
 expect parse("a/+") fails :wildcard_in_name
 expect parse("a/b#") fails :wildcard_in_name
 expect parse("a/\x1b[2J") fails :control_character

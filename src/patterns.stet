@@ -101,6 +101,14 @@ pub proof fn spelling_keeps_meaning(pattern: Pattern, name: [Word]) {
   }
 }
 
+// A pattern can only begin or end with a word if the names that it matches do.
+pub proof fn matching_survives_trimming(pattern: Pattern, name: [Word]) {
+  require names.is_usable(name), receives(pattern, name)
+  claim names.survives_trimming(spelling(pattern))
+
+  names.usable_survives_trimming(written_levels(pattern))
+}
+
 pub fn Pattern.spell(self) -> Text {
   claim result == spelling(self)
 

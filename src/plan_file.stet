@@ -2,7 +2,7 @@
 // that a crash can't leave one newer than the other.
 import json { Json }
 import ./moves { Move }
-import ./names { Name }
+import ./names { Name, survives_trimming }
 import ./patterns { broker_delivers, spelling }
 import ./plans { Plan }
 import ./repairs
@@ -105,8 +105,6 @@ spec fn lists_replacements(rows: [SavedReplacement], plan: Plan) -> Bool {
 }
 
 // The input files trim their lines, so they could list no other name or pattern.
-spec fn survives_trimming(text: [u8]) -> Bool { text.size > 0 and text.trim() == text }
-
 spec fn can_be_listed(file: SavedPlan) -> Bool {
   (every row in file.names {
     survives_trimming(row.old_name) and survives_trimming(row.new_name)
@@ -146,6 +144,9 @@ fn written(saved: SavedPlan) -> Text {
 
 fn name_rows(plan: Plan) -> List<SavedName> {
   claim lists_names(result, plan)
+  claim every row in result {
+    survives_trimming(row.old_name) and survives_trimming(row.new_name)
+  }
 
   prove every id, name in plan.topics.names { new_path(plan, id).parts('/') == name } by {
     names.levels_read_back(name)
@@ -153,6 +154,14 @@ fn name_rows(plan: Plan) -> List<SavedName> {
 
   prove every id, name in plan.original.topics.names { old_path(plan, id).parts('/') == name } by {
     names.levels_read_back(name)
+  }
+
+  prove every name in plan.topics.names { survives_trimming(name.join("/")) } by {
+    names.usable_survives_trimming(name)
+  }
+
+  prove every name in plan.original.topics.names { survives_trimming(name.join("/")) } by {
+    names.usable_survives_trimming(name)
   }
 
   plan.renamed().map(id => SavedName {
@@ -186,6 +195,7 @@ fn replacement_row(plan: Plan, position: Size, at: Size) -> SavedReplacement? {
     row.listener == subscriber.name
       and row.old_pattern == spelling(subscriber.patterns[at])
       and is_exact(row, plan)
+      and every pattern in row.new_patterns { survives_trimming(pattern) }
   }
 
   listener = plan.original.listeners[position]
@@ -197,6 +207,14 @@ fn replacement_row(plan: Plan, position: Size, at: Size) -> SavedReplacement? {
     }
   } by {
     written_out(pattern, plan)
+  }
+
+  prove every pattern in set {
+    every name in plan.topics.names {
+      if patterns.receives(pattern, name) { survives_trimming(spelling(pattern)) }
+    }
+  } by {
+    patterns.matching_survives_trimming(pattern, name)
   }
 
   new_patterns = set.map(new_pattern => new_pattern.spell())
@@ -214,6 +232,9 @@ fn replacement_row(plan: Plan, position: Size, at: Size) -> SavedReplacement? {
 
 fn replacements(plan: Plan) -> List<SavedReplacement> {
   claim lists_replacements(result, plan)
+  claim every row in result {
+    every pattern in row.new_patterns { survives_trimming(pattern) }
+  }
 
   var rows = List<SavedReplacement>()
   for position, listener in plan.original.listeners {

@@ -30,7 +30,7 @@ test "the moves read back, even those of the whole tree or of an empty word" {
   steps = [
     Move.move_branch([""], []),
     Move.move_branch([], ["\"é\\ ", ""]),
-    Move.swap_levels([], 0, 2),
+    Move.swap_levels([], 0, 1),
   ]
   plan = plan_of("/a\nb", "", steps)
   expect decode_moves(encode(plan), plan.original.topics.names) == steps

@@ -24,14 +24,16 @@ pub spec fn any_receives(set: [Pattern], name: [Text]) -> Bool {
 }
 
 // A subscription is kept exactly when it still works. Otherwise its replacements match the topics
-// that it did, under their new names, and no others.
+// that it did, under their new names, and no others. Each of them matches at least one.
 pub spec fn is_right(repair: Repair, pattern: Pattern, before: [Name], after: [Name]) -> Bool {
   before.size == after.size and match repair {
     :keep => still_works(pattern, before, after) and has_topic(pattern, before)
     :unchecked => still_works(pattern, before, after) and not has_topic(pattern, before)
-    :replace(set) => not still_works(pattern, before, after) and every id in 0..before.size {
-      any_receives(set, after[id]) == receives(pattern, before[id])
-    }
+    :replace(set) => not still_works(pattern, before, after)
+      and (every new_pattern in set { has_topic(new_pattern, after) })
+      and every id in 0..before.size {
+        any_receives(set, after[id]) == receives(pattern, before[id])
+      }
   }
 }
 
@@ -48,10 +50,12 @@ pub fn repair(pattern: Pattern, before: Topics, after: Topics) -> Repair {
   :replace(make_exact(drafts.propose(pattern, wanted, before, after), wanted, after))
 }
 
-// Drops any proposal that matches too much, and then lists by name any topic that's left out.
+// Drops any proposal that matches too much or nothing, and then lists by name any topic that's left
+// out.
 fn make_exact(proposals: [Pattern], wanted: [TopicId], known: Topics) -> List<Pattern> {
   require every id in wanted { id < known.names.size }
   claim every id, name in known.names { any_receives(result, name) == wanted.has(id) }
+  claim every pattern in result { has_topic(pattern, known.names) }
 
   allowed = Set.of(wanted)
   var set = List<Pattern>(), covered = Set<TopicId>()
@@ -61,8 +65,9 @@ fn make_exact(proposals: [Pattern], wanted: [TopicId], known: Topics) -> List<Pa
       if covered.has(id) { wanted.has(id) }
     }
 
-    if known.stays_within(proposal, allowed) {
-      covered.extend(known.matching(proposal))
+    matched = known.matching(proposal)
+    if not matched.is_empty() and matched.all(id => allowed.has(id)) {
+      covered.extend(matched)
       set.push(proposal)
     }
   }

@@ -33,7 +33,7 @@ test "a topic that moves under $ isn't left to a leading wildcard" {
 }
 
 test "bad proposals are dropped, and what they leave out is listed by name" {
-  proposals = ["#", "a/+"].map(text => patterns.parse(text))
+  proposals = ["#", "a/+", "c/#"].map(text => patterns.parse(text))
   set = make_exact(proposals, [0, 1, 2], topics_of("a/x a/y b/x b/y"))
   expect set.map(pattern => pattern.spell()) == ["a/+", "b/x"]
 }
