@@ -134,6 +134,12 @@ test "a listener with a subscription that matches no topic is unchecked, and not
   expect editor.replacements() == ["heat: house/+/temp"]
 }
 
+test "replacements don't overlap if another set of as many wouldn't" {
+  plan = plan_of("d\nc/a/c\nc/b/c\nc/c\nc/c/a\nc/c/c", "panel c/#", [move("d", "c/a")])
+  expect not Editor(plan).shows("overlap")
+  expect Editor(plan).replacements() == ["panel: c/+/+/# c/c"]
+}
+
 test "a long list of details scrolls, and starts at the top for the next listener" {
   known = List.filled_by(50, n => "a/{n.zero_pad(2)}").join("\n")
   var editor = Editor(plan_of(known, "first a/+\nsecond a/#", [move("a", "b")]))
