@@ -1,3 +1,4 @@
+import random
 import ./samples { Renaming, SmallName, SmallPattern, small_renaming, small_topics, topics_of }
 
 fn proposed(pattern: Pattern, renaming: Renaming) -> List<Pattern> {
@@ -106,16 +107,19 @@ fn patterns_for(name: [Text]) -> List<Pattern> {
 }
 
 // Tries every way to match the names in `left` with this many patterns, and none in `unwanted`.
-fn can_cover(left: [List<Text>], unwanted: [List<Text>], count: Int) -> Bool {
+fn can_cover(left: [List<Text>], unwanted: [List<Text>], count: Int, may_overlap: Bool) -> Bool {
   first = left.first() else return count >= 0
   if count <= 0 { return false }
   allowed = patterns_for(first).filter(pattern => not unwanted.any(name => pattern.matches(name)))
   rests = Set.of(allowed.map(pattern => left.filter(name => not pattern.matches(name))))
-  rests.any(rest => can_cover(rest, unwanted, count - 1))
+  rests.any(rest => {
+    taken = if may_overlap { [] } else { left.filter(name => not rest.has(name)) }
+    can_cover(rest, unwanted + taken, count - 1, may_overlap)
+  })
 }
 
 // A draft is exact by itself, has no spare pattern and none that overlaps more than it has to, and
-// for a few topics is the shortest.
+// for a few topics is the shortest, and overlaps only if every exact set of its size does.
 fn expect_good_draft(pattern: Pattern, renaming: Renaming) {
   var wanted = List<List<Text>>(), unwanted = List<List<Text>>()
   for id, name in renaming.after.names {
@@ -136,7 +140,10 @@ fn expect_good_draft(pattern: Pattern, renaming: Renaming) {
     }
   }
 
-  expect not can_cover(wanted, unwanted, set.size - 1)
+  expect not can_cover(wanted, unwanted, set.size - 1, may_overlap: true)
+  if wanted.any(name => set.count(each_pattern => each_pattern.matches(name)) > 1) {
+    expect not can_cover(wanted, unwanted, set.size, may_overlap: false)
+  }
 }
 
 test "any pattern gets a good draft" (small: [(SmallName, SmallName?); 10], pattern: SmallPattern) {
@@ -150,6 +157,25 @@ test "any choice of topics gets a good draft" (small: [SmallName; 12], is_wanted
     before: topics_of(before.join(" ")),
     after,
   })
+}
+
+// Drafts seldom overlap unless the names are alike, and nearly all of them are wanted.
+test "a crowded tree gets a good draft" (seed: u64) {
+  var rng = random.new(seed)
+  for _ in 0..10 {
+    var after = Set<Text>()
+    size = 6 + rng.below(7)
+    while after.size < size {
+      words = List.filled_by(2 + rng.below(3), _ => ["a", "b", "c"][rng.below(3)])
+      after.add(if rng.below(12) == 0 { "$s/{words[0]}" } else { "c/{words[1..].join("/")}" })
+    }
+
+    before = List.filled_by(size, id => if rng.below(5) > 0 { "w/{id}" } else { "u/{id}" })
+    expect_good_draft(patterns.parse(if rng.below(2) == 0 { "w/+" } else { "w/#" }), Renaming {
+      before: topics_of(before.join(" ")),
+      after: topics_of(after.keys().join(" ")),
+    })
+  }
 }
 
 test "a tree on which a greedy choice takes five patterns, where three will do" {
