@@ -6,9 +6,6 @@
 - **Is "the same topics" meant for each subscription, or for a listener's all together?** For each
   subscription, since a listener may give each one its own handler. So when a topic moves from one of
   a listener's subscriptions to another, both are rewritten, though it gains and loses nothing.
-- **May replacement patterns overlap?** Yes, where no pattern of the shortest set that was found can
-  be narrowed to avoid it. Some brokers deliver a copy for each pattern that matches, so the screen
-  warns of it, though the saved plan doesn't. The alternative is longer sets that never overlap.
 - **Should unsaved moves survive a closed terminal or a signal?** They don't. That would need a
   second file, which the program doesn't write.
 
@@ -46,6 +43,8 @@
 - Subscriptions are judged against the names that were loaded, and not against the last move.
 - The fewest patterns win. Between sets of one size, the one that keeps the old wildcards does, but a
   wildcard is given up to avoid an overlap.
+- Replacements may overlap where that makes the set shorter. Some brokers deliver a copy for each
+  pattern that matches, so the screen warns of it, though the saved plan doesn't.
 - A subscription that matches no known topic is left alone. If a move would bring it some, it's
   replaced by no patterns at all.
 - The listeners to rewrite come first, then the unchecked and then the unchanged, each by name. The

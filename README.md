@@ -41,6 +41,11 @@ pattern can be both. `moves` is for carrying on.
 Replacements are exact for the topics that you listed. For a topic that's added later they can match
 more or less than the old pattern would have, so read them before you apply them.
 
+Some brokers deliver a copy for each pattern that matches, so the screen warns if a subscription's
+replacements overlap. With up to a dozen known topics, they do so only if every exact set of that
+size does. With more, no pattern could be narrowed to overlap less, but a wholly different set of the
+same size might avoid it.
+
 Once you've applied a plan, give another path for the next one. If the topics file lists a name that
 the saved plan has as new and not as old, the program takes the plan for applied. It names that
 topic, leaves the file alone and exits with code 1. A plan that only exchanges names, such as `d/1/2`
@@ -101,8 +106,9 @@ terminal library's keys and the system's file calls.
 
 ## What's only tested
 - That drafts are short, and that none of their patterns could be narrowed to overlap less. For up
-  to a dozen topics they're compared with the shortest possible, and so are deep trees in which one
-  level tells the topics apart. On other large trees a draft may be longer than it needs to be.
+  to a dozen topics they're compared with the shortest possible, and if they overlap, with every set
+  of their size. Deep trees in which one level tells the topics apart are compared with the shortest
+  too. On other large trees a draft may be longer than it needs to be.
 - Reading the input files into topics and listeners, and handing those and the saved moves to the
   plan. Small brokers and moves are drawn at random, and the file that comes of their text is
   compared with a plain model (src/model.tests).

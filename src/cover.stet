@@ -94,6 +94,46 @@ fn Search.extend(edit self, left: [Size]) {
   }
 }
 
+// Up to this many items, it's quick to try every subset of them.
+pub const few_items = 12
+
+// Returns the positions of the fewest sets that hold each item just once, which has to be possible.
+// Of two such choices, the one with more preferred sets wins.
+pub fn choose_disjoint(sets: [[Size]], is_preferred: fn(Size) -> Bool) -> List<Size> {
+  require every set in sets {
+    every item in set { item < few_items }
+  }
+
+  // A subset of the items has a bit for each of them.
+  subsets = sets.map(set => set.sum(item => 1 << item))
+  var all = 0
+  for subset in subsets { all |= subset }
+
+  // For each subset, the best choice so far that holds just those items.
+  var best = Map<Int, Division>.of_pairs([(0, Division {})])
+  for held in 0..all {
+    division = copy best.get(held) else continue
+    left = all - held
+    first_left = left & -left
+    for position, subset in subsets {
+      if (subset & first_left) == 0 or (subset & held) != 0 { continue }
+      longer = Division {
+        chosen: division.chosen + [position],
+        preferred_count: division.preferred_count + Int(is_preferred(position)),
+      }
+
+      if best.get(held | subset) is some(rival) and rival.cost() <= longer.cost() { continue }
+      best[held | subset] = longer
+    }
+  }
+
+  best[all].chosen
+}
+
+type Division { chosen: List<Size> = [], preferred_count: Size = 0 }
+
+fn Division.cost(self) -> (Int, Int) { (@chosen.size, -@preferred_count) }
+
 fn chosen_from(sets: [List<Size>]) -> List<Size> { choose(sets.map(set => set[..])) }
 
 expect chosen_from([]).is_empty()
@@ -102,4 +142,10 @@ expect chosen_from([[1, 2, 3, 4], [1, 2, 5], [3, 4, 6]]) == [1, 2]
 
 test "the largest set isn't always the best start" {
   expect chosen_from([[1, 2, 3, 4], [5], [6], [1, 2, 7], [3, 4, 5, 6]]).sorted() == [3, 4]
+}
+
+test "sets that share no item are the fewest, and then the preferred ones" {
+  sets: List<List<Size>> = [[0, 1, 2], [2, 3], [0], [1], [2], [3], [0, 1], []]
+  expect choose_disjoint(sets.map(set => set[..]), at => at == 0 or 2 <= at <= 4) == [0, 5]
+  expect choose_disjoint(sets.map(set => set[..]), at => 1 <= at <= 4) == [6, 1]
 }

@@ -42,8 +42,18 @@ pub fn propose(
   if is_complete and first_draft.size <= 1 { return first_draft }
   second_draft = goal.fewest(familiar + goal.search(allowance) + goal.grow())
   is_first_best = is_complete and first_draft.size <= second_draft.size
-  goal.with_less_overlap(if is_first_best { first_draft } else { second_draft }, pattern)
-    .sorted_by(new_pattern => new_pattern.spell())
+  var draft =
+    goal.with_less_overlap(if is_first_best { first_draft } else { second_draft }, pattern)
+
+  // In a small tree, every way to avoid an overlap is tried. Each part then gets a single pattern.
+  if after.names.size <= cover.few_items and goal.has_overlap(draft) {
+    parts = goal.fewest_parts(familiar)
+    if parts.size <= draft.size {
+      draft = parts.flat_map(part => propose(pattern, part, before, after, allowance))
+    }
+  }
+
+  draft.sorted_by(new_pattern => new_pattern.spell())
 }
 
 fn Goal.fewest(self, candidates: [Candidate]) -> List<Pattern> {
@@ -75,6 +85,28 @@ fn Goal.with_less_overlap(self, draft: [Pattern], old_pattern: Pattern) -> List<
   }
 
   narrowed
+}
+
+fn Goal.has_overlap(self, draft: [Pattern]) -> Bool {
+  draft.sum(pattern => @known.matching(pattern).size) > @wanted.size
+}
+
+// Divides the wanted topics into the fewest parts that each have a pattern to themselves.
+fn Goal.fewest_parts(self, familiar: [Candidate]) -> List<List<TopicId>> {
+  preferred = Set.of(familiar.map(candidate => copy candidate.topics))
+
+  // If a pattern matches just some set of topics, so does their narrowest. So adding one topic at a
+  // time to the sets so far finds them all.
+  var possible = Set<List<TopicId>>.of([[]])
+  for id in @wanted {
+    for part in possible.keys() {
+      if @fit(part + [id]) is some(pattern) { possible.put(@known.matching(pattern)) }
+    }
+  }
+
+  parts = possible.keys()
+  chosen = cover.choose_disjoint(parts.map(part => part[..]), at => preferred.has(parts[at]))
+  chosen.map(position => copy parts[position])
 }
 
 // Guesses how a pattern's author would have written it for a topic's new name: each word that a
