@@ -1,13 +1,7 @@
 # Notes
 
 ## Open questions
-- **Whose wildcards?** The spec names no broker. The program follows MQTT: `/` parts the levels, `+`
-  stands for one level, and `#` for a whole branch.
-- **Is "the same topics" meant for each subscription, or for a listener's all together?** For each
-  subscription, since a listener may give each one its own handler. So when a topic moves from one of
-  a listener's subscriptions to another, both are rewritten, though it gains and loses nothing.
-- **Should unsaved moves survive a closed terminal or a signal?** They don't. That would need a
-  second file, which the program doesn't write.
+None.
 
 ## What must always hold
 1. With its replacement patterns, a listener gets every known topic that it got before, under the
@@ -24,8 +18,11 @@
 9. Every name and pattern in a saved plan can be put in the input files, and is read back the same.
 
 ## Other rules
-- `a/#` matches `a` itself. A pattern that begins with a wildcard doesn't match a topic that begins
-  with `$`.
+- Wildcards are MQTT's. `a/#` matches `a` itself, and a pattern that begins with a wildcard doesn't
+  match a topic that begins with `$`.
+- Exactness is for each subscription, since a listener may give each one its own handler. So when a
+  topic moves from one of a listener's subscriptions to another, both are rewritten, though it gains
+  and loses nothing.
 - A level may be empty, as in `/a`, and case matters. Spaces around a typed path are dropped, and a
   repeated line counts once.
 - A name is unusable if it's empty, if trimming would change it, or if its first level is `$share`.
@@ -55,5 +52,5 @@
 - A plan's path that leads to an input is refused, at the start and again at each save.
 - A save fails if another editor's save of the same plan holds it up for five seconds.
 - After a save fails, the plan counts as unsaved until one succeeds, even if its moves are undone.
-- With unsaved moves, `q` and Ctrl-C ask first. A second Ctrl-C or a signal ends the program without
-  saving.
+- With unsaved moves, `q` and Ctrl-C ask first. They don't survive a second Ctrl-C, a signal or a
+  closed terminal.
