@@ -117,7 +117,15 @@ fn outcome_for(
   claim is_outcome(result, listener, counter.before.names, counter.after.names)
 
   fixes = listener.patterns.map(pattern => copy drafted[pattern])
+  prove every at, pattern in listener.patterns {
+    is_right(fixes[at], pattern, counter.before.names, counter.after.names)
+  }
+
   if fixes.all(fix => fix is not :replace(_)) {
+    prove every pattern in listener.patterns {
+      still_works(pattern, counter.before.names, counter.after.names)
+    }
+
     return Outcome { repairs: fixes, gained_count: 0, lost_count: 0 }
   }
 
