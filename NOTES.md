@@ -1,7 +1,10 @@
 # Notes
 
 ## Open questions
-None.
+- **Should an earlier version's plan still open if one of its moves is now refused?** It doesn't, as
+  with any saved move that would be refused: the program says why, and leaves the file alone. That's
+  so for a move that put a space at either end of a name, even if a later move took it away again.
+  The alternative is to judge a saved plan only by the names that it ends with.
 
 ## What must always hold
 1. With its replacement patterns, a listener gets every known topic that it got before, under the

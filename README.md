@@ -72,8 +72,7 @@ These hold for any topics and subscriptions once they've been read, and for any 
 - A move loses no topic, gives each the name that it should, and renames nothing outside its branch.
   A move or a swap of all topics renames none that begins with `$`.
 - A plan's names are always those that its moves lead to from the names that were loaded. Replaying
-  a list of moves is refused exactly when one of them would, in its turn, give two topics one path
-  or a topic an unusable one.
+  a list of moves is refused exactly when one of them would, in its turn, break those rules.
 - Undo takes back just the last move, and redo makes the last undone one again. Neither can be
   refused.
 
@@ -86,8 +85,9 @@ These hold for any topics and subscriptions once they've been read, and for any 
   readers give back each name and pattern whole is only tested.
 - If the program accepts that text to carry on from, it gets the plan's own moves. That it does
   accept it is only tested.
-- A plan's file that has the right shape gives no moves exactly when one of the topics has a name
-  that's new in it and not old. That the program then stops, and what it says, is only tested.
+- A plan's file that has the right shape is taken for applied exactly when one of the topics has a
+  name that's new in it, once trimmed, and not old. That the program then stops, and what it says,
+  is only tested.
 
 **Saving and quitting**
 - Only a save writes a file, and only to the plan's path. It first checks that this doesn't lead to

@@ -197,6 +197,39 @@ test "a swap that hasn't been applied is redrafted for a new topic" with scenari
   })
 }
 
+test "an earlier version's plan is redrafted if it moved the broker's own topics" with scenarios {
+  with_files(() => {
+    write_file("topics", "$SYS/uptime\nhome")
+    write_file(
+      "plan",
+      """
+        \{"names": [\{"old": "$SYS/uptime", "new": "x/$SYS/uptime"}, \{"old": "home", "new": "x/home"}],
+         "replacements": [], "moves": [\{"type": "move", "branch": [], "to": ["x"]}]}
+        """,
+    )
+    shown = screen(start())
+    expect shown.contains("redrafted") and shown.contains("all topics 2 (1 renamed)")
+  })
+}
+
+test "an earlier version's plan is left alone if it made a name that can't be listed"
+    with scenarios {
+  with_files(() => {
+    write_file("topics", "a/ b")
+    write_file(
+      "plan",
+      """
+        \{"names": [\{"old": "a/ b", "new": " b"}], "replacements": [],
+         "moves": [\{"type": "move", "branch": ["a"], "to": []}]}
+        """,
+    )
+    expect run_command(arguments) == refusal(
+      "the moves in plan no longer fit the topics: a/ b would have no usable name: "
+        + "it begins or ends with a space, which the input files would drop"
+    )
+  })
+}
+
 test "a plan that only exchanges names carries on" with scenarios {
   with_files(() => {
     _ = swap_and_save("d/1/2\nd/2/1", "")
