@@ -1,24 +1,25 @@
 # Notes
 
 ## Open questions
-- **Should an earlier version's plan still open if one of its moves is now refused?** It doesn't, as
-  with any saved move that would be refused: the program says why, and leaves the file alone. That's
-  so for a move that put a space at either end of a name, even if a later move took it away again.
-  The alternative is to judge a saved plan only by the names that it ends with.
+None.
 
 ## What must always hold
 1. With its replacement patterns, a listener gets every known topic that it got before, under the
-   new name, and no other.
-2. A subscription that still works is left alone.
+   new name, and no other known topic, whether following is on or off.
+2. A subscription that has known topics and still works is left alone. With following off, so is one
+   that has none and would gain none.
 3. No two topics ever share a path. A move that would make them is refused, and changes nothing.
 4. A move loses no topic, and renames nothing outside its branch.
 5. The screen names every listener that would gain or lose messages, and the right topics.
 6. What I save is what I saw, whole. Saving never harms my input files, and quitting never drops my
-   moves without asking.
+   moves, or a switch of following, without asking.
 7. A move or a swap of all topics never renames a topic that begins with `$`.
 8. "Unchanged" means that each of the listener's subscriptions matches some known topic, and the
    same ones as before.
 9. Every name and pattern in a saved plan can be put in the input files, and is read back the same.
+10. With following on, a subscription that isn't flagged gets every topic that it would have got,
+    listed or not, under the name that the moves give it. That leaves out a topic to which a move
+    would give an unusable name, or in which one would bring a `$` word up to the first level.
 
 ## Other rules
 - Wildcards are MQTT's. `a/#` matches `a` itself, and a pattern that begins with a wildcard doesn't
@@ -41,17 +42,28 @@
   for that reason still counts for collisions, but isn't counted or shown in the move's dialog.
 - A swap leaves a topic in place if it's too short to have both levels.
 - Subscriptions are judged against the names that were loaded, and not against the last move.
-- The fewest patterns win. Between sets of one size, the one that keeps the old wildcards does, but a
-  wildcard is given up to avoid an overlap.
-- Replacements may overlap where that makes the set shorter. Some brokers deliver a copy for each
-  pattern that matches, so the screen warns of it, though the saved plan doesn't.
-- A subscription that matches no known topic is left alone. If a move would bring it some, it's
-  replaced by no patterns at all.
-- The listeners to rewrite come first, then the unchecked and then the unchanged, each by name. The
-  title counts just those that read "unchecked", and the tree's panel narrows to make room for it.
+- In a draft, the fewest patterns win. Between sets of one size, the one that keeps the old wildcards
+  does, but a wildcard is given up to avoid an overlap. Neither rule applies to a followed set.
+- A draft may overlap where that makes it shorter, and a followed set wherever the moves lead to
+  that. Some brokers deliver a copy for each pattern that matches, so the screen warns if two match
+  one known topic, though the saved plan doesn't.
+- A subscription that matches no known topic is left alone, unless it's replaced by its followed set.
+  If a move would bring it some, its draft has no patterns at all.
+- The listeners to rewrite come first, then the unchecked and then the unchanged. Within each group
+  the flagged come first, and then it goes by name. The title counts just those that read
+  "unchecked", and the tree's panel narrows to make room for it.
+- A listener that gains and loses nothing reads "regrouped" if one of its subscriptions must change,
+  even if another is only followed.
+- A followed set that has had more than 64 patterns stays bad, even if a later move would shrink it.
+- For followed sets, an unusable name still counts as a name. So lifting `a` to the top turns `a`
+  into an empty pattern, which only `#` and `+/#` cover, and which a later move can mend.
+- `#` and `+/#` cover each other, and a set keeps the one that it had first.
+- Switching following keeps the moves that can be redone. Switching back makes the plan count as
+  saved again, as undoing a move does.
 - If the inputs have changed since a plan was saved, and it doesn't seem to have been applied, its
   moves are made again on the new ones, and it counts as unsaved. If they'd now be refused, the
   program says why and doesn't start.
+- A saved plan with a move that's now refused doesn't open, even if a later move mended the name.
 - A plan's path that leads to an input is refused, at the start and again at each save.
 - A save fails if another editor's save of the same plan holds it up for five seconds.
 - After a save fails, the plan counts as unsaved until one succeeds, even if its moves are undone.
