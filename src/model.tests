@@ -19,6 +19,19 @@ fn matches_levels(pattern: [Str], name: [Str]) -> Bool {
   (level == "+" or level == word) and matches_levels(pattern[1..], name[1..])
 }
 
+// Tries the names that have a word of their own for each wildcard, down to below both patterns.
+pub fn covers(wide: Str, narrow: Str) -> Bool {
+  var name = narrow.replace("+", "other").replace("#", "other")
+  if not narrow.ends_with("#") { return matches(wide, name) }
+  if narrow != "#" and not matches(wide, name.trim_suffix("/other")) { return false }
+  for _ in wide.split('/') {
+    if not matches(wide, name) { return false }
+    name.add("/other")
+  }
+
+  matches(wide, name)
+}
+
 // Writes each word with a slash after it, so that a branch is a prefix of its topics.
 fn closed(words: [Text]) -> Text { words.map(word => "{word}/").join("") }
 

@@ -47,6 +47,30 @@ pub fn Pattern.matches(self, name: [Text]) -> Bool {
 // Returns true for a topic that no leading wildcard matches.
 pub fn is_reserved(name: [Text]) -> Bool { name.first() is some(word) and word.starts_with("$") }
 
+// Returns true if this pattern matches every name that the other could.
+pub fn Pattern.covers(self, other: Pattern) -> Bool {
+  claim every name: List<Word> {
+    if result and name.size > 0 and receives(other, name) { receives(self, name) }
+  }
+
+  if other.is_reserved() and not @is_reserved() { return false }
+
+  // Every name has a first level, so +/# matches all that # does.
+  if @is_branch and @levels is [:plus] { return true }
+  if not @is_branch and (other.is_branch or other.levels.size != @levels.size) { return false }
+  if other.levels.size < @levels.size { return false }
+  for at, level in @levels {
+    if level is :word(_) and level != other.levels[at] { return false }
+  }
+
+  true
+}
+
+// Returns true if the topics that this pattern matches begin with $. Otherwise none of them does.
+pub fn Pattern.is_reserved(self) -> Bool {
+  @levels.first() is some(:word(word)) and word.starts_with("$")
+}
+
 // Returns the pattern that matches this name alone.
 pub fn exactly(name: [Word]) -> Pattern {
   claim every other: List<Text> { receives(result, other) == (other == name) }

@@ -1,3 +1,4 @@
+import ./model
 import ./samples
 
 fn gets(pattern: Str, name: Str) -> Bool { parse(pattern).matches(names.parse(name)) }
@@ -39,4 +40,17 @@ test "any pattern is read as it was spelled" (small: samples.SmallPattern) {
   } else {
     expect parse(text) == small.pattern()
   }
+}
+
+fn covers(wide: Str, narrow: Str) -> Bool { parse(wide).covers(parse(narrow)) }
+
+test "a pattern covers another if it matches every name that the other could" {
+  expect covers("a/#", each("a", "a/+", "a/b/#", "a/#")) and not covers("a/+/#", "a/#")
+  expect covers("a/+", "a/b") and not covers("a/b", "a/+") and not covers("a/+", "a/+/#")
+  expect covers("#", "+/#") and covers("+/#", "#")
+  expect not covers(each("#", "+/#", "+/+"), "$SYS/+") and covers("$SYS/#", "$SYS/+")
+}
+
+test "covering is as the model has it" (wide: samples.SmallPattern, narrow: samples.SmallPattern) {
+  expect wide.pattern().covers(narrow.pattern()) == model.covers(wide.text(), narrow.text())
 }
