@@ -87,6 +87,69 @@ pub fn Broker.gets(self, listener: Str, path: Str) -> Bool {
   @subscriptions.any(((name, pattern)) => name == listener and matches(pattern, path))
 }
 
+// A pattern's levels, with any # among them. A lift may leave none at all.
+pub type Levels = List<Text>
+
+fn levels_of(pattern: Str) -> Levels { pattern.split('/').map(level => copy level) }
+
+fn levels_cover(wide: Levels, narrow: Levels) -> Bool {
+  if narrow.is_empty() { return wide.is_empty() or covers(wide.join("/"), "#") }
+  not wide.is_empty() and covers(wide.join("/"), narrow.join("/"))
+}
+
+// Returns none if the pattern can match no name in the branch.
+fn part_within(pattern: Levels, branch: [Text]) -> Levels? {
+  if branch.is_empty() {
+    return if pattern.join("/").starts_with("$") { none } else { pattern }
+  }
+
+  if pattern.is_empty() { return none }
+  head = pattern.first_items(branch.size)
+  if not matches(head.join("/"), branch.join("/")) { return none }
+  if head.has("#") { branch + ["#"] } else { branch + pattern[branch.size..] }
+}
+
+// Returns what a move makes of one pattern of a followed set: what stays, and what's renamed.
+fn after_move(pattern: Levels, move: Move) -> (List<Levels>, List<Levels>) {
+  (:move_branch(branch, _) | :swap_levels(branch, _, _)) = move
+  var part = part_within(pattern, branch) else return ([pattern], [])
+  staying: List<Levels> = if part == pattern { [] } else { [pattern] }
+  var moved = List<Levels>()
+  match move {
+    :move_branch(from, to) => part = to.map(word => "{word}") + part[from.size..]
+    :swap_levels(_, first, second) => {
+      (upper, deeper) = (min(first, second), max(first, second))
+      is_plain = part.get(upper) is some(level) and level != "+" and level != "#"
+      while is_plain and part.find("#") is some(at) and at <= deeper {
+        moved.push(part[..at])
+        part.insert(at, "+")
+      }
+
+      if part.get(deeper) is some(level) and level != "#" { part.swap(upper, deeper) }
+    }
+  }
+
+  (staying, moved + [part])
+}
+
+// Returns none if a move leaves more than 64 patterns.
+pub fn Broker.followed_set(self, pattern: Str) -> List<Levels>? {
+  var set: List<Levels> = [levels_of(pattern)]
+  for move in @moves {
+    var all = set.flat_map(member => after_move(member, move).0)
+      + set.flat_map(member => after_move(member, move).1)
+    for at in reverse 0..all.size {
+      others = all[..at] + all[at + 1..]
+      if others.any(other => levels_cover(other, all[at])) { all = others }
+    }
+
+    if all.size > 64 { return none }
+    set = all
+  }
+
+  set
+}
+
 pub table Listener | text: Str {
   fan              | "fan"
   log              | "log"
