@@ -56,7 +56,7 @@ pub fn follow(pattern: Pattern, moves: [Move]) -> List<Pattern>? {
     if set.size > most_patterns { return none }
   }
 
-  set
+  set.sorted_by(member => member.spell())
 }
 
 fn follow_move(edit set: List<Pattern>, move: Move) {

@@ -3,7 +3,7 @@ import ./sample_home { move }
 
 fn followed(pattern: Str, moves: [Move]) -> List<Text>? {
   set = try follow(patterns.parse(pattern), moves)
-  set.map(member => member.spell()).sorted()
+  set.map(member => member.spell())
 }
 
 test "a pattern's part within the branch is renamed, and it stays unless that's all of it" {

@@ -150,6 +150,29 @@ pub fn Broker.followed_set(self, pattern: Str) -> List<Levels>? {
   set
 }
 
+fn can_be_listed(pattern: Str) -> Bool {
+  not pattern.is_empty() and pattern.trim() == pattern and pattern.cut('/').0 != "$share"
+}
+
+// What becomes of a subscription with following on. Unless it's followed, it's treated as it is
+// with following off.
+pub type Fate = followed(List<Text>) | covered | flagged
+
+pub fn Broker.fate(self, pattern: Str) -> Fate {
+  set = @followed_set(pattern) else return :flagged
+  written = set.map(levels => levels.join("/")).sorted()
+  is_good = written.all(member => can_be_listed(member)) and @topics.all(topic => {
+    written.any(member => matches(member, topic.new_path)) == matches(pattern, topic.old_path)
+  })
+
+  if @must_change(pattern) {
+    return if is_good { :followed(written) } else { :flagged }
+  }
+
+  if set.all(levels => levels_cover(levels_of(pattern), levels)) { return :covered }
+  if is_good and not @has_topic_for(pattern) { :followed(written) } else { :flagged }
+}
+
 pub table Listener | text: Str {
   fan              | "fan"
   log              | "log"

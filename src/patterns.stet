@@ -125,16 +125,39 @@ pub proof fn spelling_keeps_meaning(pattern: Pattern, name: [Word]) {
   }
 }
 
+// Whether the subscriptions file could list this pattern.
+pub spec fn is_listable(pattern: Pattern) -> Bool {
+  opaque
+  names.is_usable(written_levels(pattern))
+}
+
 // A pattern can only begin or end with a word if the names that it matches do.
-pub proof fn matching_survives_trimming(pattern: Pattern, name: [Word]) {
+pub proof fn matching_is_listable(pattern: Pattern, name: [Word]) {
   require names.is_usable(name), receives(pattern, name)
+  claim is_listable(pattern)
+}
+
+pub proof fn listable_survives_trimming(pattern: Pattern) {
+  require is_listable(pattern)
   claim names.survives_trimming(spelling(pattern))
 
   names.usable_survives_trimming(written_levels(pattern))
 }
 
+pub fn Pattern.can_be_listed(self) -> Bool {
+  claim result == is_listable(self)
+
+  names.shape_problem(@words()) is none
+}
+
 pub fn Pattern.spell(self) -> Text {
   claim result == spelling(self)
+
+  names.spell(@words())
+}
+
+fn Pattern.words(self) -> List<Text> {
+  claim result == written_levels(self)
 
   var words: List<Text> = @levels.map(level => match level {
     :word(word) => word
@@ -142,5 +165,5 @@ pub fn Pattern.spell(self) -> Text {
   })
 
   if @is_branch { words.push("#") }
-  names.spell(words)
+  words
 }

@@ -209,12 +209,8 @@ fn replacement_row(plan: Plan, position: Size, at: Size) -> SavedReplacement? {
     written_out(pattern, plan)
   }
 
-  prove every pattern in set {
-    every name in plan.topics.names {
-      if patterns.receives(pattern, name) { survives_trimming(spelling(pattern)) }
-    }
-  } by {
-    patterns.matching_survives_trimming(pattern, name)
+  prove every pattern in set { survives_trimming(spelling(pattern)) } by {
+    patterns.listable_survives_trimming(pattern)
   }
 
   new_patterns = set.map(new_pattern => new_pattern.spell())

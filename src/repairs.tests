@@ -6,6 +6,7 @@ fn fix(pattern: Str, before: Str, after: Str) -> Text {
   match repair(patterns.parse(pattern), topics_of(before), topics_of(after)) {
     :keep => "keep"
     :unchecked => "unchecked"
+    :follow(_) => "follow"
     :replace(set) => set.map(each_pattern => each_pattern.spell()).sorted().join(" ")
   }
 }
@@ -49,6 +50,7 @@ test "as written out, a repair gives the same topics as before" (
   match repair(pattern, renaming.before, renaming.after) {
     :keep => expect would_get == gets and gets.has(true)
     :unchecked => expect would_get == gets and not gets.has(true)
+    :follow(_) => panic("following is off")
     :replace(set) => {
       expect would_get != gets
       expect set.all(new_pattern => patterns.parse(new_pattern.spell()) == new_pattern)

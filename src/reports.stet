@@ -62,7 +62,7 @@ fn subscription_lines(plan: Plan, position: Size) -> List<Line> {
     topic_count = plan.original.topics.matching(pattern).size
     match plan.outcomes[position].repairs[at] {
       :keep | :unchecked => lines.push(:kept(pattern, topic_count))
-      :replace(set) => {
+      :replace(set) | :follow(set) => {
         lines.push(:replaced(pattern, topic_count))
         lines.append(replacement_lines(plan, set))
       }

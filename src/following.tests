@@ -1,0 +1,77 @@
+import ./model { SmallBroker }
+import ./sample_home { move, plan_of }
+
+fn decision_for(pattern: Str, known: Str, moves: [Move]) -> Decision {
+  plan = plan_of(known, "", moves)
+  decide(patterns.parse(pattern), moves, plan.original.topics, plan.topics)
+}
+
+fn set_of(text: Str) -> List<Pattern> { text.words().map(word => patterns.parse(word)) }
+
+test "a subscription that must change gets its followed set, or else a draft and a flag" {
+  expect decision_for("a/#", "a/x\na/y", [move("a/y", "b/y")])
+    == Decision { repair: :replace(set_of("a/# b/y/#")) }
+  expect decision_for("a/+", "a/x\nb", [move("b", "a/b")])
+    == Decision { repair: :replace(set_of("a/x")), flag: :inexact }
+  expect decision_for("a/+", "b", [move("b", "a/b")])
+    == Decision { repair: :replace([]), flag: :inexact }
+}
+
+test "a set isn't good if it would lose a known topic whose $ word has come up to the first level" {
+  expect decision_for("a/+", "a/x\na/$y", [Move.move_branch(["a"], [])])
+    == Decision { repair: :replace(set_of("$y +")), flag: :inexact }
+}
+
+test "one that has known topics and still works is left alone, and flagged if it could miss others" {
+  expect decision_for("a/+/t", "a/x/t\na/y/h", [move("a/y", "a/z")]) == Decision { repair: :keep }
+  expect decision_for("a/+/t", "a/x/t\na/y/h", [move("a/y", "b/y")])
+    == Decision { repair: :keep, flag: :uncovered(patterns.parse("b/y/t")) }
+}
+
+test "one that has no known topic gets its followed set, unless it covers that or it isn't good" {
+  expect decision_for("c/#", "a/x", [move("a", "b")]) == Decision { repair: :unchecked }
+  expect decision_for("a/y", "a/x", [move("a", "b")]) == Decision { repair: :follow(set_of("b/y")) }
+  expect decision_for("a/y", "a/x\nb/y", [move("a", "b")])
+    == Decision { repair: :unchecked, flag: :inexact }
+}
+
+test "a set isn't good if the input files couldn't list one of its patterns" {
+  decision =
+    decision_for(each("a", "a/", "a/ b", "a/$share/#"), "a/x", [Move.move_branch(["a"], [])])
+  expect decision.repair is :unchecked and decision.flag is some(:unlistable(_))
+  expect decision_for("a/b /+", "a/x/y", [Move.swap_levels(["a"], 1, 2)]).flag
+    is some(:unlistable(_))
+}
+
+test "nothing covers a set that has had too many patterns, and it isn't good" {
+  known = List.filled_by(64, n => "a/{n}/t").join("\n")
+  out = List.filled_by(64, n => move("a/{n}", "b/{n}"))
+  expect decision_for("a/+/t", known, out)
+    == Decision { repair: :replace(set_of("b/+/t")), flag: :too_many_patterns }
+  expect decision_for("a/+/t", known, out + [move("b", "a")])
+    == Decision { repair: :keep, flag: :too_many_patterns }
+}
+
+// Returns the patterns that the listener is left with, as they're written.
+fn Decision.written(self, pattern: Str) -> List<Text> {
+  match @repair {
+    :keep | :unchecked => [copy pattern]
+    :replace(set) | :follow(set) => set.map(member => member.spell())
+  }
+}
+
+test "each subscription is decided as the model has it" (small: SmallBroker) {
+  broker = small.broker()
+  for (_, pattern) in broker.subscriptions {
+    decision = decision_for(pattern, broker.topics_text, broker.moves)
+    fate = broker.fate(pattern)
+    expect (decision.flag is not none) == (fate is :flagged)
+    if fate is :followed(set) {
+      expect decision.written(pattern) == set
+    } else {
+      plan = plan_of(broker.topics_text, "", broker.moves)
+      expect decision.repair
+        == repairs.repair(patterns.parse(pattern), plan.original.topics, plan.topics)
+    }
+  }
+}
