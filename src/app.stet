@@ -188,7 +188,10 @@ pub fn App.undo(edit self) {
 
   kept = @plan.moves[..@plan.moves.size - 1]
   prove are_allowed(kept, @plan.original.topics.names)  // So this can't panic.
-  earlier = Plan.new(@plan.original, kept) catch _ { panic("these moves were accepted before") }
+  earlier = Plan.new(@plan.original, kept, @plan.is_following) catch _ {
+    panic("these moves were accepted before")
+  }
+
   @show_plan(earlier, undone: @undone + [move])
   @outline.show(@plan, move.branch())
   @notice = :done("Undone: {move.describe()}.")

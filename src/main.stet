@@ -87,7 +87,9 @@ fn read_saved_plan(options: Options) -> List<u8>? {
 fn load(options: Options) -> App {
   original = Frozen.of(load_inventory(options))
   contents = read_saved_plan(options)
-    else return App.new(Plan.new(original, []) catch _ { panic("there's no move to refuse") })
+    else return App.new(Plan.new(original, [], is_following: false) catch _ {
+      panic("there's no move to refuse")
+    })
 
   moves = plan_file.decode_moves(contents, original.topics.names) catch e {
     fail CannotStart {
@@ -100,7 +102,7 @@ fn load(options: Options) -> App {
     }
   }
 
-  plan = Plan.new(original, moves) catch refusal {
+  plan = Plan.new(original, moves, is_following: false) catch refusal {
     fail CannotStart {
       message: "the moves in {options.plan.text()} no longer fit the topics: {refusal.describe()}",
     }

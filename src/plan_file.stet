@@ -200,7 +200,7 @@ fn replacement_row(plan: Plan, position: Size, at: Size) -> SavedReplacement? {
 
   listener = plan.original.listeners[position]
   proof written_out(listener.patterns[at], plan)
-  :replace(set) = plan.outcomes[position].repairs[at] else return none
+  :replace(set) = plan.outcomes[position].decisions[at].repair else return none
   prove every pattern in set {
     every id, name in plan.topics.names {
       broker_delivers(spelling(pattern), new_path(plan, id)) == patterns.receives(pattern, name)

@@ -1,18 +1,22 @@
 // The moves that have been made, and all that follows from them. Subscriptions are always judged
 // against the names that were loaded, so a later move can mend what an earlier one broke.
 import ./counting { Counter, gain_count }
+import ./following { Decision, is_flagged_or_complete }
 import ./listeners { Listener }
 import ./moves { Move, Refusal, are_allowed, is_allowed, names_after, replayed }
 import ./names { Name }
 import ./patterns { Pattern }
-import ./repairs { Repair, has_topic, is_right, still_works }
+import ./repairs { has_topic, is_for_known_topics, is_right, still_works }
 import ./topics { Topics }
 
 // What the input files hold.
 pub data Inventory { topics: Topics, listeners: List<Listener> }
 
-// `repairs` has one item for each of the listener's patterns.
-pub data Outcome { repairs: List<Repair>, gained_count: Size, lost_count: Size }
+// All that the user has chosen. The rest of a plan is worked out from this and the inventory.
+pub data Choices { moves: List<Move>, is_following: Bool = false }
+
+// `decisions` has one item for each of the listener's patterns.
+pub data Outcome { decisions: List<Decision>, gained_count: Size, lost_count: Size }
 
 // What a plan means for a listener, with what most needs attention first.
 pub type Verdict = to_rewrite | unchecked | unchanged
@@ -20,6 +24,7 @@ pub type Verdict = to_rewrite | unchecked | unchanged
 pub type Plan {
   pub readonly original: Frozen<Inventory>,
   pub readonly moves: List<Move>,
+  pub readonly is_following: Bool,
   pub readonly topics: Topics,
   // One for each of the original's listeners.
   pub readonly outcomes: List<Outcome>,
@@ -32,27 +37,55 @@ pub type Plan {
   claim @topics.names.size == @original.topics.names.size
   claim @outcomes.size == @original.listeners.size
   claim every at, listener in @original.listeners {
-    is_outcome(@outcomes[at], listener, @original.topics.names, @topics.names)
+    is_outcome(
+      @outcomes[at],
+      listener,
+      @moves,
+      @is_following,
+      @original.topics.names,
+      @topics.names,
+    )
   }
+
+pub spec fn is_decided(
+  decision: Decision,
+  pattern: Pattern,
+  moves: [Move],
+  is_following: Bool,
+  before: [Name],
+  after: [Name],
+) -> Bool {
+  is_right(decision.repair, pattern, before, after)
+    and if is_following {
+      is_flagged_or_complete(decision, pattern, moves)
+    } else {
+      decision.flag is none and is_for_known_topics(decision.repair, after)
+    }
+}
 
 pub spec fn is_outcome(
   outcome: Outcome,
   listener: Listener,
+  moves: [Move],
+  is_following: Bool,
   before: [Name],
   after: [Name],
 ) -> Bool {
   outcome.gained_count == gain_count(listener.patterns, before, after)
     and outcome.lost_count == gain_count(listener.patterns, after, before)
-    and outcome.repairs.size == listener.patterns.size
+    and outcome.decisions.size == listener.patterns.size
     and every at, pattern in listener.patterns {
-      is_right(outcome.repairs[at], pattern, before, after)
+      is_decided(outcome.decisions[at], pattern, moves, is_following, before, after)
     }
 }
 
-pub fn Plan.new(original: Frozen<Inventory>, moves: [Move]) -> Plan fails Refusal {
+pub fn Plan.new(original: Frozen<Inventory>, moves: [Move], is_following: Bool) -> Plan
+    fails Refusal {
   claim succeeds == are_allowed(moves, original.topics.names)
   claim if succeeds {
-    result.moves == moves and identical(result.original, original)
+    result.moves == moves
+      and result.is_following == is_following
+      and identical(result.original, original)
   }
 
   var current = original.topics
@@ -64,90 +97,129 @@ pub fn Plan.new(original: Frozen<Inventory>, moves: [Move]) -> Plan fails Refusa
     current = move.apply(current)
   }
 
-  assess(original, moves, current)
+  assess(original, moves, is_following, current)
 }
 
 pub fn Plan.with_move(self, move: Move) -> Plan fails Refusal {
   claim succeeds == is_allowed(move, @topics.names)
   claim if succeeds {
-    result.moves == @moves + [move] and identical(result.original, @original)
+    result.moves == @moves + [move]
+      and result.is_following == @is_following
+      and identical(result.original, @original)
   }
 
   claim if succeeds { result.topics.names == names_after(move, @topics.names) }
 
-  assess(@original, @moves + [move], move.apply(@topics))
+  assess(@original, @moves + [move], @is_following, move.apply(@topics))
 }
 
-fn assess(original: Frozen<Inventory>, take moves: List<Move>, take current: Topics) -> Plan {
+pub fn Plan.with_following(self, is_following: Bool) -> Plan {
+  claim result.moves == @moves
+    and result.is_following == is_following
+    and identical(result.original, @original)
+
+  assess(@original, @moves, is_following, @topics)
+}
+
+pub fn Plan.choices(self) -> Choices { Choices { moves: @moves, is_following: @is_following } }
+
+fn assess(
+  original: Frozen<Inventory>,
+  take moves: List<Move>,
+  is_following: Bool,
+  take current: Topics,
+) -> Plan {
   require current.names.size == original.topics.names.size
   proved require current.names == replayed(moves, original.topics.names)
   proved require are_allowed(moves, original.topics.names)
-  claim result.moves == moves and identical(result.original, original)
+  claim result.moves == moves
+    and result.is_following == is_following
+    and identical(result.original, original)
 
-  drafted = repair_each_once(original.listeners, original.topics, current)
+  decided = decide_each_once(original.listeners, moves, is_following, original.topics, current)
   var counter = Counter.new(original.listeners, original.topics, current)
   var outcomes = List<Outcome>()
-  for listener in original.listeners { outcomes.push(outcome_for(listener, drafted, edit counter)) }
-  Plan { original, moves, topics: current, outcomes }
-}
-
-spec fn are_right(drafted: Map<Pattern, Repair>, before: [Name], after: [Name]) -> Bool {
-  every pattern, fix in drafted { is_right(fix, pattern, before, after) }
+  for listener in original.listeners { outcomes.push(outcome_for(listener, decided, edit counter)) }
+  Plan { original, moves, is_following, topics: current, outcomes }
 }
 
 // A whole fleet of listeners may have the same pattern.
-fn repair_each_once(listeners: [Listener], before: Topics, after: Topics) -> Map<Pattern, Repair> {
+fn decide_each_once(
+  listeners: [Listener],
+  moves: [Move],
+  is_following: Bool,
+  before: Topics,
+  after: Topics,
+) -> Map<Pattern, Decision> {
   require before.names.size == after.names.size
-  claim are_right(result, before.names, after.names)
-
-  var drafted = Map<Pattern, Repair>()
-  for pattern in listeners.flat_map(listener => listener.patterns) {
-    if not drafted.has(pattern) { drafted[pattern] = repairs.repair(pattern, before, after) }
+  claim every pattern, decision in result {
+    is_decided(decision, pattern, moves, is_following, before.names, after.names)
   }
 
-  drafted
+  var decided = Map<Pattern, Decision>()
+  for pattern in listeners.flat_map(listener => listener.patterns) {
+    if decided.has(pattern) { continue }
+    decided[pattern] = if is_following {
+      following.decide(pattern, moves, before, after)
+    } else {
+      Decision { repair: repairs.repair(pattern, before, after) }
+    }
+  }
+
+  decided
 }
 
 fn outcome_for(
   listener: Listener,
-  drafted: Map<Pattern, Repair>,
+  decided: Map<Pattern, Decision>,
   edit counter: Counter,
 ) -> Outcome {
-  proved require are_right(drafted, counter.before.names, counter.after.names)
-  claim is_outcome(result, listener, counter.before.names, counter.after.names)
-
-  fixes = listener.patterns.map(pattern => copy drafted[pattern])
-  prove every at, pattern in listener.patterns {
-    is_right(fixes[at], pattern, counter.before.names, counter.after.names)
+  proved require every pattern, decision in decided {
+    is_right(decision.repair, pattern, counter.before.names, counter.after.names)
   }
 
-  if fixes.all(fix => fix is not :replace(_)) {
+  claim result.gained_count
+    == gain_count(listener.patterns, counter.before.names, counter.after.names)
+  claim result.lost_count
+    == gain_count(listener.patterns, counter.after.names, counter.before.names)
+  claim result.decisions.size == listener.patterns.size
+  claim every at, pattern in listener.patterns { decided.get(pattern) == result.decisions[at] }
+
+  decisions = listener.patterns.map(pattern => copy decided[pattern])
+  prove every at, pattern in listener.patterns {
+    is_right(decisions[at].repair, pattern, counter.before.names, counter.after.names)
+  }
+
+  if decisions.all(decision => decision.repair is not :replace(_)) {
     prove every pattern in listener.patterns {
       still_works(pattern, counter.before.names, counter.after.names)
     }
 
-    return Outcome { repairs: fixes, gained_count: 0, lost_count: 0 }
+    return Outcome { decisions, gained_count: 0, lost_count: 0 }
   }
 
   counts = counter.count(listener)
-  Outcome { repairs: fixes, gained_count: counts.gained, lost_count: counts.lost }
+  Outcome { decisions, gained_count: counts.gained, lost_count: counts.lost }
 }
 
 pub fn Plan.verdict(self, position: Size) -> Verdict {
   require position < @outcomes.size
   spec subscribed = @original.listeners[position].patterns
   spec before = @original.topics.names
+  spec is_followed = @is_following
+    and any decision in @outcomes[position].decisions { decision.repair is :follow(_) }
   claim (result is :to_rewrite)
-    == any pattern in subscribed { not still_works(pattern, before, @topics.names) }
+    == (is_followed
+      or any pattern in subscribed { not still_works(pattern, before, @topics.names) })
 
   // Each of its subscriptions matches some known topic, and the same ones as before.
   claim (result is :unchanged) == every pattern in subscribed {
     has_topic(pattern, before) and still_works(pattern, before, @topics.names)
   }
 
-  fixes = @outcomes[position].repairs
-  if fixes.any(fix => fix is :replace(_)) { return :to_rewrite }
-  if fixes.any(fix => fix is :unchecked) { :unchecked } else { :unchanged }
+  decisions = @outcomes[position].decisions
+  if decisions.any(decision => decision.repair is :replace(_) | :follow(_)) { return :to_rewrite }
+  if decisions.any(decision => decision.repair is :unchecked) { :unchecked } else { :unchanged }
 }
 
 pub fn Plan.is_renamed(self, id: topics.TopicId) -> Bool {

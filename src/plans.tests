@@ -1,14 +1,16 @@
 import ./patterns
-import ./sample_home { home_plan, move }
+import ./sample_home { home_plan, move, plan_of }
 
-fn replaced_by(text: Str) -> Repair { :replace([patterns.parse(text)]) }
+const kept = Decision { repair: :keep }
+
+fn replaced_by(text: Str) -> Decision { Decision { repair: :replace([patterns.parse(text)]) } }
 
 test "each listener gets its counts and its repairs" {
   plan = home_plan().with_move(move("home/shed", "office/shed"))
   expect plan.outcomes == [
-    Outcome { repairs: [:keep], gained_count: 0, lost_count: 0 },
-    Outcome { repairs: [replaced_by("+/+/temp")], gained_count: 0, lost_count: 1 },
-    Outcome { repairs: [:keep, replaced_by("office/desk/#")], gained_count: 1, lost_count: 0 },
+    Outcome { decisions: [kept], gained_count: 0, lost_count: 0 },
+    Outcome { decisions: [replaced_by("+/+/temp")], gained_count: 0, lost_count: 1 },
+    Outcome { decisions: [kept, replaced_by("office/desk/#")], gained_count: 1, lost_count: 0 },
   ]
   expect not plan.is_renamed(1) and plan.is_renamed(2)
 }
@@ -30,4 +32,17 @@ test "a collision is refused, even if a later move would part the topics" {
   expect home_plan([move("home/shed", "home/hall"), move("home/hall", "x")]) fails :same_path(
     _, _, _,
   )
+}
+
+test "switching following gives the same plan before a move as after it, and can be taken back" {
+  step = move("home/shed", "garden/shed")
+  followed = home_plan().with_following(true).with_move(step)
+  expect followed.outcomes == home_plan([step]).with_following(true).outcomes
+  expect followed.outcomes != home_plan([step]).outcomes
+  expect followed.with_following(false).outcomes == home_plan([step]).outcomes
+}
+
+test "a listener is to be rewritten if one of its subscriptions only follows" {
+  plan = plan_of("a/x", "smoke #\nsmoke a/smoke", [move("a", "b")])
+  expect plan.verdict(0) is :unchecked and plan.with_following(true).verdict(0) is :to_rewrite
 }

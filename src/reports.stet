@@ -60,7 +60,7 @@ fn subscription_lines(plan: Plan, position: Size) -> List<Line> {
   var lines = List<Line>()
   for at, pattern in listener.patterns {
     topic_count = plan.original.topics.matching(pattern).size
-    match plan.outcomes[position].repairs[at] {
+    match plan.outcomes[position].decisions[at].repair {
       :keep | :unchecked => lines.push(:kept(pattern, topic_count))
       :replace(set) | :follow(set) => {
         lines.push(:replaced(pattern, topic_count))

@@ -20,13 +20,18 @@ pub const subscriptions_text = """
   lights office/#
   """
 
-pub fn plan_of(known: Str, subscribed: Str, moves: [Move] = []) -> Plan {
+pub fn plan_of(
+  known: Str,
+  subscribed: Str,
+  moves: [Move] = [],
+  is_following: Bool = false,
+) -> Plan {
   original = Inventory {
     topics: Topics.new(inputs.parse_topics(known)),
     listeners: inputs.parse_listeners(subscribed),
   }
 
-  Plan.new(Frozen.of(original), moves)
+  Plan.new(Frozen.of(original), moves, is_following)
 }
 
 pub fn home_plan(moves: [Move] = []) -> Plan { plan_of(topics_text, subscriptions_text, moves) }
