@@ -4,7 +4,7 @@ import ./moves { Move, are_allowed, is_allowed, names_after }
 import ./names
 import ./outline { Outline }
 import ./plan_file
-import ./plans { Plan }
+import ./plans { Choices, Plan }
 import ./reports
 import ./topics { TopicId }
 
@@ -30,8 +30,8 @@ pub type App {
   undone: List<Move> = [],
   // What the plan's file held when it was last read or written, which a save may replace.
   pub readonly file_contents: Frozen<List<u8>> = Frozen.of([]),
-  // The moves for which that file is up to date, if there are any.
-  saved_moves: List<Move>? = some([]),
+  // The choices for which that file is up to date, if there are any.
+  saved_choices: Choices? = some(Choices { moves: [] }),
   // The listeners' positions in the plan, in the order that they're shown.
   pub readonly ranking: Frozen<List<Size>>,
   pub readonly listener_row: Size = 0,
@@ -46,9 +46,9 @@ pub type App {
     reports.name_the_stakes(@details.value, @plan, position)
   }
 
-  // Only a save can make other moves count as saved.
+  // Only a save can make other choices count as saved.
   claim every method except [mark_saved] {
-    @saved_moves is none or @saved_moves == old @saved_moves
+    @saved_choices is none or @saved_choices == old @saved_choices
   }
 
   // The inputs stay as they were loaded.
@@ -56,25 +56,25 @@ pub type App {
 
 pub fn App.new(take first_plan: Plan) -> App {
   claim identical(result.plan.value, first_plan)
-  claim result.saved_moves is some([])
+  claim result.saved_choices == Choices { moves: [] }
 
   plan = Frozen.of(first_plan)
   ranking = Frozen.of(reports.ranked(plan))
   App { plan, outline: Outline.new(plan), ranking, details: details_of(plan, ranking.value.get(0)) }
 }
 
-// `plan` has the moves that are in `contents`, but the input files may have changed since.
+// `plan` has the choices that are in `contents`, but the input files may have changed since.
 pub fn App.resume(take plan: Plan, take contents: List<u8>) -> App {
   claim identical(result.plan.value, plan)
   claim result.is_unsaved() == (plan_file.encode(plan).bytes != contents)
-  claim result.saved_moves is none or result.saved_moves == plan.moves
+  claim result.saved_choices is none or result.saved_choices == plan.choices()
 
   var app = App.new(plan)
   if plan_file.encode(app.plan).bytes == contents {
-    app.saved_moves = app.plan.moves
+    app.saved_choices = app.plan.choices()
     app.notice = :done("Carrying on from the saved plan.")
   } else {
-    app.saved_moves = none
+    app.saved_choices = none
     app.notice =
       :problem("The saved plan no longer fits the inputs. It's redrafted, and w saves it.")
   }
@@ -84,28 +84,31 @@ pub fn App.resume(take plan: Plan, take contents: List<u8>) -> App {
 }
 
 pub fn App.is_unsaved(self) -> Bool {
-  claim result or (@saved_moves is some(saved) and saved == @plan.moves)
+  claim result
+    or (@saved_choices is some(saved)
+      and saved.moves == @plan.moves
+      and saved.is_following == @plan.is_following)
 
-  @saved_moves != @plan.moves
+  @saved_choices != @plan.choices()
 }
 
 pub fn App.mark_saved(edit self, take contents: List<u8>) {
-  claim @saved_moves == @plan.moves and identical(@plan, old @plan)
+  claim @saved_choices == @plan.choices() and identical(@plan, old @plan)
 
   @file_contents = Frozen.of(contents)
-  @saved_moves = @plan.moves
+  @saved_choices = @plan.choices()
   @mode = :browsing
   @notice = :done("Saved.")
 }
 
 // A save can fail after it has replaced the file, so there's no telling which moves that holds.
 pub fn App.mark_save_failed(edit self, reason: Str) {
-  @saved_moves = none
+  @saved_choices = none
   @notice = :problem("Not saved: {reason}")
 }
 
 pub fn App.ask_to_overwrite(edit self, take contents: List<u8>) {
-  @saved_moves = none
+  @saved_choices = none
   @open(:confirming_overwrite(Frozen.of(contents)))
 }
 

@@ -91,7 +91,7 @@ fn load(options: Options) -> App {
       panic("there's no move to refuse")
     })
 
-  moves = plan_file.decode_moves(contents, original.topics.names) catch e {
+  choices = plan_file.decode_choices(contents, original.topics.names) catch e {
     fail CannotStart {
       message: match e {
         json.Error(problem) => "{options.plan.text()} isn't a plan, so it's left alone: {problem}"
@@ -102,7 +102,7 @@ fn load(options: Options) -> App {
     }
   }
 
-  plan = Plan.new(original, moves, is_following: false) catch refusal {
+  plan = Plan.new(original, choices.moves, choices.is_following) catch refusal {
     fail CannotStart {
       message: "the moves in {options.plan.text()} no longer fit the topics: {refusal.describe()}",
     }

@@ -154,6 +154,23 @@ fn can_be_listed(pattern: Str) -> Bool {
   not pattern.is_empty() and pattern.trim() == pattern and pattern.cut('/').0 != "$share"
 }
 
+// Returns the path that the moves give any topic, or none if following makes no promise for it.
+pub fn Broker.followed_path(self, old_path: Str) -> Text? {
+  var path = copy old_path
+  for move in @moves {
+    next = renamed(path, move)
+    is_raised = next.starts_with("$") and match move {
+      :move_branch(_, to) => to.is_empty() and next != path
+      :swap_levels(_, first, second) => min(first, second) == 0 and path.contains("/$")
+    }
+
+    if path.is_empty() or next.is_empty() or is_raised { return none }
+    path = next
+  }
+
+  path
+}
+
 // What becomes of a subscription with following on. Unless it's followed, it's treated as it is
 // with following off.
 pub type Fate = followed(List<Text>) | covered | flagged
@@ -194,6 +211,18 @@ pub data SmallBroker {
 
 // One of the few words that are drawn stands for one that JSON has to escape.
 fn with_odd_word(text: Str) -> Text { text.replace("c", "\"é \\😀") }
+
+// Puts words in place of a pattern's wildcards, for a topic that may not be listed.
+pub fn filled(pattern: Str, filling: SmallName) -> Text {
+  var words = filling.name().map(word => with_odd_word(word))
+  var levels = levels_of(pattern)
+  for edit level in levels {
+    if level == "+" { level = words.pop() else "unlisted" }
+  }
+
+  if levels.last() == "#" { levels = levels[..levels.size - 1] + words }
+  levels.join("/")
+}
 
 fn line_for(listener: Str, pattern: Str) -> Text {
   if listener.has(' ') { " {listener} \t {pattern}\n" } else { "{listener} {pattern}\n" }

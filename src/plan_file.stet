@@ -1,21 +1,26 @@
 // The file that a plan is saved in. The table of names and the replacements are in one file, so
 // that a crash can't leave one newer than the other.
 import json { Json }
+import ./listeners { Listener }
 import ./moves { Move }
 import ./names { Name, survives_trimming }
-import ./patterns { broker_delivers, spelling }
-import ./plans { Plan }
+import ./patterns { Pattern, broker_delivers, spelling }
+import ./plans { Choices, Plan }
 import ./repairs
 
-// `moves` is there for carrying on later. The rest is worked out from it again then.
+// `moves` and `follow` are there for carrying on later. The rest is worked out from them again
+// then. With following off, the file has neither `listed_only` nor `follow`.
 data SavedPlan {
   names: List<SavedName>,
   replacements: List<SavedReplacement>,
+  listed_only: List<SavedFlag>? = none,
   moves: List<SavedMove>,
+  follow: Bool? = none,
 }
 
 data SavedName { old_name: Text, new_name: Text }
 data SavedReplacement { listener: Text, old_pattern: Text, new_patterns: List<Text> }
+data SavedFlag { listener: Text, old_pattern: Text }
 type SavedMove = move(SavedBranchMove) | swap(SavedSwap)
 data SavedBranchMove { branch: List<Word>, to: List<Word> }
 data SavedSwap { branch: List<Word>, first: LevelNumber, second: LevelNumber }
@@ -37,6 +42,7 @@ SavedReplacement is Json {
   new_patterns as "new"
 }
 
+SavedFlag is Json { old_pattern as "old" }
 SavedMove is Json { tag = :member("type") }
 
 fn is_word(text: Str) -> Bool {
@@ -92,7 +98,15 @@ spec fn has_row(rows: [SavedReplacement], listener: Text, pattern: [u8]) -> Bool
   any row in rows { row.listener == listener and row.old_pattern == pattern }
 }
 
-// Every subscription that must change has an exact replacement, and there are no others.
+spec fn may_be_replaced(pattern: [u8], plan: Plan) -> Bool {
+  must_change(pattern, plan)
+    or (plan.is_following and every id in 0..plan.topics.names.size {
+      not broker_delivers(pattern, old_path(plan, id))
+    })
+}
+
+// Every subscription that must change has an exact replacement. With following on, so may one that
+// matches no known topic, and there are no others.
 spec fn lists_replacements(rows: [SavedReplacement], plan: Plan) -> Bool {
   (every listener in plan.original.listeners {
     every pattern in listener.patterns {
@@ -100,7 +114,51 @@ spec fn lists_replacements(rows: [SavedReplacement], plan: Plan) -> Bool {
     }
   })
     and every row in rows {
-      is_subscribed(row, plan) and must_change(row.old_pattern, plan) and is_exact(row, plan)
+      is_subscribed(row, plan) and may_be_replaced(row.old_pattern, plan) and is_exact(row, plan)
+    }
+}
+
+spec fn is_row_for(
+  row: SavedReplacement,
+  listener: Listener,
+  pattern: Pattern,
+  set: [Pattern],
+) -> Bool {
+  row.listener == listener.name
+    and row.old_pattern == spelling(pattern)
+    and row.new_patterns == set.map(member => spelling(member))
+}
+
+// Each set of patterns that the plan has decided on is written as it is.
+spec fn lists_sets(rows: [SavedReplacement], plan: Plan) -> Bool {
+  every position, listener in plan.original.listeners {
+    every at, pattern in listener.patterns {
+      if plan.outcomes[position].decisions[at].repair is :replace(set) | :follow(set) {
+        any row in rows { is_row_for(row, listener, pattern, set) }
+      }
+    }
+  }
+}
+
+spec fn is_flag_for(row: SavedFlag, listener: Listener, pattern: Pattern) -> Bool {
+  row.listener == listener.name and row.old_pattern == spelling(pattern)
+}
+
+// Every flagged subscription has a row, and there are no others.
+spec fn lists_flags(rows: [SavedFlag], plan: Plan) -> Bool {
+  (every position, listener in plan.original.listeners {
+    every at, pattern in listener.patterns {
+      plan.outcomes[position].decisions[at].flag is none
+        or any row in rows { is_flag_for(row, listener, pattern) }
+    }
+  })
+    and every row in rows {
+      any position, listener in plan.original.listeners {
+        any at, pattern in listener.patterns {
+          plan.outcomes[position].decisions[at].flag is not none
+            and is_flag_for(row, listener, pattern)
+        }
+      }
     }
 }
 
@@ -120,16 +178,25 @@ pub fn encode(plan: Plan) -> Text {
     and lists_replacements(file.replacements, plan)
 
   claim json.try_decode<SavedPlan>(result) is some(file) and can_be_listed(file)
+  claim json.try_decode<SavedPlan>(result) is some(file) and lists_sets(file.replacements, plan)
+  claim json.try_decode<SavedPlan>(result) is some(file)
+    and if plan.is_following {
+      file.follow == true and file.listed_only is some(rows) and lists_flags(rows, plan)
+    } else {
+      file.follow is none and file.listed_only is none
+    }
 
   // std doesn't claim that its strict reader accepts what `pretty` writes, so that's only tested.
   claim every known: List<Name> {
-    if decode_moves(result, known) returns steps { steps == plan.moves }
+    if decode_choices(result, known) returns choices { choices == plan.choices() }
   }
 
   saved = SavedPlan {
     names: name_rows(plan),
     replacements: replacements(plan),
+    listed_only: if plan.is_following { flag_rows(plan) } else { none },
     moves: plan.moves.map(move => saved_move(move)),
+    follow: if plan.is_following { true } else { none },
   }
 
   written(saved)
@@ -171,7 +238,7 @@ fn name_rows(plan: Plan) -> List<SavedName> {
 }
 
 // As text, a pattern matches the same topics as it does in the program, under either naming.
-proof fn written_out(pattern: patterns.Pattern, plan: Plan) {
+proof fn written_out(pattern: Pattern, plan: Plan) {
   claim every id, name in plan.topics.names {
     broker_delivers(spelling(pattern), new_path(plan, id)) == patterns.receives(pattern, name)
   } by {
@@ -185,22 +252,27 @@ proof fn written_out(pattern: patterns.Pattern, plan: Plan) {
   }
 }
 
-// Returns none if this listener's subscription still works.
+// Returns none if this listener's subscription is left alone.
 fn replacement_row(plan: Plan, position: Size, at: Size) -> SavedReplacement? {
   spec subscriber = plan.original.listeners[position]
   require position < plan.original.listeners.size
   require at < plan.original.listeners[position].patterns.size
-  claim (result is not none) == must_change(spelling(subscriber.patterns[at]), plan)
+  claim if must_change(spelling(subscriber.patterns[at]), plan) { result is not none }
+  claim if plan.outcomes[position].decisions[at].repair is :replace(set) | :follow(set) {
+    result is some(row) and is_row_for(row, subscriber, subscriber.patterns[at], set)
+  }
+
   claim if result is some(row) {
     row.listener == subscriber.name
       and row.old_pattern == spelling(subscriber.patterns[at])
+      and may_be_replaced(row.old_pattern, plan)
       and is_exact(row, plan)
       and every pattern in row.new_patterns { survives_trimming(pattern) }
   }
 
   listener = plan.original.listeners[position]
   proof written_out(listener.patterns[at], plan)
-  :replace(set) = plan.outcomes[position].decisions[at].repair else return none
+  (:replace(set) | :follow(set)) = plan.outcomes[position].decisions[at].repair else return none
   prove every pattern in set {
     every id, name in plan.topics.names {
       broker_delivers(spelling(pattern), new_path(plan, id)) == patterns.receives(pattern, name)
@@ -227,7 +299,7 @@ fn replacement_row(plan: Plan, position: Size, at: Size) -> SavedReplacement? {
 }
 
 fn replacements(plan: Plan) -> List<SavedReplacement> {
-  claim lists_replacements(result, plan)
+  claim lists_replacements(result, plan) and lists_sets(result, plan)
   claim every row in result {
     every pattern in row.new_patterns { survives_trimming(pattern) }
   }
@@ -236,6 +308,21 @@ fn replacements(plan: Plan) -> List<SavedReplacement> {
   for position, listener in plan.original.listeners {
     for at in 0..listener.patterns.size {
       if replacement_row(plan, position, at) is some(row) { rows.push(row) }
+    }
+  }
+
+  rows
+}
+
+fn flag_rows(plan: Plan) -> List<SavedFlag> {
+  claim lists_flags(result, plan)
+
+  var rows = List<SavedFlag>()
+  for position, listener in plan.original.listeners {
+    for at, pattern in listener.patterns {
+      if plan.outcomes[position].decisions[at].flag is not none {
+        rows.push(SavedFlag { listener: listener.name, old_pattern: pattern.spell() })
+      }
     }
   }
 
@@ -261,17 +348,19 @@ spec fn is_only_new(rows: [SavedName], path: [u8]) -> Bool {
 
 // `known` is the topics that the moves are to be made on. If they were made there already, making
 // them again would turn a swap around, and a save would replace the table of names.
-pub fn decode_moves(contents: [u8], known: [Name]) -> List<Move> {
+pub fn decode_choices(contents: [u8], known: [Name]) -> Choices {
   claim if json.decode_strict<SavedPlan>(contents) returns file {
     fails == any name in known { is_only_new(file.names, name.join("/")) }
   }
 
   file = json.decode_strict<SavedPlan>(contents)
   if find_only_new(file.names, known) is some(path) { fail AlreadyApplied { path } }
-  file.moves.map(saved => match saved {
+  moves = file.moves.map(saved => match saved {
     :move(move) => Move.move_branch(name_of(move.branch), name_of(move.to))
     :swap(swap) => Move.swap_levels(name_of(swap.branch), swap.first - 1, swap.second - 1)
   })
+
+  Choices { moves, is_following: file.follow == true }
 }
 
 fn find_only_new(rows: [SavedName], known: [Name]) -> Text? {

@@ -1,6 +1,7 @@
 import ./inputs
 import ./model { SmallBroker }
 import ./sample_home { home_plan, move, plan_of }
+import ./samples { SmallName }
 
 fn compact(text: Str) -> Text { text.words().list().join("") }
 
@@ -26,6 +27,27 @@ test "the file has the renamed topics, the subscriptions that have to change, an
     """)
 }
 
+test "with following on, the file also has the switch and the flagged subscriptions" {
+  plan = plan_of(
+    "home/hall/temp\nlab/temp",
+    "heat home/+/temp\nsmoke lab/smoke",
+    [move("lab", "home/lab")],
+    is_following: true,
+  )
+  expect compact(encode(plan)) == compact("""
+    \{
+      "names": [\{"old": "lab/temp", "new": "home/lab/temp"}],
+      "replacements": [
+        \{"listener": "heat", "old": "home/+/temp", "new": ["home/hall/temp"]},
+        \{"listener": "smoke", "old": "lab/smoke", "new": ["home/lab/smoke"]}
+      ],
+      "listed_only": [\{"listener": "heat", "old": "home/+/temp"}],
+      "moves": [\{"type": "move", "branch": ["lab"], "to": ["home", "lab"]}],
+      "follow": true
+    }
+    """)
+}
+
 test "the moves read back, even those of the whole tree or of an empty word" {
   steps = [
     Move.move_branch([""], []),
@@ -33,23 +55,28 @@ test "the moves read back, even those of the whole tree or of an empty word" {
     Move.swap_levels([], 0, 1),
   ]
   plan = plan_of("/a\nb", "", steps)
-  expect decode_moves(encode(plan), plan.original.topics.names) == steps
+  expect decode_choices(encode(plan), plan.original.topics.names) == Choices { moves: steps }
 }
 
 test "a file that isn't a plan is refused" {
   good = encode(home_plan([move("home", "house"), Move.swap_levels([], 0, 1)]))
-  expect decode_moves(each("", "home/hall/temp", `{}`, `{"moves":[]}`), []) fails json.Error { .. }
-  expect decode_moves(good.replace(`"house"`, each(`"a/b"`, `"+"`, `"\n"`)), []) fails json.Error {
+  expect decode_choices(each("", "home/hall/temp", `{}`, `{"moves":[]}`), []) fails json.Error {
     ..,
   }
 
-  expect decode_moves(good.replace(`"first": 1`, `"first": 0`), []) fails json.Error { .. }
+  expect decode_choices(
+    good.replace(`"house"`, each(`"a/b"`, `"+"`, `"\n"`)),
+    [],
+  ) fails json.Error { .. }
+
+  expect decode_choices(good.replace(`"first": 1`, `"first": 0`), []) fails json.Error { .. }
 }
 
 // The file is read without the program's own types, as whoever applies it would read it.
 test "the file has what the model says must change, and nothing else" (small: SmallBroker) {
   broker = small.broker()
-  text = encode(plan_of(broker.topics_text, broker.subscriptions_text, broker.moves))
+  is_following = each(false, true)
+  text = encode(plan_of(broker.topics_text, broker.subscriptions_text, broker.moves, is_following))
   file = json.parse(text)
 
   var rows = List<(Text, Text)>()
@@ -73,11 +100,58 @@ test "the file has what the model says must change, and nothing else" (small: Sm
   }
 
   expect replaced.sorted()
-    == broker.subscriptions.filter(((_, pattern)) => broker.must_change(pattern)).sorted()
+    == broker.subscriptions
+      .filter(((_, pattern)) => {
+        broker.must_change(pattern) or (is_following and broker.fate(pattern) is :followed(_))
+      })
+      .sorted()
+
+  if is_following {
+    flagged =
+      file.at("listed_only").items().map(row => (row.at("listener").text(), row.at("old").text()))
+    expect flagged.sorted()
+      == broker.subscriptions.filter(((_, pattern)) => broker.fate(pattern) is :flagged).sorted()
+  }
 
   // Carrying on from the file gives the same file.
-  steps = decode_moves(text, inputs.parse_topics(broker.topics_text))
-  expect encode(plan_of(broker.topics_text, broker.subscriptions_text, steps)) == text
+  choices = decode_choices(text, inputs.parse_topics(broker.topics_text))
+  expect encode(
+    plan_of(broker.topics_text, broker.subscriptions_text, choices.moves, choices.is_following)
+  ) == text
+}
+
+// Returns the patterns that a listener has in place of this one, or none if it's flagged.
+fn unflagged_patterns(file: json.Doc, listener: Str, pattern: Str) -> List<Text>? {
+  for row in file.at("listed_only").items() {
+    if row.at("listener").text() == listener and row.at("old").text() == pattern { return none }
+  }
+
+  for row in file.at("replacements").items() {
+    if row.at("listener").text() == listener and row.at("old").text() == pattern {
+      return row.at("new").decode<List<Text>>()
+    }
+  }
+
+  [copy pattern]
+}
+
+// This doesn't use the model's followed sets, in case they have the same mistake as the program's.
+test "by the file, a subscription that isn't flagged misses no topic that wasn't listed" (
+  small: SmallBroker,
+  fillings: [SmallName; 4],
+) {
+  broker = small.broker()
+  file = json.parse(
+    encode(plan_of(broker.topics_text, broker.subscriptions_text, broker.moves, is_following: true))
+  )
+  for (listener, pattern) in broker.subscriptions {
+    set = unflagged_patterns(file, listener, pattern) else continue
+    for filling in fillings {
+      path = model.filled(pattern, filling)
+      new_path = broker.followed_path(path) else continue
+      if model.matches(pattern, path) { expect set.any(member => model.matches(member, new_path)) }
+    }
+  }
 }
 
 // Words that a line of an input file may lose something of, if they're at its edge.
@@ -124,7 +198,9 @@ test "whatever moves are tried, each saved name and pattern is read back from th
 ) {
   known = middles[..].map(words => "t/{words[0].text}/{words[1].text}/x") + ["t/a"]
   subscribed = known.map(path => "log {path}") + ["my log\t#", "log t/#", "log t/+/+/x", "log +/a"]
-  var plan = plan_of(known.join("\n"), subscribed.join("\n"))
+  unlisted: List<Text> = ["log t", "log t/+", "log t/ u/#", "log t/u /+/+", "log t/$share/+"]
+  var plan =
+    plan_of(known.join("\n"), (subscribed + unlisted).join("\n"), is_following: each(false, true))
   for (depth, change) in steps {
     step = change.of(plan.topics.names[0].first_items(depth))
     was_harmless = is_harmless(step, plan.topics.names)

@@ -38,7 +38,8 @@ type Editor {
 fn Editor.start() -> Editor {
   var app = App.new(home_plan())
   if Fs.files.get("plan") is some(contents) {
-    app = App.resume(home_plan(plan_file.decode_moves(contents, app.plan.topics.names)), contents)
+    choices = plan_file.decode_choices(contents, app.plan.topics.names)
+    app = App.resume(home_plan(choices.moves).with_following(choices.is_following), contents)
   }
 
   var editor = Editor { kept_moves: app.plan.moves, app, session: ui.Session.new((80, 24)) }
