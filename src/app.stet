@@ -51,6 +51,9 @@ pub type App {
     @saved_choices is none or @saved_choices == old @saved_choices
   }
 
+  // Moves, undo and redo leave the switch alone.
+  claim every method except [switch_following] { @plan.is_following == (old @plan).is_following }
+
   // The inputs stay as they were loaded.
   claim every method { identical(@plan.original, (old @plan).original) }
 
@@ -216,6 +219,14 @@ pub fn App.redo(edit self) {
   next = @plan.with_move(move) catch _ { panic("this move was accepted before") }
   @show_plan(next, undone: copy @undone[..@undone.size - 1])
   @follow(move)
+}
+
+pub fn App.switch_following(edit self) {
+  claim @plan.is_following != (old @plan).is_following
+  claim @plan.moves == (old @plan).moves and @undone == old @undone
+
+  @show_plan(@plan.with_following(not @plan.is_following), undone: @undone)
+  @notice = :done(if @plan.is_following { "Following is on." } else { "Following is off." })
 }
 
 // These change together, since App's claims tie them to each other.

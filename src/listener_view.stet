@@ -2,6 +2,8 @@
 import extra/term_ui as ui
 import extra/tui { Run, Style }
 import ./app { App }
+import ./followed_sets
+import ./following { Flag }
 import ./names
 import ./plans { Outcome, Plan }
 import ./reports { Line }
@@ -29,11 +31,17 @@ pub fn list_panel(edit app: App, title: Str) {
 }
 
 fn verdict_runs(plan: Plan, position: Size) -> List<Run> {
-  match plan.verdict(position) {
+  var runs: List<Run> = match plan.verdict(position) {
     :to_rewrite => stakes_runs(plan.outcomes[position])
     :unchecked => [Run { text: "unchecked", style: styles.changed }]
     :unchanged => [Run { text: "unchanged", style: styles.muted }]
   }
+
+  if plan.outcomes[position].flagged_count() > 0 {
+    runs.push(Run { text: " ?", style: styles.changed })
+  }
+
+  runs
 }
 
 fn stakes_runs(outcome: Outcome) -> List<Run> {
@@ -46,9 +54,22 @@ fn stakes_runs(outcome: Outcome) -> List<Run> {
     runs.push(Run { text: " gains {outcome.gained_count.with_commas()}", style: styles.added })
   }
 
-  // Its topics have only moved from one of its subscriptions to another.
-  if runs.is_empty() { runs.push(Run { text: "regrouped", style: styles.changed }) }
-  runs
+  if not runs.is_empty() { return runs }
+
+  // If a subscription must change, its topics have only moved to or from another of the listener's.
+  is_regrouped = outcome.decisions.any(decision => decision.repair is :replace(_))
+  [Run { text: if is_regrouped { "regrouped" } else { "follows" }, style: styles.changed }]
+}
+
+// This has a row to itself, so that neither a long notice nor a long title can cut it off.
+pub fn following_line(plan: Plan) {
+  flagged = plan.outcomes.sum(outcome => outcome.flagged_count())
+  count = "Following: {flagged.with_noun("subscription", "subscriptions")} flagged"
+  ui.row(padding: (1, 0), () => if flagged > 0 {
+    ui.label("{count} (?), right for the listed topics only", style: styles.changed)
+  } else {
+    ui.label(count)
+  })
 }
 
 pub fn details_panel(app: App) {
@@ -74,10 +95,20 @@ fn line_runs(plan: Plan, line: Line) -> List<Run> {
       entry("  new", Style { color: :cyan }, pattern.spell(), topic_count(count))
     :no_replacement =>
       entry("  note", styles.changed, "unsubscribe, or it gets topics that it never had", "")
+    :flagged(flag) => entry("  ?", styles.changed, "listed topics only: {reason(flag)}", "")
     :overlap(count) =>
       entry("  note", styles.changed, "these overlap, so {topic_count(count)} may arrive twice", "")
     :lost(id) => entry("loses", styles.removed, renaming(plan, id), "")
     :gained(id) => entry("gains", styles.added, renaming(plan, id), "")
+  }
+}
+
+fn reason(flag: Flag) -> Text {
+  match flag {
+    :too_many_patterns => "following takes over {followed_sets.most_patterns} patterns"
+    :unlistable(pattern) => "the input files can't list \"{pattern.spell()}\""
+    :inexact => "following would gain or lose a known topic"
+    :uncovered(pattern) => "it doesn't cover \"{pattern.spell()}\""
   }
 }
 

@@ -222,6 +222,10 @@ pub fn Plan.verdict(self, position: Size) -> Verdict {
   if decisions.any(decision => decision.repair is :unchecked) { :unchecked } else { :unchanged }
 }
 
+pub fn Outcome.flagged_count(self) -> Size {
+  @decisions.count(decision => decision.flag is not none)
+}
+
 pub fn Plan.is_renamed(self, id: topics.TopicId) -> Bool {
   @topics.names[id] != @original.topics.names[id]
 }

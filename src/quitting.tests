@@ -2,8 +2,8 @@
 import system { FakeDisk, FakeLog }
 import extra/term_ui as ui
 import ./app { App }
-import ./moves { Move }
 import ./plan_file
+import ./plans { Choices }
 import ./sample_home { home_plan, move }
 import ./saving
 import ./view
@@ -15,6 +15,7 @@ table Key     | typed: Str {
   swap_levels | "s\r"
   start_move  | "m"
   show_names  | "t"
+  follow      | "f"
   undo        | "u"
   redo        | "r"
   save        | "w"
@@ -29,8 +30,8 @@ type Editor {
   app: App,
   session: ui.Session,
   screen: Text = "",
-  // The moves that were in the file when this editor last read or changed it.
-  kept_moves: List<Move>,
+  // The choices that were in the file when this editor last read or changed it.
+  kept: Choices,
   // Whether someone else has replaced the file since then.
   is_overwritten: Bool = false,
 }
@@ -42,7 +43,7 @@ fn Editor.start() -> Editor {
     app = App.resume(home_plan(choices.moves).with_following(choices.is_following), contents)
   }
 
-  var editor = Editor { kept_moves: app.plan.moves, app, session: ui.Session.new((80, 24)) }
+  var editor = Editor { kept: app.plan.choices(), app, session: ui.Session.new((80, 24)) }
   editor.render()
   editor
 }
@@ -70,7 +71,7 @@ fn Editor.press(edit self, key: Key) {
       key is :save | :yes
     }
 
-    (@kept_moves, @is_overwritten) = (@app.plan.moves, false)
+    (@kept, @is_overwritten) = (@app.plan.choices(), false)
   }
 
   if key is :quit | :interrupt and was_browsing {
@@ -78,12 +79,12 @@ fn Editor.press(edit self, key: Key) {
   }
 
   if not @session.has_quit() {
-    expect @app.plan.moves == @kept_moves or @screen.contains("unsaved")
+    expect @app.plan.choices() == @kept or @screen.contains("unsaved")
     return
   }
 
   has_agreed = screen_before.contains("The plan isn't saved.") and key is :discard | :interrupt
-  expect @app.plan.moves == @kept_moves or has_agreed
+  expect @app.plan.choices() == @kept or has_agreed
   self = Editor.start()
 }
 

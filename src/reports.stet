@@ -1,4 +1,5 @@
 // What the screen says about the listeners.
+import ./following { Flag }
 import ./listeners { gains }
 import ./patterns { Pattern }
 import ./plans { Plan }
@@ -9,6 +10,8 @@ pub type Line =
   | replaced(Pattern, topic_count: Size)
   | replacement(Pattern, topic_count: Size)
   | no_replacement
+  // This comes straight after its subscription.
+  | flagged(Flag)
   // How many topics match more than one of a subscription's replacements.
   | overlap(topic_count: Size)
   | lost(TopicId)
@@ -22,12 +25,17 @@ pub spec fn lists_everyone(positions: [Size], plan: Plan) -> Bool {
     and every position in positions { position < count }
 }
 
-// Returns the listeners' positions in the plan, by verdict and then by name.
+// Returns the listeners' positions in the plan, by verdict, with the flagged first, and then by
+// name.
 pub fn ranked(plan: Plan) -> List<Size> {
   claim lists_everyone(result, plan)
 
   List.filled_by(plan.outcomes.size, at => Size(at)).sorted_by(at => {
-    (Int(plan.verdict(at)), plan.original.listeners[at].name[..])
+    (
+      Int(plan.verdict(at)),
+      plan.outcomes[at].flagged_count() == 0,
+      plan.original.listeners[at].name[..],
+    )
   })
 }
 
@@ -60,12 +68,15 @@ fn subscription_lines(plan: Plan, position: Size) -> List<Line> {
   var lines = List<Line>()
   for at, pattern in listener.patterns {
     topic_count = plan.original.topics.matching(pattern).size
-    match plan.outcomes[position].decisions[at].repair {
-      :keep | :unchecked => lines.push(:kept(pattern, topic_count))
-      :replace(set) | :follow(set) => {
-        lines.push(:replaced(pattern, topic_count))
-        lines.append(replacement_lines(plan, set))
-      }
+    decision = plan.outcomes[position].decisions[at]
+    lines.push(match decision.repair {
+      :keep | :unchecked => :kept(pattern, topic_count)
+      :replace(_) | :follow(_) => :replaced(pattern, topic_count)
+    })
+
+    if decision.flag is some(flag) { lines.push(:flagged(flag)) }
+    if decision.repair is :replace(set) | :follow(set) {
+      lines.append(replacement_lines(plan, set))
     }
   }
 

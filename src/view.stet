@@ -16,11 +16,13 @@ pub fn show(edit app: App, save: fn(edit App)) {
   }))
 
   listener_view.details_panel(app)
+  if app.plan.is_following { listener_view.following_line(app.plan) }
   status_line(app)
   if ui.is_pressed(:char('m'), help: "move") { app.start_move() }
-  if ui.is_pressed(:char('s'), help: "swap levels") { app.start_swap() }
+  if ui.is_pressed(:char('s'), help: "swap") { app.start_swap() }
   if ui.is_pressed(:char('u'), help: "undo") { app.undo() }
   if ui.is_pressed(:char('r'), help: "redo") { app.redo() }
+  if ui.is_pressed(:char('f'), help: "follow") { app.switch_following() }
   if ui.is_pressed(:char('t'), help: "table of names") {
     app.open(:listing_renamed(Frozen.of(app.plan.renamed())))
   }

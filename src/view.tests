@@ -321,6 +321,7 @@ table Stroke         | keys: Str {
   undo               | "u"
   redo               | "r"
   table_of_names     | "t"
+  switch_following   | "f"
 }
 
 test "whatever is pressed, at any size, undoing every move brings back the names" (
@@ -340,6 +341,7 @@ test "whatever is pressed, at any size, undoing every move brings back the names
   }
 
   editor.press(escape + "u".repeat(strokes.size))
+  if editor.app.plan.is_following { editor.press("f") }
   expect editor.names() == Editor().names() and not editor.app.is_unsaved()
 }
 
@@ -369,7 +371,7 @@ fn stakes(broker: Broker, listener: Str) -> List<Text> {
   })
 }
 
-fn expected_verdict(broker: Broker, listener: Str) -> Text {
+fn expected_verdict(broker: Broker, listener: Str, is_following: Bool) -> Text {
   var verdicts = List<Text>()
   for verb in ["loses", "gains"] {
     count = stakes(broker, listener).count(row => row.starts_with(verb))
@@ -379,6 +381,10 @@ fn expected_verdict(broker: Broker, listener: Str) -> Text {
   if not verdicts.is_empty() { return verdicts.join(" ") }
   own = broker.subscriptions.filter(((name, _)) => name == listener)
   if own.any(((_, pattern)) => broker.must_change(pattern)) { return "regrouped" }
+  if is_following and own.any(((_, pattern)) => broker.fate(pattern) is :followed(_)) {
+    return "follows"
+  }
+
   if own.all(((_, pattern)) => broker.has_topic_for(pattern)) { "unchanged" } else { "unchecked" }
 }
 
@@ -404,18 +410,25 @@ test "the screen has the model's gains and losses, and the patterns that are sav
   // No row wraps at this width, though four moves can give a name 20 words of 7 columns.
   editor.session.resize((340, 100))
   for step in broker.moves { editor.app.make_move(step) }
-  editor.press("\t")
+  is_following = each(false, true)
+  editor.press(if is_following { "f\t" } else { "\t" })
 
+  flagged =
+    broker.subscriptions.filter(((_, pattern)) => is_following and broker.fate(pattern) is :flagged)
+  expect editor.shows("Following: {flagged.size} subscription") == is_following
+  doubted = Set.of(flagged.map(((name, _)) => copy name))
   listeners = Set.of(broker.subscriptions.map(((name, _)) => copy name)).keys().sorted_by(name => {
-    verdict = expected_verdict(broker, name)
-    (verdict == "unchanged", verdict == "unchecked", name[..])
+    verdict = expected_verdict(broker, name, is_following)
+    (verdict == "unchanged", verdict == "unchecked", not doubted.has(name), name[..])
   })
 
-  expect editor.panel_rows("Listeners:")
-    == listeners.map(name => "{name} {expected_verdict(broker, name)}")
+  expect editor.panel_rows("Listeners:") == listeners.map(name => {
+    mark = if doubted.has(name) { " ?" } else { "" }
+    "{name} {expected_verdict(broker, name, is_following)}{mark}"
+  })
 
-  unchecked = listeners.count(name => expected_verdict(broker, name) == "unchecked")
-  unchanged = listeners.count(name => expected_verdict(broker, name) == "unchanged")
+  unchecked = listeners.count(name => expected_verdict(broker, name, is_following) == "unchecked")
+  unchanged = listeners.count(name => expected_verdict(broker, name, is_following) == "unchanged")
   title = "Listeners: {listeners.size - unchecked - unchanged} of {listeners.size} to rewrite"
   expect editor.shows(if unchecked > 0 { "{title}, {unchecked} unchecked " } else { "{title} " })
 
@@ -424,6 +437,13 @@ test "the screen has the model's gains and losses, and the patterns that are sav
     details = editor.panel_rows("Subscriptions of {name}")
     expect details.filter(line => line.starts_with("gains ") or line.starts_with("loses ")).sorted()
       == stakes(broker, name).sorted()
+
+    marked = List.filled_by(details.size, at => at).filter(at => details[at].starts_with("? "))
+    own_flagged = flagged.filter(((listener, _)) => listener == name)
+    expect marked.size == own_flagged.size
+    for at, (_, pattern) in own_flagged {
+      expect details[marked[at] - 1].cut(' ').1 is some(rest) and rest.starts_with("{pattern} ")
+    }
 
     shown = details.filter(line => line.starts_with("old ") or line.starts_with("new "))
     saved = saved_patterns(file, name)
