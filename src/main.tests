@@ -111,6 +111,96 @@ test "a saved plan is redrafted for topics that are new, unless they'd collide" 
   })
 }
 
+const shed_topics = "home/hall/temp\nhome/kitchen/temp\nhome/shed/temp\nhome/shed/lamp"
+const shed_subscriptions = "heat home/+/temp\npanel home/#\nshed home/shed/#"
+
+// Moves home/shed to garden/shed, presses the keys, saves and quits. Returns the plan's text.
+fn move_shed_and_save(keys: Str) -> Text {
+  write_file("topics", shed_topics)
+  write_file("subscriptions", shed_subscriptions)
+  process = start()
+  press(process, "\x1b[F\x1b[Dm\x15garden/shed\r{keys}w", "Saved.")
+  process.type_text("q")
+  expect process.wait_for_exit(10s) == 0
+  read_file("plan") else panic("it wasn't saved")
+}
+
+test "carrying on restores following, and switching it off is a change to be saved" with scenarios {
+  with_files(() => {
+    saved = move_shed_and_save("f")
+    expect saved.contains(`"garden/shed/#"`) and saved.contains(`"follow": true`)
+
+    second = start()
+    expect screen(second).contains("Following:")
+      and screen(second).contains("garden/shed/temp  1 topic")
+    second.type_text("q")
+    expect second.wait_for_exit(10s) == 0
+    press(start(), "fq", "isn't saved")
+  })
+}
+
+test "following stays on for a topic that's added, whether or not the plan is redrafted"
+    with scenarios {
+  with_files(() => {
+    saved = move_shed_and_save("f")
+    added = each("home/loft/temp", "home/shed/door")
+    write_file("topics", "{shed_topics}\n{added}")
+    process = start()
+    expect screen(process).contains("Following:")
+    expect screen(process).contains("redrafted") == (added == "home/shed/door")
+    press(process, "w", "Saved.")
+    redrafted = read_file("plan") else panic("it wasn't saved")
+    expect redrafted.cut_text(`"replacements"`).1 == saved.cut_text(`"replacements"`).1
+  })
+}
+
+// The version before following wrote these bytes.
+const earlier_plan = """
+  \{
+    "names": [
+      \{
+        "old": "a/x",
+        "new": "b/x"
+      }
+    ],
+    "replacements": [
+      \{
+        "listener": "log",
+        "old": "a/+",
+        "new": [
+          "b/+"
+        ]
+      }
+    ],
+    "moves": [
+      \{
+        "type": "move",
+        "branch": [
+          "a"
+        ],
+        "to": [
+          "b"
+        ]
+      }
+    ]
+  }
+
+  """
+
+test "a plan from before there was following starts with it off, and counts as saved"
+    with scenarios {
+  with_files(() => {
+    write_file("topics", "a/x")
+    write_file("subscriptions", "log a/+\nsmoke a/smoke")
+    write_file("plan", earlier_plan)
+    process = start()
+    expect screen(process).contains("Carrying on") and not screen(process).contains("Following")
+    expect not screen(process).contains("unsaved")
+    press(process, "ffw", "Saved.")
+    expect read_file("plan") == earlier_plan
+  })
+}
+
 // Swaps the two levels below the first branch, saves and quits. Returns the plan's text.
 fn swap_and_save(known: Str, subscribed: Str) -> Text {
   write_file("topics", known)

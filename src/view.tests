@@ -1,6 +1,7 @@
 // A Session runs the view with no terminal.
 import json
 import ./model { Broker, SmallBroker }
+import ./moves { Move }
 import ./plan_file
 import ./plans { Plan }
 import ./reports
@@ -54,6 +55,12 @@ fn Editor.replacements(self) -> List<Text> {
   }
 
   rows
+}
+
+// Returns the rows that would be saved in listed_only, each as "listener old pattern".
+fn Editor.listed_only(self) -> List<Text> {
+  file = json.parse(plan_file.encode(@app.plan))
+  file.at("listed_only").items().map(row => "{row.at("listener").text()} {row.at("old").text()}")
 }
 
 test "a small tree starts open, with its branches in order and counted" {
@@ -301,6 +308,124 @@ test "t shows the table of old and new names" {
   expect editor.has_row("home/hall/lamp lobby/lamp") and editor.has_row("home/hall/temp lobby/temp")
   editor.press(escape)
   expect not editor.shows("Old name")
+}
+
+// Starts an editor, switches following on, and makes the moves.
+fn following(known: Str, subscribed: Str, steps: [Move]) -> Editor {
+  var editor = Editor(plan_of(known.replace(" ", "\n"), subscribed))
+  editor.press("f")
+  for step in steps { editor.app.make_move(step) }
+  editor.press("")
+  editor
+}
+
+test "f turns drafts into followed sets, and pressing it again leaves no trace in the file" {
+  var editor = Editor(
+    plan_of(
+      "home/hall/temp\nhome/kitchen/temp\nhome/shed/temp\nhome/shed/lamp",
+      "heat home/+/temp\npanel home/#\nshed home/shed/#",
+      [move("home/shed", "garden/shed")],
+    )
+  )
+
+  expect editor.replacements().has("panel: #") and not editor.shows("Following")
+  file = plan_file.encode(editor.app.plan)
+  editor.press("f")
+  expect editor.replacements()
+    == ["heat: garden/shed/temp home/+/temp", "panel: garden/shed/# home/#", "shed: garden/shed/#"]
+  expect editor.listed_only().is_empty() and editor.shows("Following: 0 subscriptions flagged")
+  editor.press("f")
+  expect plan_file.encode(editor.app.plan) == file and not editor.shows("Following:")
+}
+
+test "a subscription with no known topic follows a move, and undo and redo leave the switch alone" {
+  var editor = following(
+    "home/hall/temp",
+    "heat home/+/temp\nsmoke home/+/smoke\nyard yard/+/smoke",
+    [move("home", "house")],
+  )
+  expect editor.replacements() == ["heat: house/+/temp", "smoke: house/+/smoke"]
+  expect editor.panel_rows("Listeners:") == ["heat loses 1", "smoke follows", "yard unchecked"]
+  expect editor.shows("Listeners: 2 of 3 to rewrite, 1 unchecked")
+  editor.press("u")
+  expect editor.replacements().is_empty() and editor.shows("Following:")
+  editor.press("fr")
+  expect editor.replacements() == ["heat: house/+/temp"] and not editor.shows("Following:")
+}
+
+test "following a swap spells out a #, and gives the short names a pattern of their own" {
+  editor = following(
+    "home/hall/temp home/hall/lamp home/shed/temp",
+    "all home/#\nhall home/hall/#\nheat home/+/temp",
+    [Move.swap_levels(["home"], 1, 2)],
+  )
+  expect editor.replacements() == ["hall: home/+/hall/# home/hall", "heat: home/temp/+"]
+  expect editor.panel_rows("Listeners:").has("all unchanged") and editor.listed_only().is_empty()
+}
+
+test "a followed set that would gain a known topic gives way to a draft, which is flagged" {
+  editor = following("plant/s1/temp plant/s2/temp lab/temp", "heat plant/+/temp", [
+    move("lab", "plant/lab"),
+  ])
+  expect editor.replacements() == ["heat: plant/s1/temp plant/s2/temp"]
+  expect editor.panel_rows("Listeners:") == ["heat gains 1 ?"]
+  expect editor.listed_only() == ["heat plant/+/temp"]
+  expect editor.has_row("? listed topics only: following would gain or lose a known topic")
+}
+
+test "a subscription that works but could miss a topic is flagged, until the branch moves back" {
+  var editor = following("home/hall/smoke home/shed/temp", "hall home/hall/#\nsmoke home/+/smoke", [
+    move("home/shed", "garden/shed"),
+  ])
+  expect editor.replacements().is_empty() and editor.listed_only() == ["smoke home/+/smoke"]
+  expect editor.panel_rows("Listeners:") == ["smoke unchanged ?", "hall unchanged"]
+  expect editor.has_row(`? listed topics only: it doesn't cover "garden/shed/smoke"`)
+  expect editor.shows("Following: 1 subscription flagged (?), right for the listed topics only")
+
+  editor.app.make_move(move("garden/shed", "home/shed"))
+  editor.press("")
+  expect editor.listed_only().is_empty() and not editor.shows("?")
+}
+
+test "following a move of all topics leaves the broker's own, and what covers its set" {
+  editor = following(
+    "$SYS/uptime old/home/temp old/shed/temp",
+    "heat old/+/temp\nleak +/+/leak\nlog #\nmonitor $SYS/#",
+    [move("old", "home"), Move.move_branch([], ["site1"])],
+  )
+  expect editor.replacements() == ["heat: site1/home/+/temp", "leak: site1/+/+/leak"]
+  expect editor.panel_rows("Listeners:")
+    == ["heat loses 2", "leak follows", "log unchanged", "monitor unchanged"]
+  expect editor.listed_only().is_empty()
+}
+
+test "a subscription whose followed set has an empty pattern is left alone, and flagged" {
+  editor = following("a/b", "x a\ny a/#", [Move.move_branch(["a"], [])])
+  expect editor.replacements() == ["y: #"] and editor.listed_only() == ["x a"]
+  expect editor.panel_rows("Listeners:") == ["y loses 1", "x unchecked ?"]
+}
+
+test "it warns of a followed set that overlaps, and doesn't narrow it" {
+  editor = following("a/x/x a/x/y", "log +/x/+", [Move.swap_levels(["a"], 1, 2)])
+  expect editor.replacements() == ["log: +/x/+ a/+/x"]
+  expect editor.shows("these overlap, so 1 topic may arrive twice")
+}
+
+test "80 columns have room for a count of many flagged subscriptions, and for every key" {
+  subscribed = List.filled_by(1200, n => "alarm{n / 2} a/+/{n % 2}").join("\n")
+  editor = following("a/x/0 a/x/1 a/y/t", subscribed + "\nlog q", [move("a/y", "b/y")])
+  expect editor.shows(
+    "Following: 1,200 subscriptions flagged (?), right for the listed topics only"
+  )
+  expect editor.has_row("m move s swap u undo r redo f follow t table of names w save q quit")
+}
+
+test "switching following is a change to be saved, until it's switched back" {
+  var editor = Editor()
+  for (keys, is_unsaved) in [("f", true), ("u", true), ("f", false), ("fw", false), ("f", true)] {
+    editor.press(keys)
+    expect editor.shows("unsaved") == is_unsaved
+  }
 }
 
 table Stroke         | keys: Str {
