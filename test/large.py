@@ -23,12 +23,14 @@ MOST_SECONDS = 20
 sites = [f"site{n:02}" for n in range(100)]
 devices = [f"dev{n:02}" for n in range(100)]
 topics = [f"plant/{s}/{d}/{m}" for s in sites for d in devices for m in METRICS]
+unlisted = [f"plant/{s}/{d}/smoke" for s in sites for d in devices]
 subscriptions = (
     [("archive", "#"), ("plant", "plant/#")]
     + [(f"graph-{m}", f"plant/+/+/{m}") for m in METRICS]
     + [(f"panel-{s}", f"plant/{s}/#") for s in sites]
     + [(f"vendor-{d}", f"plant/+/{d}/+") for d in devices]
     + [(f"agent-{s}-{d}", f"plant/{s}/{d}/+") for s in sites for d in devices]
+    + [(f"alarm-{s}", f"plant/{s}/+/smoke") for s in sites]
     + [(f"logger-{n}", "plant/#") for n in range(10_000)]
     # No two agents have the same patterns, but they share broad ones, which may break or still work.
     + [
@@ -102,6 +104,12 @@ try:
     press("r", "Done: move factory")
     press("t", "100,000 topics renamed")
     press("tw", "Saved.")
+    with open("plan.json") as file:
+        plan = json.load(file)
+    press("f", "Following is on.")
+    press("u", "Undone")
+    press("r", "Done: move factory")
+    press("w", "Saved.")
     os.write(keyboard, b"q")
     while program.poll() is None and select.select([keyboard], [], [], 1)[0]:
         os.read(keyboard, 65536)
@@ -110,7 +118,7 @@ finally:
     program.kill()
 
 with open("plan.json") as file:
-    plan = json.load(file)
+    followed_plan = json.load(file)
 assert [(row["old"], row["new"]) for row in plan["names"]] == [(t, new_name(t)) for t in sorted(topics)]
 
 before, after = tree_of(topics), tree_of(map(new_name, topics))
@@ -124,3 +132,15 @@ for pattern, replacement in {(pattern, replacements.get((listener, pattern))) fo
     new_patterns = [pattern] if still_works else replacement
     assert {topic for new in new_patterns for topic in matching(after, new.split("/"))} == wanted, pattern
     assert len(new_patterns) <= 3, (pattern, new_patterns)
+
+# With following on, the known topics are still exact, and only a flagged subscription misses others.
+assert followed_plan["follow"] is True and followed_plan["names"] == plan["names"]
+unlisted_before, unlisted_after = tree_of(unlisted), tree_of(map(new_name, unlisted))
+followed = {(row["listener"], row["old"]): tuple(row["new"]) for row in followed_plan["replacements"]}
+flagged = {(row["listener"], row["old"]) for row in followed_plan["listed_only"]}
+assert {pattern for _, pattern in flagged} == {"plant/site01/#"}, flagged
+for pattern, new_patterns, is_flagged in {(key[1], followed.get(key, key[1:]), key in flagged) for key in subscriptions}:
+    levels, new_levels = pattern.split("/"), [new.split("/") for new in new_patterns]
+    assert {topic for new in new_levels for topic in matching(after, new)} == set(matching(before, levels)), pattern
+    received = {topic for new in new_levels for topic in matching(unlisted_after, new)}
+    assert is_flagged or received >= set(matching(unlisted_before, levels)), pattern
