@@ -52,7 +52,9 @@ pub type App {
   }
 
   // Moves, undo and redo leave the switch alone.
-  claim every method except [switch_following] { @plan.is_following == (old @plan).is_following }
+  claim every method except [switch_following, show_plan] {
+    @plan.is_following == (old @plan).is_following
+  }
 
   // The inputs stay as they were loaded.
   claim every method { identical(@plan.original, (old @plan).original) }

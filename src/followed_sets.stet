@@ -7,8 +7,16 @@ import ./repairs { any_receives }
 
 pub const most_patterns = 64
 
+// No list can hold more. A claim about every name covers only those that fit in one.
+const longest_list = 1 << 48
+
 // The name that the moves give a topic, which needn't be a known one.
-pub spec fn final_name(moves: [Move], name: [Word]) -> [Word] { replayed(moves, [name])[0] }
+pub spec fn final_name(moves: [Move], name: [Word]) -> [Word] {
+  claim result == replayed(moves, [name])[0]
+
+  last = moves.last() else return name
+  name_after(last, final_name(moves[..moves.size - 1], name))
+}
 
 // Whether a move takes a word that begins with $ from a deeper level of this name up to the first,
 // where the wildcard that stood for it no longer matches it.
@@ -27,11 +35,13 @@ spec fn raises_reserved_word(move: Move, name: [Word]) -> Bool {
 
 // Of the unusable names, only the one that has no levels at all is beyond following.
 spec fn can_follow_move(move: Move, name: [Word]) -> Bool {
-  name_after(move, name).size > 0 and not raises_reserved_word(move, name)
+  0 < name_after(move, name).size <= longest_list and not raises_reserved_word(move, name)
 }
 
 spec fn can_follow(moves: [Move], name: [Word]) -> Bool {
-  last = moves.last() else return name.size > 0
+  claim if result { 0 < final_name(moves, name).size <= longest_list }
+
+  last = moves.last() else return 0 < name.size <= longest_list
   earlier = moves[..moves.size - 1]
   can_follow(earlier, name) and can_follow_move(last, final_name(earlier, name))
 }
@@ -39,11 +49,18 @@ spec fn can_follow(moves: [Move], name: [Word]) -> Bool {
 // Whether the set gets every topic that the pattern would have got, listed or not, under the name
 // that the moves give it.
 pub spec fn misses_nothing(set: [Pattern], pattern: Pattern, moves: [Move]) -> Bool {
-  every name: List<Word> {
+  every name: [Word] {
     if receives(pattern, name) and can_follow(moves, name) {
       any_receives(set, final_name(moves, name))
     }
   }
+}
+
+// A pattern that covers all of a set gets whatever that does.
+pub proof fn covering_misses_nothing(set: [Pattern], pattern: Pattern, moves: [Move]) {
+  require misses_nothing(set, pattern, moves)
+  require every member in set { pattern.covers(member) }
+  claim misses_nothing([pattern], pattern, moves)
 }
 
 // Returns a subscription's followed set, or none if a move leaves that with too many patterns.
@@ -51,27 +68,69 @@ pub fn follow(pattern: Pattern, moves: [Move]) -> List<Pattern>? {
   claim if result is some(set) { misses_nothing(set, pattern, moves) }
 
   var set: List<Pattern> = [pattern]
-  for move in moves {
+  for at, move in moves {
+    invariant misses_nothing(set, pattern, moves[..at])
+
+    spec earlier = set
     follow_move(edit set, move)
+    proof one_more_move(earlier, set, pattern, moves[..at + 1])
     if set.size > most_patterns { return none }
   }
 
   set.sorted_by(member => member.spell())
 }
 
+// Whether each topic that `before` matches is matched by `after` once the move has renamed it.
+spec fn keeps_up(before: [Pattern], after: [Pattern], move: Move) -> Bool {
+  every name: [Word] {
+    if any_receives(before, name) and can_follow_move(move, name) {
+      any_receives(after, name_after(move, name))
+    }
+  }
+}
+
+proof fn one_more_move(before: [Pattern], after: [Pattern], pattern: Pattern, moves: [Move]) {
+  require moves.size > 0
+  require misses_nothing(before, pattern, moves[..moves.size - 1])
+  require keeps_up(before, after, moves[moves.size - 1])
+  claim misses_nothing(after, pattern, moves)
+}
+
 fn follow_move(edit set: List<Pattern>, move: Move) {
+  claim keeps_up(old set, set, move)
+
   parts = set.filter_map(pattern => part_within(pattern, move.branch()))
   if parts.is_empty() { return }
 
   // A pattern that is its own part lies wholly within the branch.
   set.retain(pattern => not parts.has(pattern))
-  for part in parts {
-    for pattern in renamed(part, move) { add_unless_covered(edit set, pattern) }
+  moved = parts.flat_map(part => renamed(part, move))
+  prove every name: [Word] {
+    if any_receives(old set, name) and not is_taken(move.branch(), name) { any_receives(set, name) }
   }
+
+  prove every name: [Word] {
+    if any_receives(old set, name) and is_taken(move.branch(), name) { any_receives(parts, name) }
+  }
+
+  prove keeps_up(parts, moved, move)
+  add_uncovered(edit set, moved)
+}
+
+spec fn lies_within(pattern: Pattern, branch: [Word]) -> Bool {
+  branch.size <= pattern.levels.size
+    and (every at, word in branch { pattern.levels[at] is :word(own) and own == word })
+    and (branch.size > 0 or not pattern.is_reserved())
 }
 
 // Returns none if the pattern can match no name in the branch.
 fn part_within(pattern: Pattern, branch: [Word]) -> Pattern? {
+  claim if result is some(part) { lies_within(part, branch) }
+  claim every name: [Word] {
+    (result is some(part) and receives(part, name))
+      == (receives(pattern, name) and is_taken(branch, name))
+  }
+
   if pattern.is_reserved() != patterns.is_reserved(branch) { return none }
   if pattern.levels.size < branch.size and not pattern.is_branch { return none }
   shared = min(pattern.levels.size, branch.size)
@@ -82,8 +141,14 @@ fn part_within(pattern: Pattern, branch: [Word]) -> Pattern? {
   Pattern { ..pattern, levels: patterns.exactly(branch).levels + pattern.levels[shared..] }
 }
 
-// `part` lies wholly within the move's branch.
 fn renamed(part: Pattern, move: Move) -> List<Pattern> {
+  proved require lies_within(part, move.branch())
+  claim every name: [Word] {
+    if receives(part, name) and can_follow_move(move, name) {
+      any_receives(result, name_after(move, name))
+    }
+  }
+
   match move {
     :move_branch(from, to) => [
       Pattern { ..part, levels: patterns.exactly(to).levels + part.levels[from.size..] },
@@ -93,10 +158,30 @@ fn renamed(part: Pattern, move: Move) -> List<Pattern> {
 }
 
 fn swapped(take part: Pattern, upper: Size, deeper: Size) -> List<Pattern> {
+  require upper <= deeper
+  claim every name: [Word] {
+    if receives(old part, name) and name.size <= deeper { any_receives(result, name) }
+  }
+
+  claim every name: [Word] {
+    if receives(old part, name)
+        and name.size > deeper
+        and not (upper == 0 and deeper > 0 and name[deeper].starts_with("$")) {
+      any_receives(result, name.with_item_at(upper, name[deeper]).with_item_at(deeper, name[upper]))
+    }
+  }
+
   var set = List<Pattern>()
   if part.is_branch and part.levels.get(upper) is some(:word(_)) {
     // The # is spelled out, and the names that are too short to be swapped keep their levels.
     while part.levels.size <= deeper {
+      invariant part.is_branch and part.levels.get(upper) is some(:word(_))
+      invariant every name: [Word] {
+        if receives(old part, name) {
+          receives(part, name) or (name.size <= deeper and any_receives(set, name))
+        }
+      }
+
       set.push(Pattern { levels: part.levels })
       part.levels.push(Level.plus)
     }
@@ -108,8 +193,22 @@ fn swapped(take part: Pattern, upper: Size, deeper: Size) -> List<Pattern> {
 }
 
 // No pattern in the set covers another, and that stays so.
-fn add_unless_covered(edit set: List<Pattern>, pattern: Pattern) {
-  if set.any(other => other.covers(pattern)) { return }
-  set.retain(other => not pattern.covers(other))
-  set.push(pattern)
+fn add_uncovered(edit set: List<Pattern>, more: [Pattern]) {
+  claim every name: [Word] {
+    if name.size > 0 and (any_receives(old set, name) or any_receives(more, name)) {
+      any_receives(set, name)
+    }
+  }
+
+  for at, pattern in more {
+    invariant every name: [Word] {
+      if name.size > 0 and (any_receives(old set, name) or any_receives(more[..at], name)) {
+        any_receives(set, name)
+      }
+    }
+
+    if set.any(other => other.covers(pattern)) { continue }
+    set.retain(other => not pattern.covers(other))
+    set.push(pattern)
+  }
 }

@@ -49,7 +49,7 @@ pub fn is_reserved(name: [Text]) -> Bool { name.first() is some(word) and word.s
 
 // Returns true if this pattern matches every name that the other could.
 pub fn Pattern.covers(self, other: Pattern) -> Bool {
-  claim every name: List<Word> {
+  claim every name: [Word] {
     if result and name.size > 0 and receives(other, name) { receives(self, name) }
   }
 
