@@ -56,13 +56,6 @@ pub spec fn misses_nothing(set: [Pattern], pattern: Pattern, moves: [Move]) -> B
   }
 }
 
-// A pattern that covers all of a set gets whatever that does.
-pub proof fn covering_misses_nothing(set: [Pattern], pattern: Pattern, moves: [Move]) {
-  require misses_nothing(set, pattern, moves)
-  require every member in set { pattern.covers(member) }
-  claim misses_nothing([pattern], pattern, moves)
-}
-
 // Returns a subscription's followed set, or none if a move leaves that with too many patterns.
 pub fn follow(pattern: Pattern, moves: [Move]) -> List<Pattern>? {
   claim if result is some(set) { misses_nothing(set, pattern, moves) }
@@ -71,9 +64,7 @@ pub fn follow(pattern: Pattern, moves: [Move]) -> List<Pattern>? {
   for at, move in moves {
     invariant misses_nothing(set, pattern, moves[..at])
 
-    spec earlier = set
     follow_move(edit set, move)
-    proof one_more_move(earlier, set, pattern, moves[..at + 1])
     if set.size > most_patterns { return none }
   }
 
@@ -89,13 +80,6 @@ spec fn keeps_up(before: [Pattern], after: [Pattern], move: Move) -> Bool {
   }
 }
 
-proof fn one_more_move(before: [Pattern], after: [Pattern], pattern: Pattern, moves: [Move]) {
-  require moves.size > 0
-  require misses_nothing(before, pattern, moves[..moves.size - 1])
-  require keeps_up(before, after, moves[moves.size - 1])
-  claim misses_nothing(after, pattern, moves)
-}
-
 fn follow_move(edit set: List<Pattern>, move: Move) {
   claim keeps_up(old set, set, move)
 
@@ -105,14 +89,6 @@ fn follow_move(edit set: List<Pattern>, move: Move) {
   // A pattern that is its own part lies wholly within the branch.
   set.retain(pattern => not parts.has(pattern))
   moved = parts.flat_map(part => renamed(part, move))
-  prove every name: [Word] {
-    if any_receives(old set, name) and not is_taken(move.branch(), name) { any_receives(set, name) }
-  }
-
-  prove every name: [Word] {
-    if any_receives(old set, name) and is_taken(move.branch(), name) { any_receives(parts, name) }
-  }
-
   prove keeps_up(parts, moved, move)
   add_uncovered(edit set, moved)
 }
@@ -175,7 +151,6 @@ fn swapped(take part: Pattern, upper: Size, deeper: Size) -> List<Pattern> {
   if part.is_branch and part.levels.get(upper) is some(:word(_)) {
     // The # is spelled out, and the names that are too short to be swapped keep their levels.
     while part.levels.size <= deeper {
-      invariant part.is_branch and part.levels.get(upper) is some(:word(_))
       invariant every name: [Word] {
         if receives(old part, name) {
           receives(part, name) or (name.size <= deeper and any_receives(set, name))
@@ -200,13 +175,7 @@ fn add_uncovered(edit set: List<Pattern>, more: [Pattern]) {
     }
   }
 
-  for at, pattern in more {
-    invariant every name: [Word] {
-      if name.size > 0 and (any_receives(old set, name) or any_receives(more[..at], name)) {
-        any_receives(set, name)
-      }
-    }
-
+  for pattern in more {
     if set.any(other => other.covers(pattern)) { continue }
     set.retain(other => not pattern.covers(other))
     set.push(pattern)

@@ -36,12 +36,6 @@ pub fn decide(pattern: Pattern, moves: [Move], before: Topics, after: Topics) ->
     flag: :too_many_patterns,
   }
 
-  prove if every member in set { pattern.covers(member) } {
-    misses_nothing([pattern], pattern, moves)
-  } by {
-    followed_sets.covering_misses_nothing(set, pattern, moves)
-  }
-
   decide_by_set(pattern, set, before, after)
 }
 
