@@ -16,6 +16,7 @@ Go down to `home`, press `s` and Enter, and then Tab and Down to see that `heati
 | m | Move or rename the selected branch. `PATH/` moves it into PATH, and an empty path lifts what's in it to the top |
 | s | Swap two levels below the selected branch. Space marks a level |
 | u, r | Undo and redo |
+| f | Switch following on or off |
 | t | Show the table of old and new names |
 | w, q | Save, and quit |
 
@@ -38,28 +39,69 @@ subscription that must change, as `{"listener": "heating", "old": "home/+/temp",
 ["home/temp/+"]}`. Remove all of a listener's old patterns before you add its new ones, since a
 pattern can be both. `moves` is for carrying on.
 
-Replacements are exact for the topics that you listed. For a topic that's added later they can match
-more or less than the old pattern would have, so read them before you apply them.
+Replacements are exact for the topics that you listed. For any other topic, a draft can match more or
+less than the old pattern would have, so read them before you apply them, or switch on following.
 
 Some brokers deliver a copy for each pattern that matches, so the screen warns if a subscription's
-replacements overlap. With up to a dozen known topics, they do so only if every exact set of that
-size does. With more, no pattern could be narrowed to overlap less, but a wholly different set of the
-same size might avoid it.
+replacements overlap on a known topic. With up to a dozen known topics, a draft does so only if every
+exact set of that size does. With more, no pattern could be narrowed to overlap less, but a wholly
+different set of the same size might avoid it.
 
 Once you've applied a plan, give another path for the next one. If the topics file lists a name that
 the saved plan has as new and not as old, the program takes the plan for applied. It names that
 topic, leaves the file alone and exits with code 1. A plan that only exchanges names, such as `d/1/2`
 with `d/2/1`, can't be recognized this way, and carries on as if it hadn't been applied.
 
+## Following
+A list of topics is seldom complete. If you listed no alarm, `home/+/smoke` isn't rewritten when
+`home` becomes `house`, and goes deaf. Press `f`, and each pattern is itself carried through the
+moves, to its **followed set**. A row near the bottom of the screen shows that following is on.
+
+A move renames the part of a pattern that lies within its branch, and the pattern stays too unless
+that's all of it. So moving `home/shed` to `garden/shed` turns `home/+/temp` into `home/+/temp` and
+`garden/shed/temp`. A swap may have to spell out a `#`: swapping the two levels below `home` turns
+`home/hall/#` into `home/+/hall/#` and `home/hall`. A pattern that another in the set covers is
+dropped, but the set isn't otherwise shortened, or narrowed to avoid an overlap.
+
+A set is **good** if it matches exactly the subscription's known topics under their new names, the
+input files could list its patterns, and no move left it with more than 64. With following on:
+
+1. A subscription that must change is replaced by its set, if that's good. Otherwise it gets a draft,
+   and is flagged.
+2. Any other is left alone, with no flag, if its own pattern covers each pattern of its set. Nothing
+   covers a set that has had more than 64.
+3. Failing that, one that matches no known topic is replaced by its set, if that's good. Its listener
+   reads "follows" if that's the only reason to rewrite it.
+4. All the rest are left alone, and flagged.
+
+A flag means "right for the listed topics only". The listener has a `?` after its verdict and comes
+first in its group, the details say why, and the row for following counts the flagged subscriptions.
+
+**A subscription that isn't flagged gets every topic that it would have got,** listed or not, under
+the name that the moves give it. That leaves out a topic to which a move would give an unusable name,
+or in which a move would bring a word that begins with `$` up to the first level. Nor does it rule
+out getting an unlisted topic that it wouldn't have got.
+
+The saved plan then also has `"follow": true`, and `listed_only`, with a row such as `{"listener":
+"heating", "old": "home/+/temp"}` for each flagged subscription. Carrying on restores the switch.
+Switching is a change to be saved, but undo and redo leave it alone.
+
 ## What's proved
 These hold for any topics and subscriptions once they've been read, and for any moves.
 
 **Subscriptions**
-- A subscription is left alone exactly when it still matches the same topics. Otherwise its
-  replacements match exactly the known topics that it did, under their new names.
+- A subscription is replaced if it no longer matches the same known topics. Otherwise it's left
+  alone, unless following is on and it matches none. Replacements match exactly the known topics that
+  it did, under their new names.
+- With following on, one that isn't flagged gets every topic that it would have got, within the limit
+  above. With following off, none is flagged.
+- Given a followed set, and which of its patterns the subscription covers, the four rules above decide
+  whether it's used and whether there's a flag. That the set is no larger than described, that no
+  covering is overlooked, and the limit of 64 are only tested, so a needless flag isn't ruled out.
 - A listener counts as unchanged exactly when each of its subscriptions matches some known topic,
-  and the same ones as before. It counts as one to rewrite exactly when one of them must change, and
-  otherwise as unchecked. The words on the screen, and their order, are only tested.
+  and the same ones as before. It counts as one to rewrite exactly when one of them must change or
+  is replaced by its followed set, and otherwise as unchecked. The words and flags on the screen, and
+  their order, are only tested.
 - Each listener's counts of gained and lost topics are right. The list that's given to the screen
   has every listener once, and the selected one's details name just the topics that it would gain
   and lose under the current plan. Drawing them is only tested.
@@ -74,17 +116,21 @@ These hold for any topics and subscriptions once they've been read, and for any 
 - A plan's names are always those that its moves lead to from the names that were loaded. Replaying
   a list of moves is refused exactly when one of them would, in its turn, break those rules.
 - Undo takes back just the last move, and redo makes the last undone one again. Neither can be
-  refused.
+  refused. Moves, undo and redo leave the switch for following alone, and it leaves the moves alone.
 
 **The plan's text, read back as JSON**
 - `names` has one row for each topic whose path has changed, and no others.
-- `replacements` has a row for each subscription that must change, and for no other. As written, a
-  row's new patterns match the same topics as its old one, by MQTT's rule. That no row is repeated
-  is only tested.
+- `replacements` has a row for each subscription that must change, and for each that's replaced by its
+  followed set, with the plan's own patterns. There's no row for one that has known topics and still
+  works, or, with following off, for any that needn't change. As written, a row's new patterns match
+  the same known topics as its old one, by MQTT's rule. That there's no repeated or needless row
+  besides is only tested.
+- With following on, `follow` is true, and `listed_only` has the flagged subscriptions and no others.
+  With it off, the file has neither.
 - No name and no new pattern in it is empty, or would be changed by trimming. That the input files'
   readers give back each name and pattern whole is only tested.
-- If the program accepts that text to carry on from, it gets the plan's own moves. That it does
-  accept it is only tested.
+- If the program accepts that text to carry on from, it gets the plan's own moves and switch. That
+  it does accept it is only tested.
 - A plan's file that has the right shape is taken for applied exactly when one of the topics has a
   name that's new in it, once trimmed, and not old. That the program then stops, and what it says,
   is only tested.
@@ -92,8 +138,8 @@ These hold for any topics and subscriptions once they've been read, and for any 
 **Saving and quitting**
 - Only a save writes a file, and only to the plan's path. It first checks that this doesn't lead to
   an input. A link that's made in the instant after that check would be missed.
-- A plan that has moves counts as saved only if its text is what the editor carried on from, or
-  after a write of that text has succeeded.
+- A plan that has moves, or has following on, counts as saved only if its text is what the editor
+  carried on from, or after a write of that text has succeeded.
 - The view quits only if the plan counts as saved, or `d` is pressed. Ctrl-C is outside this proof,
   since the terminal library ends the program for it.
 
@@ -109,16 +155,19 @@ terminal library's keys and the system's file calls.
   to a dozen topics they're compared with the shortest possible, and if they overlap, with every set
   of their size. Deep trees in which one level tells the topics apart are compared with the shortest
   too. On other large trees a draft may be longer than it needs to be.
-- Reading the input files into topics and listeners, and handing those and the saved moves to the
-  plan. Small brokers and moves are drawn at random, and the file that comes of their text is
-  compared with a plain model (src/model.tests).
+- Reading the input files into topics and listeners, and handing those and the saved moves and switch
+  to the plan. Small brokers and moves are drawn at random, and the file that comes of their text is
+  compared with a plain model (src/model.tests), with following off and on.
 - Everything that's drawn. The listeners' rows, their gains and losses, the tree's counts and the
   table of names are compared with that model, and the patterns on the screen with those that are
-  saved. Each pattern's count of topics, and the warning of an overlap, have only examples.
+  saved. Each pattern's count of topics, the warning of an overlap and the reason for a flag have only
+  examples.
 - That Ctrl-C asks first, that `d` only quits as an answer to that question, and that a save doesn't
-  overwrite someone else's without asking. Random keys move, undo, save and quit, while the disk
-  fails and someone else saves (src/quitting.tests).
+  overwrite someone else's without asking. Random keys move, follow, undo, save and quit, while the
+  disk fails and someone else saves (src/quitting.tests).
 - That a save is whole or absent after a crash.
 - Size. test/large.py reshapes 100,000 topics with 35,000 subscriptions, and checks the saved plan
   with a matcher of its own. A move takes one or two seconds there, and the screen waits for it. It
-  can take ten if every level has only a few different words.
+  can take ten if every level has only a few different words. With following on, those moves take
+  about a second. The time and memory grow with the followed sets: 20,000 sets of 61 patterns each
+  took two seconds and a gigabyte, when measured by hand.
