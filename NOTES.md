@@ -1,7 +1,10 @@
 # Notes
 
 ## Open questions
-None.
+- May an export replace the input files? It would if the program was started on exported files, with
+  the next plan in the same folder. For now it's refused, in keeping with rule 6, since the plan
+  couldn't be carried on from without its inputs. So the next plan needs another folder, or the lists
+  other names.
 
 ## What must always hold
 1. With its replacement patterns, a listener gets every known topic that it got before, under the
@@ -11,8 +14,8 @@ None.
 3. No two topics ever share a path. A move that would make them is refused, and changes nothing.
 4. A move loses no topic, and renames nothing outside its branch.
 5. The screen names every listener that would gain or lose messages, and the right topics.
-6. What I save is what I saw, whole. Saving never harms my input files, and quitting never drops my
-   moves, or a switch of following, without asking.
+6. What I save is what I saw, whole. Saving or exporting never harms my input files, and quitting
+   never drops my moves, or a switch of following, without asking.
 7. A move or a swap of all topics never renames a topic that begins with `$`.
 8. "Unchanged" means that each of the listener's subscriptions matches some known topic, and the
    same ones as before.
@@ -20,6 +23,9 @@ None.
 10. With following on, a subscription that isn't flagged gets every topic that it would have got,
     listed or not, under the name that the moves give it. That leaves out a topic to which a move
     would give an unusable name, or in which one would bring a `$` word up to the first level.
+11. Started on the two exported files, the program has just the topics and subscriptions that the plan
+    leads to.
+12. An export never touches the plan's file, or changes whether the plan counts as saved.
 
 ## Other rules
 - Wildcards are MQTT's. `a/#` matches `a` itself, and a pattern that begins with a wildcard doesn't
@@ -67,5 +73,12 @@ None.
 - A plan's path that leads to an input is refused, at the start and again at each save.
 - A save fails if another editor's save of the same plan holds it up for five seconds.
 - After a save fails, the plan counts as unsaved until one succeeds, even if its moves are undone.
+- An exported file begins with a blank line if its first name begins with a byte-order mark, which
+  would otherwise be lost when it's read.
+- An export is refused if either of its files is an input, the plan's file or a symbolic link. It
+  replaces any other file of that name without asking, and doesn't make a missing folder.
+- Both exported files are written out before either is put in place. Only a crash or a failure in that
+  last step can leave one old and one new, and the notice then doesn't say "Exported".
+- Exports to one folder take turns, and one fails if it's held up for five seconds.
 - With unsaved moves, `q` and Ctrl-C ask first. They don't survive a second Ctrl-C, a signal or a
   closed terminal.
