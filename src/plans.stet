@@ -222,6 +222,21 @@ pub fn Plan.verdict(self, position: Size) -> Verdict {
   if decisions.any(decision => decision.repair is :unchecked) { :unchecked } else { :unchanged }
 }
 
+// Returns the patterns that a listener will have. Two of its subscriptions may give the same one.
+pub fn Plan.patterns_after(self, position: Size) -> List<Pattern> {
+  require position < @outcomes.size
+
+  var after = List<Pattern>()
+  for at, pattern in @original.listeners[position].patterns {
+    match @outcomes[position].decisions[at].repair {
+      :keep | :unchecked => after.push(pattern)
+      :replace(set) | :follow(set) => after.extend(set)
+    }
+  }
+
+  after
+}
+
 pub fn Outcome.flagged_count(self) -> Size {
   @decisions.count(decision => decision.flag is not none)
 }

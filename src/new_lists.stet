@@ -1,0 +1,32 @@
+// The text of the input files as they'll be once a plan has been applied.
+import ./names
+import ./plans { Plan }
+
+pub fn topics_text(plan: Plan) -> Text {
+  file_text(plan.topics.names.map(name => names.spell(name)))
+}
+
+pub fn subscriptions_text(plan: Plan) -> Text { file_text(subscription_lines(plan)) }
+
+fn subscription_lines(plan: Plan) -> List<Text> {
+  var lines = List<Text>()
+  for position, listener in plan.original.listeners {
+    for pattern in plan.patterns_after(position) {
+      lines.push("{listener.name}\t{pattern.spell()}")
+    }
+  }
+
+  lines
+}
+
+fn file_text(take lines: List<Text>) -> Text {
+  lines.sort()
+  lines.dedup()
+
+  // A name may begin with a byte-order mark, which the first line of a file would lose.
+  if lines.first() is some(first) and first.starts_with(names.byte_order_mark) {
+    lines.insert(0, "")
+  }
+
+  lines.map(line => "{line}\n").join("")
+}
