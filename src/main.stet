@@ -34,7 +34,12 @@ Options is cli.Cli {
 }
 
 fn Options.files(self) -> saving.Files {
-  saving.Files { topics: @topics.path(), subscriptions: @subscriptions.path(), plan: @plan.path() }
+  saving.Files {
+    topics: @topics.path(),
+    subscriptions: @subscriptions.path(),
+    plan: @plan.path(),
+    folder: "{@plan.setting().parent_folder()}",
+  }
 }
 
 // How long the program has to finish after a signal such as SIGTERM.

@@ -39,5 +39,5 @@ pub fn home_plan(moves: [Move] = []) -> Plan { plan_of(topics_text, subscription
 pub fn move(from: Str, to: Str) -> Move { :move_branch(names.parse(from), names.parse(to)) }
 
 pub fn files() -> Files {
-  Files { topics: "topics", subscriptions: "subscriptions", plan: "plan" }
+  Files { topics: "topics", subscriptions: "subscriptions", plan: "plan", folder: "." }
 }

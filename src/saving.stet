@@ -3,10 +3,12 @@ import io
 import ./app { App }
 import ./plan_file
 
-pub data Files { topics: Path, subscriptions: Path, plan: Path }
+// `folder` is the one that the plan's path is in.
+pub data Files { topics: Path, subscriptions: Path, plan: Path, folder: Path }
 
-// How long a save waits for its turn. Even a large plan takes well under a second to write.
-const longest_wait = 5s
+// How long a save or an export waits for its turn. Even a large plan takes well under a second to
+// write.
+pub const longest_wait = 5s
 
 type ChangedOnDisk { contents: List<u8> }
 

@@ -1,0 +1,59 @@
+// Writes the new lists beside the plan's file.
+import file_changes
+import io
+import ./app { App }
+import ./new_lists
+import ./plans { Plan }
+import ./saving { Files, longest_wait }
+
+const topics_name = "new-topics.txt"
+const subscriptions_name = "new-subscriptions.txt"
+
+type InUse { name: Text, role: Text }
+
+pub fn export(edit app: App, files: Files) {
+  write_lists(app.plan, files) catch e {
+    reason = match e {
+      InUse(file) => "{file.name} is {file.role}, so it's left alone"
+      io.Error(problem) => "{problem.unquoted()}"
+    }
+
+    app.notice = :problem("The export failed: {reason}")
+    return
+  }
+
+  app.notice = :done("Exported {topics_name} and {subscriptions_name}.")
+}
+
+// Neither file is put in place until both are written, and the lock keeps two editors from each
+// leaving one of theirs. A Folder follows no link.
+fn write_lists(plan: Plan, files: Files) {
+  (topics, subscriptions) = (new_lists.topics_text(plan), new_lists.subscriptions_text(plan))
+  folder = io.Folder.open_to_edit(files.folder)
+  _lock = folder.lock(wait: longest_wait)
+  file_changes.save_many((edit batch) => {
+    stage(edit batch, folder, topics_name, topics, files)
+    stage(edit batch, folder, subscriptions_name, subscriptions, files)
+  })
+}
+
+fn stage(
+  edit batch: file_changes.SaveBatch,
+  folder: io.Folder,
+  name: Str,
+  text: Str,
+  files: Files,
+) {
+  target: Path = "{files.folder}/{name}"
+  if is_same_place(target, files.topics) or is_same_place(target, files.subscriptions) {
+    fail InUse { name, role: "one of the inputs" }
+  }
+
+  if is_same_place(target, files.plan) { fail InUse { name, role: "the plan's file" } }
+  batch.stage(folder, name, file_changes.SaveOptions { mode: 0o666 }, add => add(text))
+}
+
+// `is_same_file` can't tell for a file that isn't there yet, such as a plan that hasn't been saved.
+fn is_same_place(target: Path, other: Path) -> Bool {
+  io.is_same_file(target, other) or io.is_within(target, other)
+}
