@@ -18,6 +18,7 @@ Go down to `home`, press `s` and Enter, and then Tab and Down to see that `heati
 | u, r | Undo and redo |
 | f | Switch following on or off |
 | t | Show the table of old and new names |
+| e | Export the lists as they'll be after the plan |
 | w, q | Save, and quit |
 
 A move or a swap of "all topics" leaves in place those that begin with `$`, such as `$SYS/uptime`,
@@ -51,6 +52,21 @@ Once you've applied a plan, give another path for the next one. If the topics fi
 the saved plan has as new and not as old, the program takes the plan for applied. It names that
 topic, leaves the file alone and exits with code 1. A plan that only exchanges names, such as `d/1/2`
 with `d/2/1`, can't be recognized this way, and carries on as if it hadn't been applied.
+
+## Exporting
+Press `e` to write the lists for your next round of moves. They come from the plan on the screen,
+saved or not, and go in the folder of the plan's path. Press it again to bring them up to date.
+
+- `new-topics.txt` has each known topic under its new name.
+- `new-subscriptions.txt` has a listener's name, a tab and a pattern, for each pattern that a listener
+  will have. A subscription gives its own pattern if it's left alone, and otherwise its replacements.
+  A listener that's left with no pattern has no line.
+
+The lines are sorted by their bytes, and none is repeated. Comments and flags aren't written. An
+export doesn't save the plan, or change whether it counts as saved. If it fails, the notice says why.
+
+An export never replaces an input or the plan's file. So to export again after starting on these
+files, put the next plan in another folder, or rename them first.
 
 ## Following
 A list of topics is seldom complete. If you listed no alarm, `home/+/smoke` isn't rewritten when
@@ -136,8 +152,8 @@ These hold for any topics and subscriptions once they've been read, and for any 
   is only tested.
 
 **Saving and quitting**
-- Only a save writes a file, and only to the plan's path. It first checks that this doesn't lead to
-  an input. A link that's made in the instant after that check would be missed.
+- Only a save or an export writes a file. A save writes only to the plan's path, and first checks
+  that this doesn't lead to an input. A link that's made in the instant after that would be missed.
 - A plan that has moves, or has following on, counts as saved only if its text is what the editor
   carried on from, or after a write of that text has succeeded.
 - The view quits only if the plan counts as saved, or `d` is pressed. Ctrl-C is outside this proof,

@@ -8,6 +8,7 @@ import terminal
 import extra/term_ui as ui
 import ./app { App }
 import ./dialogs
+import ./exporting
 import ./inputs
 import ./plan_file
 import ./plans { Inventory, Plan }
@@ -16,7 +17,7 @@ import ./topics { Topics }
 import ./view
 
 // Nothing else writes a file, or counts the plan as saved.
-claim never uses files except [files.read, saving.save]
+claim never uses files except [files.read, saving.save, exporting.export]
 claim never uses App.mark_saved except [saving.save]
 
 // There's no other way for the view to quit. Ctrl-C is the library's, and the view intercepts it.
@@ -120,7 +121,11 @@ fn load(options: Options) -> App {
 fn run_on_screen(edit app: App, files: saving.Files) -> ui.Ending {
   (ending, received) = terminal.full_screen(time_to_stop, screen => with ScreenIo = screen.io() {
     ui.run(edit app, (edit draft, edit provider) => with ui.View = edit provider {
-      view.show(edit draft, (edit current) => saving.save(edit current, files))
+      view.show(
+        edit draft,
+        (edit current) => saving.save(edit current, files),
+        (edit current) => exporting.export(edit current, files),
+      )
     })
   })
 

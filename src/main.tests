@@ -6,6 +6,7 @@ import server/scenarios {
 }
 
 import ./model { SmallBroker }
+import ./new_lists
 import ./sample_home { home_plan, move, plan_of }
 
 const arguments = "topics subscriptions plan"
@@ -35,8 +36,8 @@ fn press(process: HostProcess, keys: Str, expected: Str) {
   expect becomes_true(10s, () => screen(process).contains(expected))
 }
 
-fn start() -> HostProcess {
-  process = start_command(arguments, has_terminal: true)
+fn start(command: Str = arguments) -> HostProcess {
+  process = start_command(command, has_terminal: true)
   press(process, "", "Topics")
   process
 }
@@ -385,5 +386,116 @@ test "it doesn't quit if the last save fails" with scenarios {
     main_host().edit_disk(disk => disk.free_bytes = 0)
     press(process, rename_home + "qw", "Not saved")
     expect process.wait_for_exit(10s) is none
+  })
+}
+
+const exported = "Exported new-topics.txt and new-subscriptions.txt."
+
+// Starts on these lists, with the plan's path in the empty folder `out`.
+fn start_for_export(known: Str, subscribed: Str) -> HostProcess {
+  write_file("topics", known.replace(" ", "\n"))
+  write_file("subscriptions", subscribed)
+  main_host().edit_disk(disk => disk.folders["out"] = true)
+  start("topics subscriptions out/plan.json")
+}
+
+fn start_and_move_to_house() -> HostProcess {
+  process = start_for_export(
+    "home/shed/temp home/shed/lamp home/hall/temp $SYS/uptime",
+    "monitor $SYS/#\nheat home/+/temp\nHome Assistant\thome/#",
+  )
+  press(process, "\x1b[B\x1b[B\x1b[Bm\x15house\r", "Done: move home to house")
+  process
+}
+
+fn has_exported(top: Str) -> Bool {
+  read_file("out/new-topics.txt")
+      == "$SYS/uptime\n{top}/hall/temp\n{top}/shed/lamp\n{top}/shed/temp\n"
+    and read_file("out/new-subscriptions.txt")
+      == "Home Assistant\t{top}/#\nheat\t{top}/+/temp\nmonitor\t$SYS/#\n"
+}
+
+test "e exports the plan that's on the screen, and doesn't change whether it's saved"
+    with scenarios {
+  with_files(() => {
+    process = start_and_move_to_house()
+    press(process, "e", exported)
+    expect has_exported("house") and read_file("out/plan.json") is none
+    press(process, "q", "isn't saved")
+
+    process.type_text("\x1b")
+    expect becomes_true(10s, () => not screen(process).contains("isn't saved"))
+    press(process, "ue", exported)
+    expect has_exported("home")
+    process.type_text("rweq")
+    expect process.wait_for_exit(10s) == 0 and has_exported("house")
+  })
+}
+
+test "started on the exported files, it finds every listener unchanged, and won't export over them"
+    with scenarios {
+  with_files(() => {
+    press(start_and_move_to_house(), "e", exported)
+    next = start("out/new-topics.txt out/new-subscriptions.txt out/plan.json")
+    expect screen(next).contains("all topics 4 ") and screen(next).contains("0 of 3 to rewrite ")
+    expect screen(next).count("unchanged") == 3
+
+    press(next, "mtop\re", "The export failed: new-topics.txt is one of the inputs")
+    expect has_exported("house")
+  })
+}
+
+test "an export has the followed sets while following is on, and the drafts once it's off"
+    with scenarios {
+  with_files(() => {
+    process = start_for_export(
+      "home/hall/temp home/shed/temp",
+      "heat home/+/temp\nheat home/shed/temp\nsmoke home/+/smoke",
+    )
+    press(process, "f\x1b[F\x1b[Dm\x15garden/shed\re", exported)
+    expect read_file("out/new-subscriptions.txt")
+      == "heat\tgarden/shed/temp\nheat\thome/+/temp\nsmoke\tgarden/shed/smoke\nsmoke\thome/+/smoke\n"
+    press(process, "f", "Following is off.")
+    press(process, "e", exported)
+    expect read_file("out/new-subscriptions.txt")
+      == "heat\t+/+/temp\nheat\tgarden/shed/temp\nsmoke\thome/+/smoke\n"
+  })
+}
+
+test "with no subscription left, their file is exported empty, and can be started on"
+    with scenarios {
+  with_files(() => {
+    press(start_for_export("a/x", "spy b/#"), "\x1b[Bm\x15b\re", exported)
+    expect read_file("out/new-topics.txt") == "b/x\n"
+      and read_file("out/new-subscriptions.txt") == ""
+    expect screen(start("out/new-topics.txt out/new-subscriptions.txt plan"))
+      .contains("all topics 1 ")
+  })
+}
+
+test "after an export fails, the move is still there and can be saved" with scenarios {
+  with_files(() => {
+    process = start_and_move_to_house()
+    main_host().edit_disk(disk => disk.folders["out/new-topics.txt"] = true)
+    press(process, "e", "The export failed: out/new-topics.txt: it's a folder")
+    expect not screen(process).contains("Exported")
+      and read_file("out/new-subscriptions.txt") is none
+    press(process, "w", "Saved.")
+    expect read_file("out/plan.json") is some(text) and text.contains("house/hall/temp")
+  })
+}
+
+test "two editors that export at once leave both files of one of them" with scenarios {
+  with_files(() => {
+    editors = [start(), start()]
+    press(editors[0], rename_home, "unsaved")
+    press(editors[1], rename_office, "unsaved")
+    for one in editors { one.type_text("e") }
+    expect becomes_true(10s, () => editors.all(one => screen(one).contains(exported)))
+    expect ["home", "office"].any(from => {
+      plan = home_plan([move(from, "{from}s")])
+      read_file("new-topics.txt") == new_lists.topics_text(plan)
+        and read_file("new-subscriptions.txt") == new_lists.subscriptions_text(plan)
+    })
   })
 }

@@ -2,6 +2,7 @@
 import system { FakeDisk, FakeLog }
 import extra/term_ui as ui
 import ./app { App }
+import ./exporting
 import ./plan_file
 import ./plans { Choices }
 import ./sample_home { home_plan, move }
@@ -19,6 +20,7 @@ table Key     | typed: Str {
   undo        | "u"
   redo        | "r"
   save        | "w"
+  export      | "e"
   quit        | "q"
   interrupt   | "\x03"
   discard     | "d"
@@ -50,7 +52,11 @@ fn Editor.start() -> Editor {
 
 fn Editor.render(edit self) {
   frame = @session.render((edit provider) => with ui.View = edit provider {
-    view.show(edit @app, (edit current) => saving.save(edit current, sample_home.files()))
+    view.show(
+      edit @app,
+      (edit current) => saving.save(edit current, sample_home.files()),
+      (edit current) => exporting.export(edit current, sample_home.files()),
+    )
   })
 
   @screen = frame.text()

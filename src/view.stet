@@ -8,7 +8,7 @@ import ./names
 import ./outline { Node }
 import ./styles
 
-pub fn show(edit app: App, save: fn(edit App)) {
+pub fn show(edit app: App, save: fn(edit App), export: fn(edit App)) {
   ui.with_size(height: :percent(58), (columns, _) => ui.row(height: :fill, () => {
     title = listener_view.list_title(app.plan)
     topics_panel(edit app, topics_width(columns, title))
@@ -23,11 +23,12 @@ pub fn show(edit app: App, save: fn(edit App)) {
   if ui.is_pressed(:char('u'), help: "undo") { app.undo() }
   if ui.is_pressed(:char('r'), help: "redo") { app.redo() }
   if ui.is_pressed(:char('f'), help: "follow") { app.switch_following() }
-  if ui.is_pressed(:char('t'), help: "table of names") {
+  if ui.is_pressed(:char('t'), help: "table") {
     app.open(:listing_renamed(Frozen.of(app.plan.renamed())))
   }
 
   if ui.is_pressed(:char('w'), help: "save") { save(edit app) }
+  if ui.is_pressed(:char('e'), help: "export") { export(edit app) }
   if ui.is_pressed(:char('q'), help: "quit") {
     if app.is_unsaved() { app.open(:confirming_quit) } else { dialogs.quit_if_saved(app) }
   }

@@ -19,7 +19,7 @@ type Editor { app: App, session: ui.Session, frame: tui.Frame }
 
 fn render(edit session: ui.Session, edit app: App) -> tui.Frame {
   session.render((edit provider) => with ui.View = edit provider {
-    show(edit app, (edit current) => current.mark_saved([]))
+    show(edit app, (edit current) => current.mark_saved([]), (edit _) => {})
   })
 }
 
@@ -417,7 +417,7 @@ test "80 columns have room for a count of many flagged subscriptions, and for ev
   expect editor.shows(
     "Following: 1,200 subscriptions flagged (?), right for the listed topics only"
   )
-  expect editor.has_row("m move s swap u undo r redo f follow t table of names w save q quit")
+  expect editor.has_row("m move s swap u undo r redo f follow t table w save e export q quit")
 }
 
 test "switching following is a change to be saved, until it's switched back" {
