@@ -1,5 +1,5 @@
 #!/usr/bin/env python3
-"""Reshapes 100,000 topics in the built program, $PROGRAM, and checks the plan that it saves.
+"""Reshapes 100,000 topics in the built program, $PROGRAM, and checks what it saves and exports.
 
 The check shares nothing with the program: it works out the new names and the matches by itself.
 """
@@ -110,6 +110,7 @@ try:
     press("u", "Undone")
     press("r", "Done: move factory")
     press("w", "Saved.")
+    press("e", "Exported")
     os.write(keyboard, b"q")
     while program.poll() is None and select.select([keyboard], [], [], 1)[0]:
         os.read(keyboard, 65536)
@@ -144,3 +145,11 @@ for pattern, new_patterns, is_flagged in {(key[1], followed.get(key, key[1:]), k
     assert {topic for new in new_levels for topic in matching(after, new)} == set(matching(before, levels)), pattern
     received = {topic for new in new_levels for topic in matching(unlisted_after, new)}
     assert is_flagged or received >= set(matching(unlisted_before, levels)), pattern
+
+new_lists = {
+    "new-topics.txt": set(map(new_name, topics)),
+    "new-subscriptions.txt": {f"{key[0]}\t{new}" for key in subscriptions for new in followed.get(key, key[1:])},
+}
+for name, lines in new_lists.items():
+    with open(name) as file:
+        assert file.read() == "".join(f"{line}\n" for line in sorted(lines)), name

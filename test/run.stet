@@ -21,19 +21,28 @@ fn main() {
     output: :terminal,
     rows: 24,
     columns: 80,
+    folder: "work",
     input_permit: exec.any_input(),
   }
 
-  io.save("topics", "home/hall/temp\nhome/yard/temp\n")
-  io.save("subscriptions", "heating home/+/temp\n")
+  // The plan is outside the working folder, where the program's limits have to let it export too.
+  io.make_folders("work")
+  io.save("work/topics", "home/hall/temp\nhome/yard/temp\n")
+  io.save("work/subscriptions", "heating home/+/temp\n")
   :started(child) =
-    exec.start("{program} topics subscriptions plan.json", options) else panic("it didn't start")
+    exec.start("{program} topics subscriptions ../plan.json", options) else panic("it didn't start")
   terminal = Exec.stream(child, :input) else panic("it has no terminal")
   var screen = tui.Pane.new(80, 24, 0)
   wait_for(terminal, edit screen, "yard")
   terminal.add("\x1b[Bs\rw".bytes)
   wait_for(terminal, edit screen, "Saved.")
   if not io.read_text("plan.json").contains(`"home/temp/+"`) { panic("the plan is wrong") }
+  terminal.add("e".bytes)
+  wait_for(terminal, edit screen, "Exported")
+  if io.read_text("new-subscriptions.txt") != "heating\thome/temp/+\n" {
+    panic("the export is wrong")
+  }
+
   terminal.add("q".bytes)
 
   // Read to the end, since it can't end while the terminal's buffer is full.
