@@ -151,6 +151,15 @@ These hold for any topics and subscriptions once they've been read, and for any 
   name that's new in it, once trimmed, and not old. That the program then stops, and what it says,
   is only tested.
 
+**Exporting**
+- The lines that are gathered for `new-subscriptions.txt` are each listener's own patterns that are
+  left alone and its replacements, and no others. Those patterns give it just the known topics that
+  it had, under their new names. Turning the lines into the file's text is only tested.
+- An export writes no file but its two, and first checks that each isn't an input or the plan's
+  file. A link that's made in the instant after that would be missed. That their folder is the
+  plan's is only tested.
+- An export changes neither the plan nor whether it counts as saved.
+
 **Saving and quitting**
 - Only a save or an export writes a file. A save writes only to the plan's path, and first checks
   that this doesn't lead to an input. A link that's made in the instant after that would be missed.
@@ -181,9 +190,14 @@ terminal library's keys and the system's file calls.
 - That Ctrl-C asks first, that `d` only quits as an answer to that question, and that a save doesn't
   overwrite someone else's without asking. Random keys move, follow, undo, save and quit, while the
   disk fails and someone else saves (src/quitting.tests).
-- That a save is whole or absent after a crash.
+- That a save is whole or absent after a crash. So is each exported file, and "Exported" is only said
+  once both are written.
+- The exported files' text, and that the program reads back from them just the plan's topics and
+  subscriptions. For random brokers they're compared with the model's names and the saved plan's
+  replacements, and random odd names are read back (src/new_lists.tests).
 - Size. test/large.py reshapes 100,000 topics with 35,000 subscriptions, and checks the saved plan
   with a matcher of its own. A move takes one or two seconds there, and the screen waits for it. It
   can take ten if every level has only a few different words. With following on, those moves take
   about a second. The time and memory grow with the followed sets: 20,000 sets of 61 patterns each
-  took two seconds and a gigabyte, when measured by hand.
+  took two seconds and a gigabyte, when measured by hand. The test also checks an export, which
+  takes about a tenth of a second.

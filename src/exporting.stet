@@ -12,6 +12,10 @@ const subscriptions_name = "new-subscriptions.txt"
 type InUse { name: Text, role: Text }
 
 pub fn export(edit app: App, files: Files) {
+  claim identical(app.plan, (old app).plan) and app.is_unsaved() == (old app).is_unsaved()
+  claim (app.notice is :done(_)) == (write_lists returned _)
+  claim never uses files except [write_lists]
+
   write_lists(app.plan, files) catch e {
     reason = match e {
       InUse(file) => "{file.name} is {file.role}, so it's left alone"
@@ -28,6 +32,18 @@ pub fn export(edit app: App, files: Files) {
 // Neither file is put in place until both are written, and the lock keeps two editors from each
 // leaving one of theirs. A Folder follows no link.
 fn write_lists(plan: Plan, files: Files) {
+  claim never uses files except [
+    files.read,
+    io.Folder.open_to_edit,
+    io.Folder.lock,
+    file_changes.save_many,
+    file_changes.SaveBatch.stage,
+  ]
+  claim before io.Folder.open_to_edit(path) { path == files.folder }
+  claim before file_changes.SaveBatch.stage(_, _, name, _, _) {
+    name == topics_name or name == subscriptions_name
+  }
+
   (topics, subscriptions) = (new_lists.topics_text(plan), new_lists.subscriptions_text(plan))
   folder = io.Folder.open_to_edit(files.folder)
   _lock = folder.lock(wait: longest_wait)
@@ -44,7 +60,13 @@ fn stage(
   text: Str,
   files: Files,
 ) {
-  target: Path = "{files.folder}/{name}"
+  claim before file_changes.SaveBatch.stage(_, _, staged, _, _) {
+    every kept in [files.topics, files.subscriptions, files.plan] {
+      is_same_place(beside_plan(files, staged), kept) returned false
+    }
+  }
+
+  target = beside_plan(files, name)
   if is_same_place(target, files.topics) or is_same_place(target, files.subscriptions) {
     fail InUse { name, role: "one of the inputs" }
   }
@@ -53,7 +75,13 @@ fn stage(
   batch.stage(folder, name, file_changes.SaveOptions { mode: 0o666 }, add => add(text))
 }
 
+fn beside_plan(files: Files, name: Str) -> Path { "{files.folder}/{name}" }
+
 // `is_same_file` can't tell for a file that isn't there yet, such as a plan that hasn't been saved.
 fn is_same_place(target: Path, other: Path) -> Bool {
+  claim if succeeds and not result {
+    io.is_same_file(target, other) returned false and io.is_within(target, other) returned false
+  }
+
   io.is_same_file(target, other) or io.is_within(target, other)
 }

@@ -6,7 +6,7 @@ import ./listeners { Listener }
 import ./moves { Move, Refusal, are_allowed, is_allowed, names_after, replayed }
 import ./names { Name }
 import ./patterns { Pattern }
-import ./repairs { has_topic, is_for_known_topics, is_right, still_works }
+import ./repairs { Repair, any_receives, has_topic, is_for_known_topics, is_right, still_works }
 import ./topics { Topics }
 
 // What the input files hold.
@@ -222,12 +222,37 @@ pub fn Plan.verdict(self, position: Size) -> Verdict {
   if decisions.any(decision => decision.repair is :unchecked) { :unchecked } else { :unchanged }
 }
 
+spec fn leads_to(pattern: Pattern, repair: Repair, next: Pattern) -> Bool {
+  if repair is :replace(set) | :follow(set) { set.has(next) } else { next == pattern }
+}
+
 // Returns the patterns that a listener will have. Two of its subscriptions may give the same one.
 pub fn Plan.patterns_after(self, position: Size) -> List<Pattern> {
   require position < @outcomes.size
+  spec subscribed = @original.listeners[position].patterns
+  claim every next: Pattern {
+    result.has(next) == any at, pattern in subscribed {
+      leads_to(pattern, @outcomes[position].decisions[at].repair, next)
+    }
+  }
+
+  // The listener gains no known topic, and loses none.
+  claim every id, name in @topics.names {
+    any_receives(result, name) == any_receives(subscribed, @original.topics.names[id])
+  }
 
   var after = List<Pattern>()
   for at, pattern in @original.listeners[position].patterns {
+    invariant every id, name in @topics.names {
+      any_receives(after, name) == any_receives(subscribed[..at], @original.topics.names[id])
+    }
+
+    prove is_right(
+      @outcomes[position].decisions[at].repair,
+      pattern,
+      @original.topics.names,
+      @topics.names,
+    )
     match @outcomes[position].decisions[at].repair {
       :keep | :unchecked => after.push(pattern)
       :replace(set) | :follow(set) => after.extend(set)
