@@ -156,8 +156,8 @@ These hold for any topics and subscriptions once they've been read, and for any 
   left alone and its replacements, and no others. Those patterns give it just the known topics that
   it had, under their new names. Turning the lines into the file's text is only tested.
 - An export writes no file but its two, and first checks that each isn't an input or the plan's
-  file. A link that's made in the instant after that would be missed. That their folder is the
-  plan's is only tested.
+  file. A link that's made in the instant after that would be missed, as would a plan's path that's
+  a link to no file yet. That their folder is the plan's is only tested.
 - An export changes neither the plan nor whether it counts as saved.
 
 **Saving and quitting**

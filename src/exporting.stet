@@ -6,8 +6,8 @@ import ./new_lists
 import ./plans { Plan }
 import ./saving { Files, longest_wait }
 
-const topics_name = "new-topics.txt"
-const subscriptions_name = "new-subscriptions.txt"
+const topics_name: Literal = "new-topics.txt"
+const subscriptions_name: Literal = "new-subscriptions.txt"
 
 type InUse { name: Text, role: Text }
 
@@ -56,32 +56,27 @@ fn write_lists(plan: Plan, files: Files) {
 fn stage(
   edit batch: file_changes.SaveBatch,
   folder: io.Folder,
-  name: Str,
+  name: Literal,
   text: Str,
   files: Files,
 ) {
   claim before file_changes.SaveBatch.stage(_, _, staged, _, _) {
-    every kept in [files.topics, files.subscriptions, files.plan] {
-      is_same_place(beside_plan(files, staged), kept) returned false
+    staged == name and every kept in [files.topics, files.subscriptions, files.plan] {
+      io.is_same_file(beside_plan(files, name), kept) returned false
     }
   }
 
   target = beside_plan(files, name)
-  if is_same_place(target, files.topics) or is_same_place(target, files.subscriptions) {
+  if io.is_same_file(target, files.topics) or io.is_same_file(target, files.subscriptions) {
     fail InUse { name, role: "one of the inputs" }
   }
 
-  if is_same_place(target, files.plan) { fail InUse { name, role: "the plan's file" } }
+  // If the plan hasn't been saved yet, only the paths can be compared.
+  if io.is_same_file(target, files.plan) or io.is_within(target, files.plan) {
+    fail InUse { name, role: "the plan's file" }
+  }
+
   batch.stage(folder, name, file_changes.SaveOptions { mode: 0o666 }, add => add(text))
 }
 
-fn beside_plan(files: Files, name: Str) -> Path { "{files.folder}/{name}" }
-
-// `is_same_file` can't tell for a file that isn't there yet, such as a plan that hasn't been saved.
-fn is_same_place(target: Path, other: Path) -> Bool {
-  claim if succeeds and not result {
-    io.is_same_file(target, other) returned false and io.is_within(target, other) returned false
-  }
-
-  io.is_same_file(target, other) or io.is_within(target, other)
-}
+fn beside_plan(files: Files, name: Literal) -> Path { "{files.folder}/{name}" }
