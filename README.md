@@ -109,18 +109,17 @@ These hold for any topics and subscriptions once they've been read, and for any 
 - A subscription is replaced if it no longer matches the same known topics. Otherwise it's left
   alone, unless following is on and it matches none. Replacements match exactly the known topics that
   it did, under their new names.
-- With following on, one that isn't flagged gets every topic that it would have got, within the limit
-  above. With following off, none is flagged.
-- Given a followed set, and which of its patterns the subscription covers, the four rules above decide
-  whether it's used and whether there's a flag. That the set is no larger than described, that no
-  covering is overlooked, and the limit of 64 are only tested, so a needless flag isn't ruled out.
+- With following on, one that isn't flagged gets every topic that it would have got, listed or not,
+  apart from the two exceptions under "Following". With following off, none is flagged.
+- The four rules under "Following" decide whether a followed set is used, and whether there's a flag.
+  A needless flag isn't ruled out, since it's only tested that the set has no extra patterns, that the
+  program always sees when one pattern covers another, and that it gives up only above 64.
 - A listener counts as unchanged exactly when each of its subscriptions matches some known topic,
   and the same ones as before. It counts as one to rewrite exactly when one of them must change or
   is replaced by its followed set, and otherwise as unchecked. The words and flags on the screen, and
   their order, are only tested.
-- Each listener's counts of gained and lost topics are right. The list that's given to the screen
-  has every listener once, and the selected one's details name just the topics that it would gain
-  and lose under the current plan. Drawing them is only tested.
+- Each listener is in the list once, with the right counts of gained and lost topics. The selected
+  one's details name just the topics that it would gain and lose. Drawing them is only tested.
 
 **Moves**
 - No two topics have the same path, and none has an unusable one, as NOTES.md defines that. No move
@@ -136,40 +135,42 @@ These hold for any topics and subscriptions once they've been read, and for any 
 
 **The plan's text, read back as JSON**
 - `names` has one row for each topic whose path has changed, and no others.
-- `replacements` has a row for each subscription that must change, and for each that's replaced by its
-  followed set, with the plan's own patterns. There's no row for one that has known topics and still
-  works, or, with following off, for any that needn't change. As written, a row's new patterns match
-  the same known topics as its old one, by MQTT's rule. That there's no repeated or needless row
-  besides is only tested.
+- `replacements` has a row for each subscription that's replaced, with the patterns that were chosen
+  for it. By MQTT's rule, a row's new patterns match the same known topics as its old one did.
+- A subscription that needn't change has no row, unless following is on and it matches no known topic.
+  That no row is needless in that case, and that none is repeated, is only tested.
 - With following on, `follow` is true, and `listed_only` has the flagged subscriptions and no others.
   With it off, the file has neither.
 - No name and no new pattern in it is empty, or would be changed by trimming. That the input files'
   readers give back each name and pattern whole is only tested.
 - If the program accepts that text to carry on from, it gets the plan's own moves and switch. That
   it does accept it is only tested.
-- A plan's file that has the right shape is taken for applied exactly when one of the topics has a
-  name that's new in it, once trimmed, and not old. That the program then stops, and what it says,
-  is only tested.
+- A saved plan is taken for applied exactly when the topics file lists a name that the plan has as new
+  and not as old. That the program then stops, and what it says, is only tested.
 
 **Exporting**
-- The lines that are gathered for `new-subscriptions.txt` are each listener's own patterns that are
-  left alone and its replacements, and no others. Those patterns give it just the known topics that
-  it had, under their new names. Turning the lines into the file's text is only tested.
-- An export writes no file but its two, and first checks that each isn't an input or the plan's
-  file. A link that's made in the instant after that would be missed, as would a plan's path that's
-  a link to no file yet. That their folder is the plan's is only tested.
+- The patterns that are chosen for export are those that are left alone and the replacements, and no
+  others. They give each listener just the known topics that it had, under their new names. Writing
+  them to `new-subscriptions.txt`, and all that's in `new-topics.txt`, is only tested.
+- An export writes only two files, with those names, both in one folder. That this is the plan's
+  folder is only tested.
+- Before an export writes a file, it checks that this isn't an input or the plan's file. That the
+  check looks at the right path is only tested. It misses a plan's path that's a link to a file that
+  doesn't exist yet.
 - An export changes neither the plan nor whether it counts as saved.
 
 **Saving and quitting**
 - Only a save or an export writes a file. A save writes only to the plan's path, and first checks
-  that this doesn't lead to an input. A link that's made in the instant after that would be missed.
+  that this doesn't lead to an input.
 - A plan that has moves, or has following on, counts as saved only if its text is what the editor
-  carried on from, or after a write of that text has succeeded.
-- The view quits only if the plan counts as saved, or `d` is pressed. Ctrl-C is outside this proof,
-  since the terminal library ends the program for it.
+  carried on from, or after a write of that text has succeeded. It still counts as saved if someone
+  then changes or deletes the file.
+- No key quits unless the plan counts as saved, except `d`, for discard, and Ctrl-C. A signal or a
+  closed terminal also ends the program, saved or not.
 
 The proofs are about calls that return, so they don't rule out a panic. They take on trust the
-terminal library's keys and the system's file calls.
+terminal library's keys and the system's file calls. A save or an export would miss a link that's
+made in the instant between its check and its write.
 
 ## What's checked as it runs
 - No word of a name or a pattern has `/`, `+` or `#`, and a plan's file has the right shape.
