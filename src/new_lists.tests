@@ -16,6 +16,13 @@ test "a subscription that's replaced by no patterns gives no line" {
   expect topics_text(plan) == "b/x\n" and subscriptions_text(plan) == ""
 }
 
+test "the saved plan and the export both keep a wildcard through a rename" {
+  steps = [move("home/hall", "home/lobby"), move("home", "house")]
+  plan = plan_of("home/hall/lamp\nhome/shed/temp", "x home/+/lamp", steps)
+  expect plan_file.encode(plan).contains(`"house/+/lamp"`)
+  expect subscriptions_text(plan) == "x\thouse/+/lamp\n"
+}
+
 test "lines are sorted by their bytes and not by their levels, and comments are dropped" {
   plan = plan_of("# mine\né\na/b\na-b\na b\nZ\na", "# mine\nfan club\ta\nfan z\nfan #\nFan a")
   expect topics_text(plan) == "Z\na\na b\na-b\na/b\né\n"
