@@ -75,3 +75,24 @@ test "each subscription is decided as the model has it" (small: SmallBroker) {
     }
   }
 }
+
+test "with following off, a good set with no overlap gives way only to a shorter draft" (
+  small: SmallBroker,
+) {
+  broker = small.broker()
+  plan = plan_of(broker.topics_text, broker.subscriptions_text, broker.moves)
+  for position, listener in plan.original.listeners {
+    for at, pattern in listener.patterns {
+      text = pattern.spell()
+      drafted = Decision { repair: repairs.repair(pattern, plan.original.topics, plan.topics) }
+      decision = plan.outcomes[position].decisions[at]
+      if broker.must_change(text)
+          and broker.tie_winner(text) is some(set)
+          and set.size <= drafted.written(text).size {
+        expect decision.written(text) == set and decision.flag is none
+      } else {
+        expect decision == drafted
+      }
+    }
+  }
+}

@@ -190,6 +190,13 @@ pub fn Broker.fate(self, pattern: Str) -> Fate {
   if is_good and not @has_topic_for(pattern) { :followed(written) } else { :flagged }
 }
 
+// Returns the set that wins a tie for a subscription that must change, even with following off.
+pub fn Broker.tie_winner(self, pattern: Str) -> List<Text>? {
+  :followed(set) = @fate(pattern) else return none
+  overlaps = @topics.any(topic => set.count(member => matches(member, topic.new_path)) > 1)
+  if overlaps { none } else { set }
+}
+
 pub table Listener | text: Str {
   fan              | "fan"
   log              | "log"
