@@ -26,6 +26,8 @@
 11. Started on the two exported files, the program has just the topics and subscriptions that the plan
     leads to.
 12. An export never touches the plan's file, or changes whether the plan counts as saved.
+13. When a subscription must change, a good followed set with no overlap gives way only to a draft
+    with fewer patterns.
 
 ## Other rules
 - Wildcards are MQTT's. `a/#` matches `a` itself, and a pattern that begins with a wildcard doesn't
@@ -48,8 +50,10 @@
   for that reason still counts for collisions, but isn't counted or shown in the move's dialog.
 - A swap leaves a topic in place if it's too short to have both levels.
 - Subscriptions are judged against the names that were loaded, and not against the last move.
-- In a draft, the fewest patterns win. Between sets of one size, the one that keeps the old wildcards
-  does, but a wildcard is given up to avoid an overlap. Neither rule applies to a followed set.
+- In a tie that the followed set doesn't win, a draft keeps the old wildcards as far as the topics'
+  words show them, but a wildcard is given up to avoid an overlap.
+- With following off, each replacement matches a known topic. So a followed set that's no longer than
+  the draft loses any pattern that doesn't, which makes it the shorter of the two.
 - A draft may overlap where that makes it shorter, and a followed set wherever the moves lead to
   that. Some brokers deliver a copy for each pattern that matches, so the screen warns if two match
   one known topic, though the saved plan doesn't.

@@ -40,6 +40,10 @@ subscription that must change, as `{"listener": "heating", "old": "home/+/temp",
 ["home/temp/+"]}`. Remove all of a listener's old patterns before you add its new ones, since a
 pattern can be both. `moves` is for carrying on.
 
+With following off, the fewest patterns win. Between sets of one size, the subscription's followed set
+wins (see "Following"), if it's good and no two of its patterns match one known topic. So renaming
+`floor` to `level` turns `floor/1/room/+/temp` into `level/1/room/+/temp`, whichever rooms you listed.
+
 Replacements are exact for the topics that you listed. For any other topic, a draft can match more or
 less than the old pattern would have, so read them before you apply them, or switch on following.
 
@@ -114,6 +118,9 @@ These hold for any topics and subscriptions once they've been read, and for any 
 - The four rules under "Following" decide whether a followed set is used, and whether there's a flag.
   A needless flag isn't ruled out, since it's only tested that the set has no extra patterns, that the
   program always sees when one pattern covers another, and that it gives up only above 64.
+- With following off, a subscription that must change gets its followed set or else fewer patterns,
+  if that set is good and no two of its patterns match one known topic. That the plan keeps this
+  choice, and that a shorter draft does win, are only tested.
 - A listener counts as unchanged exactly when each of its subscriptions matches some known topic,
   and the same ones as before. It counts as one to rewrite exactly when one of them must change or
   is replaced by its followed set, and otherwise as unchecked. The words and flags on the screen, and

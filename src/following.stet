@@ -1,9 +1,12 @@
-// Decides what becomes of a subscription when topics that aren't listed count too.
+// Decides when a subscription gets its followed set, which suits the topics that aren't listed too.
 import ./followed_sets { misses_nothing }
 import ./moves { Move }
 import ./names { Name }
 import ./patterns { Pattern, is_listable }
-import ./repairs { Repair, any_receives, has_topic, is_replacement, is_right, still_works }
+import ./repairs {
+  Repair, any_receives, has_topic, is_for_known_topics, is_replacement, is_right, still_works,
+}
+
 import ./topics { TopicId, Topics }
 
 // Why a subscription is right for the listed topics only.
@@ -69,6 +72,66 @@ fn decide_by_set(pattern: Pattern, set: [Pattern], before: Topics, after: Topics
 
   flag = flaw(set, wanted, after) else return Decision { repair: :follow(copy set) }
   Decision { repair: left_alone, flag }
+}
+
+spec fn overlaps(set: [Pattern], known: [Name]) -> Bool {
+  any name in known { set.count(member => patterns.receives(member, name)) > 1 }
+}
+
+// With following off, a followed set is only a rival for the draft.
+pub fn repair_for_known_topics(
+  pattern: Pattern,
+  moves: [Move],
+  before: Topics,
+  after: Topics,
+) -> Repair {
+  require before.names.size == after.names.size
+  claim is_right(result, pattern, before.names, after.names)
+  claim is_for_known_topics(result, after.names)
+
+  // A good set with no overlap gives way only to fewer patterns.
+  claim if result is :replace(chosen)
+      and followed_sets.follow(pattern, moves) is some(set)
+      and is_replacement(set, pattern, before.names, after.names)
+      and not overlaps(set, after.names) {
+    chosen == set or chosen.size < set.size
+  }
+
+  repair = repairs.repair(pattern, before, after)
+  :replace(draft) = repair else return repair
+  set = followed_sets.follow(pattern, moves) else return repair
+  :replace(better_of(draft, set, pattern, before, after))
+}
+
+// `set` is the pattern's followed set.
+fn better_of(
+  draft: [Pattern],
+  set: [Pattern],
+  pattern: Pattern,
+  before: Topics,
+  after: Topics,
+) -> List<Pattern> {
+  require before.names.size == after.names.size
+  proved require is_replacement(draft, pattern, before.names, after.names)
+  proved require every member in draft { has_topic(member, after.names) }
+  claim is_replacement(result, pattern, before.names, after.names)
+  claim every member in result { has_topic(member, after.names) }
+  claim result.size <= draft.size
+  claim if is_replacement(set, pattern, before.names, after.names)
+      and not overlaps(set, after.names) {
+    result == set or result.size < set.size
+  }
+
+  // Checking a set takes a search of the topics, which most drafts don't need.
+  if draft.size < set.size or draft == set { return copy draft }
+  wanted = before.matching(pattern)
+  if flaw(set, wanted, after) is not none
+      or wanted.any(id => set.count(member => member.matches(after.names[id])) > 1) {
+    return copy draft
+  }
+
+  // In a large tree a draft may be longer than it needs to be, and then so may the set.
+  set.filter(member => not after.matching(member).is_empty())
 }
 
 // Returns none if the set is good.

@@ -96,3 +96,22 @@ test "with following off, a good set with no overlap gives way only to a shorter
     }
   }
 }
+
+test "a set that overlaps doesn't win a tie" {
+  known = "a/x/x\na/x/y\na/y/y\nb/x/z\nb/y/x"
+  plan = plan_of(known, "log +/x/+", [Move.swap_levels(["a"], 1, 2)])
+  expect plan.with_following(true).patterns_after(0) == set_of("+/x/+ a/+/x")
+  expect plan.patterns_after(0) == set_of("+/x/+ a/y/x")
+}
+
+test "a set beats a draft that's too long, and loses any pattern that has no known topic" {
+  plan = plan_of("a/x\na/y\na/z", "", [move("a", "b")])
+  set = set_of(each("b/+", "b/+ c/+", "b/+ c/+ d/+"))
+  expect better_of(
+    set_of("b/x b/y b/z"),
+    set,
+    patterns.parse("a/+"),
+    plan.original.topics,
+    plan.topics,
+  ) == set_of("b/+")
+}

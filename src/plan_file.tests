@@ -15,7 +15,7 @@ test "the file has the renamed topics, the subscriptions that have to change, an
         \{"old": "home/shed/temp", "new": "office/shed/temp"}
       ],
       "replacements": [
-        \{"listener": "heating", "old": "home/+/temp", "new": ["home/temp/+", "office/+/temp"]},
+        \{"listener": "heating", "old": "home/+/temp", "new": ["home/temp/+", "office/shed/temp"]},
         \{"listener": "lights", "old": "home/hall/lamp", "new": ["home/lamp/hall"]},
         \{"listener": "lights", "old": "office/#", "new": ["office/desk/#"]}
       ],

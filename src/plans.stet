@@ -162,7 +162,7 @@ fn decide_each_once(
     decided[pattern] = if is_following {
       following.decide(pattern, moves, before, after)
     } else {
-      Decision { repair: repairs.repair(pattern, before, after) }
+      Decision { repair: following.repair_for_known_topics(pattern, moves, before, after) }
     }
   }
 
