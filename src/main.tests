@@ -499,3 +499,33 @@ test "two editors that export at once leave both files of one of them" with scen
     })
   })
 }
+
+test "two lists that were joined with their byte-order marks have one branch, and one listener"
+    with scenarios {
+  with_files(() => {
+    write_file("topics", "home/a/temp\n\u{feff}home/b/temp\n\u{feff}# more\n\u{feff}home/a/temp")
+    write_file("subscriptions", "heat home/+/temp\n\u{feff}heat home/b/#")
+    process = start()
+    expect screen(process).contains("all topics 2 ") and screen(process).count("▾ home ") == 1
+    expect screen(process).contains("0 of 1 to rewrite")
+    press(process, "\x1b[Bm\x15house\rw", "Saved.")
+    saved = read_file("plan") else panic("it wasn't saved")
+    expect saved.words()
+      .list()
+      .join("")
+      .starts_with(
+        """
+          \{"names": [
+            \{"old": "home/a/temp", "new": "house/a/temp"},
+            \{"old": "home/b/temp", "new": "house/b/temp"}
+          ],
+          "replacements": [
+            \{"listener": "heat", "old": "home/+/temp", "new": ["house/+/temp"]},
+            \{"listener": "heat", "old": "home/b/#", "new": ["house/b/#"]}
+          ],
+          """.words()
+          .list()
+          .join("")
+      )
+  })
+}
