@@ -13,6 +13,11 @@ pub fn parse_topics(text: Str) -> List<Name> {
     are_distinct(result) and every name in result { names.is_usable(name) }
   }
 
+  // The mark can't be seen, so such a topic would seem to be in a branch that it isn't in.
+  claim if succeeds {
+    every name in result { not name.join("/").starts_with(names.byte_order_mark) }
+  }
+
   var found = Set<Name>()
   for (number, line) in content_lines(text) {
     found.put(names.parse(line) catch problem { fail BadLine { number, problem } })
