@@ -40,8 +40,8 @@
 - A name is unusable if it's empty, if trimming would change it, or if its first level is `$share`.
   A shared subscription has to be listed without its `$share/GROUP/`, and its replacements need that
   put back.
-- A move is also refused if a new name would begin with a byte-order mark, since a file's first line
-  loses that. A topic that was loaded with one, from a later line, may keep its name.
+- A move is also refused if a name would begin with a byte-order mark, since the input files drop
+  those at the start of a line, even among spaces. A mark further on in a line is kept.
 - A bad line, a file with no topics, or a plan's file that isn't a plan stops the program at the
   start, with exit code 1.
 - A branch may merge with another, as long as no two topics collide. A move that renames nothing
@@ -77,8 +77,6 @@
 - A plan's path that leads to an input is refused, at the start and again at each save.
 - A save fails if another editor's save of the same plan holds it up for five seconds.
 - After a save fails, the plan counts as unsaved until one succeeds, even if its moves are undone.
-- An exported file begins with a blank line if its first name begins with a byte-order mark, which
-  would otherwise be lost when it's read.
 - An export is refused if either of its files is an input, the plan's file or a symbolic link. It
   replaces any other file of that name without asking, and doesn't make a missing folder.
 - Both exported files are written out before either is put in place. Only a crash or a failure in that

@@ -30,7 +30,8 @@ on each line. If that name has spaces, put a tab before the pattern. Patterns ar
 level, and a final `#` is a whole branch. Blank lines and those that begin with `#` are skipped.
 
 Each line is trimmed, and so is its pattern, so a topic `home/temp ` is taken for `home/temp`. A move
-or a swap that would make a name begin or end with a space is refused.
+or a swap that would make a name begin or end with a space is refused. Byte-order marks at the start
+of any line are ignored, so you can join lists that begin with them.
 
 A listener with nothing to rewrite reads "unchecked" if one of its subscriptions matches none of the
 topics that you listed. That may be a slip in its line or a topic that's missing, so look at it.
@@ -129,8 +130,8 @@ These hold for any topics and subscriptions once they've been read, and for any 
   one's details name just the topics that it would gain and lose. Drawing them is only tested.
 
 **Moves**
-- No two topics have the same path, and none has an unusable one, as NOTES.md defines that. No move
-  gives a topic a new name that begins with a byte-order mark.
+- No two topics have the same path, and none has an unusable one, as NOTES.md defines that. No name
+  that's read from the topics file, or that a move gives, begins with a byte-order mark.
 - A move is made unless it would break those rules or rename nothing. If it isn't made, only the
   notice changes. Turning keys into a move is only tested.
 - A move loses no topic, gives each the name that it should, and renames nothing outside its branch.

@@ -47,13 +47,24 @@ fn parse_subscription(line: Str) -> (Text, Pattern) {
 
 // Returns the lines that aren't blank or comments, with their numbers.
 fn content_lines(text: Str) -> List<(Int, Str)> {
+  claim every (_, line) in result { not line.starts_with(names.byte_order_mark) }
+
   var lines = List<(Int, Str)>()
-  for index, whole in text.trim_prefix(names.byte_order_mark).lines() {
-    line = whole.trim()
+  for index, whole in text.lines() {
+    line = trim_line(whole)
     if not line.is_empty() and not line.starts_with("#") { lines.push((index + 1, line)) }
   }
 
   lines
+}
+
+// Joining files leaves their byte-order marks at the start of any line, perhaps after spaces.
+pub fn trim_line(whole: Str) -> Str {
+  claim not result.starts_with(names.byte_order_mark)
+
+  var line = whole.trim()
+  while line.strip_prefix(names.byte_order_mark) is some(rest) { line = rest.trim_start() }
+  line
 }
 
 test "blank lines, comments, repeats and a byte-order mark are skipped" {

@@ -321,6 +321,24 @@ test "an earlier version's plan is left alone if it made a name that can't be li
   })
 }
 
+test "an earlier version's plan that moved a branch with a byte-order mark is redrafted"
+    with scenarios {
+  with_files(() => {
+    write_file("topics", "home/a\n\u{feff}home/b")
+    write_file(
+      "plan",
+      """
+        \{"names": [\{"old": "\u{feff}home/b", "new": "home/b"}], "replacements": [],
+         "moves": [\{"type": "move", "branch": ["\u{feff}home"], "to": ["home"]}]}
+        """,
+    )
+    process = start()
+    expect screen(process).contains("redrafted") and screen(process).contains("▾ home 2 ")
+    press(process, "u", "Undone")
+    press(process, "r", "Done")
+  })
+}
+
 test "a plan that only exchanges names carries on" with scenarios {
   with_files(() => {
     _ = swap_and_save("d/1/2\nd/2/1", "")

@@ -41,11 +41,11 @@ pub spec fn names_after(move: Move, before: [[Word]]) -> [[Word]] {
 }
 
 // A move is refused exactly when it would give two topics one path, or a topic no usable path. Nor
-// may a new name begin with a byte-order mark, which would be lost on the first line of a file.
+// may a name begin with a byte-order mark, which the input files would drop.
 pub spec fn is_allowed(move: Move, before: [[Word]]) -> Bool {
   after = names_after(move, before)
-  are_distinct(after) and every id, name in after {
-    names.is_usable(name) and (name == before[id] or not name[0].starts_with(names.byte_order_mark))
+  are_distinct(after) and every name in after {
+    names.is_usable(name) and not name[0].starts_with(names.byte_order_mark)
   }
 }
 
@@ -114,7 +114,7 @@ pub fn Move.apply(self, before: Topics) -> Topics fails Refusal {
       fail Refusal.bad_name(before.names[id], problem)
     }
 
-    if name[0].starts_with(names.byte_order_mark) and name != before.names[id] {
+    if name[0].starts_with(names.byte_order_mark) {
       fail Refusal.bad_name(before.names[id], :byte_order_mark)
     }
   }

@@ -37,9 +37,9 @@ test "a move that leaves a topic with no usable name is refused" {
   expect after(:swap_levels([], 0, 1), "a/$share") fails :bad_name(["a", "$share"], :shared)
 }
 
-test "no move makes a name that begins with a byte-order mark, but one that was loaded may stay" {
+test "no move makes a name that begins with a byte-order mark" {
   expect after(move("a", ""), "a/\u{feff}b") fails :bad_name(_, :byte_order_mark)
-  expect after(move("a", "z"), "a \u{feff}b") == "z \u{feff}b"
+  expect after(move("a", "\u{feff}z"), "a/b") fails :bad_name(_, :byte_order_mark)
 }
 
 test "nothing can be named $share, whose branch would be drafted as a shared subscription" {

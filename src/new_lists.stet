@@ -31,11 +31,5 @@ fn subscription_lines(plan: Plan) -> List<Text> {
 fn file_text(take lines: List<Text>) -> Text {
   lines.sort()
   lines.dedup()
-
-  // A name may begin with a byte-order mark, which the first line of a file would lose.
-  if lines.first() is some(first) and first.starts_with(names.byte_order_mark) {
-    lines.insert(0, "")
-  }
-
   lines.map(line => "{line}\n").join("")
 }

@@ -29,11 +29,10 @@ test "lines are sorted by their bytes and not by their levels, and comments are 
   expect subscriptions_text(plan) == "Fan\ta\nfan\t#\nfan\tz\nfan club\ta\n"
 }
 
-test "a blank line keeps a byte-order mark off the first line, and is only there for that" {
-  plan = plan_of("a\n\u{feff}b", "spy 😀\n\u{feff}log #", [move("a", "😀")])
-  expect topics_text(plan) == "\n\u{feff}b\n😀\n"
-  expect subscriptions_text(plan) == "\n\u{feff}log\t#\n"
-  expect topics_text(plan_of("a\n\u{feff}b", "")) == "a\n\u{feff}b\n"
+test "no line begins with a byte-order mark, but one inside a line is kept" {
+  plan = plan_of("a/\u{feff}c\n\u{feff}b", "spy \u{feff}b\n\u{feff}log #")
+  expect topics_text(plan) == "a/\u{feff}c\nb\n"
+  expect subscriptions_text(plan) == "log\t#\nspy\t\u{feff}b\n"
 }
 
 // Does what the owner did by hand: takes out the saved plan's old patterns, and adds its new ones.

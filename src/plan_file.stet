@@ -1,6 +1,7 @@
 // The file that a plan is saved in. The table of names and the replacements are in one file, so
 // that a crash can't leave one newer than the other.
 import json { Json }
+import ./inputs
 import ./listeners { Listener }
 import ./moves { Move }
 import ./names { Name, survives_trimming }
@@ -343,7 +344,8 @@ fn words(name: [Text]) -> List<Word> { name.map(word => Word(word)) }
 pub data AlreadyApplied { path: Text }
 
 spec fn is_only_new(rows: [SavedName], path: [u8]) -> Bool {
-  (any row in rows { row.new_name.trim() == path }) and every row in rows { row.old_name != path }
+  (any row in rows { row.new_name.trim() == path })
+    and every row in rows { inputs.trim_line(row.old_name) != path }
 }
 
 // `known` is the topics that the moves are to be made on. If they were made there already, making
@@ -367,9 +369,10 @@ fn find_only_new(rows: [SavedName], known: [Name]) -> Text? {
   claim (result is not none) == any name in known { is_only_new(rows, name.join("/")) }
   claim if result is some(path) { is_only_new(rows, path) }
 
-  // A plan from an earlier version may have a name that the topics file lists only as trimmed.
+  // A plan from an earlier version may have a name that the topics file lists only as trimmed, or
+  // an old one that begins with a byte-order mark.
   new_paths = Set.of(rows.map(row => copy row.new_name.trim()))
-  old_paths = Set.of(rows.map(row => copy row.old_name))
+  old_paths = Set.of(rows.map(row => copy inputs.trim_line(row.old_name)))
   for name in known {
     path = names.spell(name)
     if new_paths.has(path) and not old_paths.has(path) { return path }
