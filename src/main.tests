@@ -547,3 +547,57 @@ test "two lists that were joined with their byte-order marks have one branch, an
       )
   })
 }
+
+const differs = "The saved plan differs from this one"
+
+// Presses Esc, and waits for the question about a saved plan that differs to go.
+fn decline(process: HostProcess) {
+  process.type_text("\x1b")
+  expect becomes_true(10s, () => not screen(process).contains(differs))
+}
+
+test "a save asks before it replaces a plan that only exchanged names, and was applied"
+    with scenarios {
+  with_files(() => {
+    first = start_for_export("d/1/2 d/2/1", "x d/1/2")
+    first.type_text("\x1b[Bs\rweq")
+    expect first.wait_for_exit(10s) == 0
+    saved = read_file("out/plan.json") else panic("it wasn't saved")
+
+    second = start("out/new-topics.txt out/new-subscriptions.txt out/plan.json")
+    press(second, "w", differs)
+    expect screen(second).contains("may have been applied or edited by hand")
+    expect not screen(second).contains("Someone else")
+    decline(second)
+    expect read_file("out/plan.json") == saved
+    press(second, "q", "isn't saved")
+    press(second, "w", differs)
+    decline(second)
+    expect second.wait_for_exit(10s) is none and read_file("out/plan.json") == saved
+  })
+}
+
+test "a save asks just once before it replaces a plan that was edited by hand" with scenarios {
+  with_files(() => {
+    write_file("topics", "home/hall/temp\nhome/shed/temp")
+    write_file("subscriptions", "heat home/+/temp")
+    for keys in ["\x1b[Bm\x15house\rw", "w"] {
+      process = start()
+      press(process, keys, "Saved.")
+      process.type_text("q")
+      expect process.wait_for_exit(10s) == 0
+    }
+
+    saved = read_file("plan") else panic("it wasn't saved")
+    narrowed = saved.replace("house/+/temp", "house/hall/temp")
+    write_file("plan", narrowed)
+    process = start()
+    press(process, "w", differs)
+    expect read_file("plan") == narrowed
+    press(process, "y", "Saved.")
+    expect read_file("plan") == saved and saved.contains("house/+/temp")
+    press(process, "u", "Undone")
+    press(process, "w", "Saved.")
+    expect read_file("plan") is some(text) and not text.contains("house")
+  })
+}
