@@ -28,6 +28,8 @@ table Key     | typed: Str {
   cancel      | "\x1b"
 }
 
+const differs = "The saved plan differs from this one"
+
 type Editor {
   app: App,
   session: ui.Session,
@@ -36,6 +38,8 @@ type Editor {
   kept: Choices,
   // Whether someone else has replaced the file since then.
   is_overwritten: Bool = false,
+  // Whether the file differed from the plan at the start, and the user hasn't yet given it up.
+  is_redrafted: Bool,
 }
 
 fn Editor.start() -> Editor {
@@ -45,7 +49,13 @@ fn Editor.start() -> Editor {
     app = App.resume(home_plan(choices.moves).with_following(choices.is_following), contents)
   }
 
-  var editor = Editor { kept: app.plan.choices(), app, session: ui.Session.new((80, 24)) }
+  var editor = Editor {
+    kept: app.plan.choices(),
+    is_redrafted: Fs.files.get("plan") is some(saved) and saved != plan_file.encode(app.plan).bytes,
+    app,
+    session: ui.Session.new((80, 24)),
+  }
+
   editor.render()
   editor
 }
@@ -69,7 +79,14 @@ fn Editor.press(edit self, key: Key) {
   @session.send_keys(key.typed, uses_alt: false)
   @render()
 
+  if key == :yes and screen_before.contains(differs) {
+    @is_redrafted = false
+  } else if not screen_before.contains(differs) and @screen.contains(differs) {
+    expect @is_redrafted
+  }
+
   if Fs.files.get("plan") != file_before {
+    expect not @is_redrafted
     expect Fs.files["plan"] == plan_file.encode(@app.plan).bytes
     expect if @is_overwritten {
       key == :yes and screen_before.contains("Someone else")
@@ -106,6 +123,7 @@ type Step =
   // While this step is taken, the disk fails one change after so many have passed.
   | failing_save(ChangeCount, is_quitting: Bool)
   | someone_else_saves
+  | restart_on_edited_plan
 
 fn take_steps(steps: [Step]) {
   var editor = Editor.start()
@@ -124,6 +142,11 @@ fn take_steps(steps: [Step]) {
       :someone_else_saves => {
         Fs.files["plan"] = plan_file.encode(home_plan([move("office", "office{at}")])).into_bytes()
         editor.is_overwritten = true
+      }
+      :restart_on_edited_plan => {
+        drafted = plan_file.encode(home_plan([move("home", "house")]))
+        Fs.files["plan"] = drafted.replace("house/+/temp", "house/hall/temp").into_bytes()
+        editor = Editor.start()
       }
     }
   }
@@ -158,4 +181,10 @@ test "wherever a save fails, going back and quitting drops no move without askin
     :press(each(Key.cancel, Key.undo)),
     :press(each(Key.quit, Key.interrupt)),
   ])
+}
+
+test "no three keys replace a redrafted plan without a yes" {
+  set_time_limit(120s)
+  keys = [Key.save, :quit, :interrupt, :yes, :cancel, :undo, :export]
+  take_steps([:restart_on_edited_plan, :press(each(keys)), :press(each(keys)), :press(each(keys))])
 }
