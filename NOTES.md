@@ -28,6 +28,7 @@
 12. An export never touches the plan's file, or changes whether the plan counts as saved.
 13. When a subscription must change, a good followed set with no overlap gives way only to a draft
     with fewer patterns.
+14. A save never replaces a plan that the program redrafted at the start, unless I've said yes.
 
 ## Other rules
 - Wildcards are MQTT's. `a/#` matches `a` itself, and a pattern that begins with a wildcard doesn't
@@ -73,6 +74,10 @@
 - If the inputs have changed since a plan was saved, and it doesn't seem to have been applied, its
   moves are made again on the new ones, and it counts as unsaved. If they'd now be refused, the
   program says why and doesn't start.
+- A saved plan is redrafted if it differs in any byte from what would now be saved. If someone else
+  then changes its file, one question gives both reasons, and if the file is gone, there's no question.
+- Answering `y` to a save's question doesn't quit, even if the save was on quitting. The answer
+  stands if that save then fails.
 - A saved plan with a move that's now refused doesn't open, even if a later move mended the name.
 - A plan's path that leads to an input is refused, at the start and again at each save.
 - A save fails if another editor's save of the same plan holds it up for five seconds.

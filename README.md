@@ -58,6 +58,10 @@ the saved plan has as new and not as old, the program takes the plan for applied
 topic, leaves the file alone and exits with code 1. A plan that only exchanges names, such as `d/1/2`
 with `d/2/1`, can't be recognized this way, and carries on as if it hadn't been applied.
 
+If the saved plan differs from the one that its moves now lead to, the program redrafts it at the
+start. It can't tell whether the inputs changed, or the plan was applied or edited by hand, so a save
+asks before it replaces that file. Esc leaves the file alone. After `y`, saves don't ask that again.
+
 ## Exporting
 Press `e` to write the lists for your next round of moves. They come from the plan on the screen,
 saved or not, and go in the folder of the plan's path. Press it again to bring them up to date.
@@ -173,6 +177,9 @@ These hold for any topics and subscriptions once they've been read, and for any 
 - A plan that has moves, or has following on, counts as saved only if its text is what the editor
   carried on from, or after a write of that text has succeeded. It still counts as saved if someone
   then changes or deletes the file.
+- A plan that was redrafted at the start isn't replaced until you press `y` in the save's question, or
+  a save has found its file gone or already up to date. What the question says, and that it comes only
+  when it should, is only tested.
 - No key quits unless the plan counts as saved, except `d`, for discard, and Ctrl-C. A signal or a
   closed terminal also ends the program, saved or not.
 
@@ -198,7 +205,7 @@ made in the instant between its check and its write.
   examples.
 - That Ctrl-C asks first, that `d` only quits as an answer to that question, and that a save doesn't
   overwrite someone else's without asking. Random keys move, follow, undo, save and quit, while the
-  disk fails and someone else saves (src/quitting.tests).
+  disk fails, someone else saves and the plan is edited by hand (src/quitting.tests).
 - That a save is whole or absent after a crash. So is each exported file, and "Exported" is only said
   once both are written.
 - The exported files' text, and that the program reads back from them just the plan's topics and

@@ -14,8 +14,10 @@ pub type Mode =
   | swapping(SwapForm)
   | listing_renamed(Frozen<List<TopicId>>)
   | confirming_quit
-  // Someone else has changed the plan's file, which now holds these bytes.
-  | confirming_overwrite(Frozen<List<u8>>)
+  | confirming_overwrite(Conflict)
+
+// What the plan's file holds, and why a save has to ask before it replaces that.
+pub data Conflict { contents: Frozen<List<u8>>, is_changed: Bool, is_redrafted: Bool }
 
 // What came of the last thing that the user did.
 pub type Notice = nothing | done(Text) | problem(Text)
@@ -28,8 +30,10 @@ pub type App {
   pub notice: Notice = :nothing,
   // The moves that can be redone, with the next one last.
   undone: List<Move> = [],
-  // What the plan's file held when it was last read or written, which a save may replace.
+  // What the plan's file held when it was last read or written.
   pub readonly file_contents: Frozen<List<u8>> = Frozen.of([]),
+  // Whether that file differed from the plan at the start, and the user has yet to give it up.
+  pub readonly is_redrafted: Bool = false,
   // The choices for which that file is up to date, if there are any.
   saved_choices: Choices? = some(Choices { moves: [] }),
   // The listeners' positions in the plan, in the order that they're shown.
@@ -51,6 +55,8 @@ pub type App {
     @saved_choices is none or @saved_choices == old @saved_choices
   }
 
+  claim every method except [mark_saved, allow_overwrite] { @is_redrafted == old @is_redrafted }
+
   // Moves, undo and redo leave the switch alone.
   claim every method except [switch_following, show_plan] {
     @plan.is_following == (old @plan).is_following
@@ -61,7 +67,7 @@ pub type App {
 
 pub fn App.new(take first_plan: Plan) -> App {
   claim identical(result.plan.value, first_plan)
-  claim result.saved_choices == Choices { moves: [] }
+  claim result.saved_choices == Choices { moves: [] } and not result.is_redrafted
 
   plan = Frozen.of(first_plan)
   ranking = Frozen.of(reports.ranked(plan))
@@ -72,6 +78,7 @@ pub fn App.new(take first_plan: Plan) -> App {
 pub fn App.resume(take plan: Plan, take contents: List<u8>) -> App {
   claim identical(result.plan.value, plan)
   claim result.is_unsaved() == (plan_file.encode(plan).bytes != contents)
+  claim result.is_redrafted == result.is_unsaved()
   claim result.saved_choices is none or result.saved_choices == plan.choices()
 
   var app = App.new(plan)
@@ -80,6 +87,7 @@ pub fn App.resume(take plan: Plan, take contents: List<u8>) -> App {
     app.notice = :done("Carrying on from the saved plan.")
   } else {
     app.saved_choices = none
+    app.is_redrafted = true
     app.notice =
       :problem("The saved plan no longer fits the inputs. It's redrafted, and w saves it.")
   }
@@ -101,6 +109,7 @@ pub fn App.mark_saved(edit self, take contents: List<u8>) {
   claim @saved_choices == @plan.choices() and identical(@plan, old @plan)
 
   @file_contents = Frozen.of(contents)
+  @is_redrafted = false
   @saved_choices = @plan.choices()
   @mode = :browsing
   @notice = :done("Saved.")
@@ -114,11 +123,18 @@ pub fn App.mark_save_failed(edit self, reason: Str) {
 
 pub fn App.ask_to_overwrite(edit self, take contents: List<u8>) {
   @saved_choices = none
-  @open(:confirming_overwrite(Frozen.of(contents)))
+  is_changed = contents != @file_contents.value
+  @open(:confirming_overwrite(Conflict {
+    contents: Frozen.of(contents),
+    is_changed,
+    is_redrafted: @is_redrafted,
+  }))
 }
 
 pub fn App.allow_overwrite(edit self) {
-  if @mode is :confirming_overwrite(contents) { @file_contents = contents }
+  :confirming_overwrite(conflict) = @mode else return
+  @file_contents = conflict.contents
+  @is_redrafted = false
 }
 
 pub fn App.open(edit self, take mode: Mode) {

@@ -1,7 +1,7 @@
 // The dialogs that open over the panels.
 import extra/term_ui as ui
 import extra/tui
-import ./app { App }
+import ./app { App, Conflict }
 import ./forms { MoveForm, SwapForm }
 import ./moves { Move }
 import ./names
@@ -17,7 +17,7 @@ pub fn show(edit app: App, save: fn(edit App)) {
     :swapping(form) => swap_dialog(edit app, form)
     :listing_renamed(ids) => names_dialog(edit app, copy ids)
     :confirming_quit => quit_dialog(edit app, save)
-    :confirming_overwrite(_) => overwrite_dialog(edit app, save)
+    :confirming_overwrite(conflict) => overwrite_dialog(edit app, conflict, save)
   }
 }
 
@@ -125,9 +125,17 @@ fn quit_dialog(edit app: App, save: fn(edit App)) {
   })
 }
 
-fn overwrite_dialog(edit app: App, save: fn(edit App)) {
+fn overwrite_dialog(edit app: App, conflict: Conflict, save: fn(edit App)) {
+  claim before App.allow_overwrite(_) { last ui.is_pressed(:char('y'), _, _) returned true }
+
   ui.dialog("overwrite", "Not saved yet", () => {
-    ui.text("Someone else has changed the plan's file. Replace it with your plan?")
+    if conflict.is_changed { ui.text("Someone else has changed the plan's file.") }
+    if conflict.is_redrafted {
+      ui.text("The saved plan differs from this one,")
+      ui.text("and may have been applied or edited by hand.")
+    }
+
+    ui.text("Replace it with your plan?")
     if ui.is_pressed(:char('y')) {
       app.allow_overwrite()
       save(edit app)

@@ -20,6 +20,9 @@ import ./view
 claim never uses files except [files.read, saving.save, exporting.export]
 claim never uses App.mark_saved except [saving.save]
 
+// Only the user's answer lets a save replace a file that it has to ask about.
+claim never uses App.allow_overwrite except [dialogs.overwrite_dialog]
+
 // There's no other way for the view to quit. Ctrl-C is the library's, and the view intercepts it.
 claim never uses ui.quit except [dialogs.quit_if_saved, dialogs.offer_to_discard]
 

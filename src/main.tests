@@ -102,7 +102,7 @@ test "a saved plan is redrafted for topics that are new, unless they'd collide" 
     write_file("topics", sample_home.topics_text + "\nhome/attic/temp")
     process = start()
     expect screen(process).contains("redrafted") and screen(process).contains("unsaved")
-    press(process, "w", "Saved.")
+    press(process, "wy", "Saved.")
     expect read_file("plan") is some(text) and text.contains("homes/attic/temp")
 
     write_file("topics", "home/a\nhomes/a")
@@ -149,7 +149,7 @@ test "following stays on for a topic that's added, whether or not the plan is re
     process = start()
     expect screen(process).contains("Following:")
     expect screen(process).contains("redrafted") == (added == "home/shed/door")
-    press(process, "w", "Saved.")
+    press(process, if added == "home/shed/door" { "wy" } else { "w" }, "Saved.")
     redrafted = read_file("plan") else panic("it wasn't saved")
     expect redrafted.cut_text(`"replacements"`).1 == saved.cut_text(`"replacements"`).1
   })
@@ -599,5 +599,29 @@ test "a save asks just once before it replaces a plan that was edited by hand" w
     press(process, "u", "Undone")
     press(process, "w", "Saved.")
     expect read_file("plan") is some(text) and not text.contains("house")
+  })
+}
+
+test "if someone else has since replaced a redrafted plan, one question says both" with scenarios {
+  with_files(() => {
+    write_file("plan", plan_text("home").replace("homes/+/temp", "homes/hall/temp"))
+    process = start()
+    write_file("plan", plan_text("office"))
+    press(process, "qw", differs)
+    expect screen(process).contains("Someone else") and read_file("plan") == plan_text("office")
+    press(process, "y", "Saved.")
+    expect read_file("plan") == plan_text("home")
+  })
+}
+
+test "if a redrafted plan's file is gone, there's nothing to ask about" with scenarios {
+  with_files(() => {
+    write_file("plan", plan_text("home").replace("homes/+/temp", "homes/hall/temp"))
+    process = start()
+    main_host().edit_disk(disk => { _ = disk.files.swap_remove("plan") })
+    press(process, "w", "Saved.")
+    press(process, "u", "Undone")
+    press(process, "w", "Saved.")
+    expect read_file("plan") == plan_file.encode(home_plan())
   })
 }

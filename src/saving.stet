@@ -10,7 +10,7 @@ pub data Files { topics: Path, subscriptions: Path, plan: Path, folder: Path }
 // write.
 pub const longest_wait = 5s
 
-type ChangedOnDisk { contents: List<u8> }
+type MustAsk { contents: List<u8> }
 
 // Returns true if the plan's path leads to one of the inputs, as it may through a link.
 pub fn Files.would_replace_input(self) -> Bool {
@@ -48,16 +48,19 @@ pub fn save(edit app: App, files: Files) {
 
   io.update(files.plan, wait: longest_wait, had => {
     claim if succeeds { result == contents }
+    claim if succeeds and app.is_redrafted and had is some(current) { result == current }
 
     // A save that seemed to fail may have left these same contents.
-    if had is some(current) and current != app.file_contents.value and current != contents {
-      fail ChangedOnDisk { contents: copy current }
+    if had is some(current)
+        and current != contents
+        and (app.is_redrafted or current != app.file_contents.value) {
+      fail MustAsk { contents: copy current }
     }
 
     copy contents
   }) catch e {
     match e {
-      ChangedOnDisk(changed) => app.ask_to_overwrite(changed.contents)
+      MustAsk(found) => app.ask_to_overwrite(found.contents)
       io.Error(problem) => app.mark_save_failed("{problem.unquoted()}")
     }
 
