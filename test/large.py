@@ -3,16 +3,9 @@
 
 The check shares nothing with the program: it works out the new names and the matches by itself.
 """
-import fcntl
 import json
-import os
-import pty
-import re
-import select
-import struct
-import subprocess
-import termios
-import time
+
+from editor import Editor, write_lines
 
 METRICS = "temp humidity power state door light motion battery signal error".split()
 HOME, DOWN, CLEAR = "\x1b[H", "\x1b[B", "\x15"
@@ -70,53 +63,27 @@ def matching(node, levels):
         yield from matching(node[levels[0]], levels[1:])
 
 
-def squeezed(output):
-    """Drops escape sequences and spaces, since a space may be sent as a move of the cursor."""
-    return re.sub(rb"\x1b\[[0-9;?]*[A-Za-z]| ", b"", output)
+write_lines("topics", topics)
+write_lines("subscriptions", (f"{listener} {pattern}" for listener, pattern in subscriptions))
 
-
-def press(keys, expected):
-    """Types the keys, and then Ctrl-L so that the whole screen is sent again."""
-    start, output = time.monotonic(), b""
-    os.write(keyboard, (keys + "\x0c").encode())
-    while squeezed(expected.encode()) not in squeezed(output):
-        assert select.select([keyboard], [], [], MOST_SECONDS)[0], f"too slow to show {expected}"
-        output += os.read(keyboard, 65536)
-    print(f"{time.monotonic() - start:5.2f} s  {expected}")
-
-
-with open("topics", "w") as file:
-    file.writelines(f"{topic}\n" for topic in topics)
-with open("subscriptions", "w") as file:
-    file.writelines(f"{listener} {pattern}\n" for listener, pattern in subscriptions)
-
-keyboard, terminal = pty.openpty()
-fcntl.ioctl(terminal, termios.TIOCSWINSZ, struct.pack("4H", 30, 100, 0, 0))
-command = [os.environ["PROGRAM"], "topics", "subscriptions", "plan.json"]
-program = subprocess.Popen(command, stdin=terminal, stdout=terminal)
-try:
-    press("", "Listeners")
-    press(HOME + DOWN + "m" + CLEAR + "factory\r", "Done: move plant")
-    press("\x1b[C" + DOWN * 3 + "s\r", "Done: swap")
-    press(HOME + DOWN * 2 + "m" + CLEAR + "factory/site01\r", "Refused")
-    press("/annex\r", "Done: move factory")
-    press("u", "Undone")
-    press("r", "Done: move factory")
-    press("t", "100,000 topics renamed")
-    press("tw", "Saved.")
+with Editor("plan.json", MOST_SECONDS) as editor:
+    editor.press("", "Listeners")
+    editor.press(HOME + DOWN + "m" + CLEAR + "factory\r", "Done: move plant")
+    editor.press("\x1b[C" + DOWN * 3 + "s\r", "Done: swap")
+    editor.press(HOME + DOWN * 2 + "m" + CLEAR + "factory/site01\r", "Refused")
+    editor.press("/annex\r", "Done: move factory")
+    editor.press("u", "Undone")
+    editor.press("r", "Done: move factory")
+    editor.press("t", "100,000 topics renamed")
+    editor.press("tw", "Saved.")
     with open("plan.json") as file:
         plan = json.load(file)
-    press("f", "Following is on.")
-    press("u", "Undone")
-    press("r", "Done: move factory")
-    press("w", "Saved.")
-    press("e", "Exported")
-    os.write(keyboard, b"q")
-    while program.poll() is None and select.select([keyboard], [], [], 1)[0]:
-        os.read(keyboard, 65536)
-    assert program.wait(30) == 0
-finally:
-    program.kill()
+    editor.press("f", "Following is on.")
+    editor.press("u", "Undone")
+    editor.press("r", "Done: move factory")
+    editor.press("w", "Saved.")
+    editor.press("e", "Exported")
+    editor.quit()
 
 with open("plan.json") as file:
     followed_plan = json.load(file)
