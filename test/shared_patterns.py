@@ -12,6 +12,8 @@ MOST_SECONDS = 10
 rng = random.Random(1)
 topics = [f"plant/site{a}/dev{b}/m{c}" for a in range(100) for b in range(50) for c in range(20)]
 metrics = [f"plant/+/+/m{c}" for c in range(20)]
+sites = [f"plant/site{a}/#" for a in range(100)]
+devices = [f"plant/+/dev{b}/+" for b in range(50)]
 
 
 def shuffled(lines):
@@ -38,3 +40,9 @@ def rename(name, pool, in_order):
 
 rename("sorted", metrics, sorted)
 rename("shuffled", metrics, shuffled)
+
+# These patterns each match only a hundredth of the topics.
+rename("narrow", sites, shuffled)
+
+# These overlap, so that no two topics match just the same ones.
+rename("overlapping", metrics + sites + devices + ["plant/#"], shuffled)
