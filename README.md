@@ -216,4 +216,16 @@ made in the instant between its check and its write.
   can take ten if every level has only a few different words. With following on, those moves take
   about a second. The time and memory grow with the followed sets: 20,000 sets of 61 patterns each
   took two seconds and a gigabyte, when measured by hand. The test also checks an export, which
-  takes about a tenth of a second.
+  takes about a tenth of a second. In test/shared_patterns.py, 10,000 listeners each pick ten of some
+  shared patterns, in any order, and a rename takes about a second.
+
+## What's slow
+Two shapes are known to take much longer with 100,000 topics, and the screen is frozen meanwhile.
+Both have five levels of ten words each, as in `site3/bldg1/floor4/room1/temp`. The times are from a
+faster machine and a slower one, with following off. REVIEWS.md has a script that writes the inputs.
+
+- **Merging two branches that share that naming scheme,** when only the branch told their topics
+  apart. With each topic under `a` or `b` at random, and just the subscriptions `a/#` and `b/#`,
+  moving `b` to `a` takes 47 to 130 seconds.
+- **100,000 subscriptions that have no wildcard,** one for each topic. A swap of all topics takes 27
+  to 75 seconds. On the slower machine, starting and undoing each take nearly 30.

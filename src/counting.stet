@@ -1,10 +1,11 @@
 // Counts the topics that each listener would gain and lose. A fleet of listeners may share patterns
-// that match much of the tree. Those are counted once, and each listener's count is then corrected
-// for the few topics that its other patterns match.
-import ./listeners { Listener, gains, received }
+// that match much of the tree, in any combination. So each pattern's topics are found once, and
+// kept as bits.
+import ./listeners { Listener, gains }
 import ./names { Name }
-import ./patterns { Pattern }
+import ./patterns { Pattern, receives }
 import ./repairs { any_receives }
+import ./topic_bits { Block, TopicBits, any_has }
 import ./topics { TopicId, Topics }
 
 pub data Counts { gained: Size, lost: Size }
@@ -17,184 +18,103 @@ pub spec fn are_counts(counts: Counts, set: [Pattern], before: [Name], after: [N
   counts.gained == gain_count(set, before, after) and counts.lost == gain_count(set, after, before)
 }
 
-// A pattern is broad if it matches more than one topic in this many. That only affects the speed.
-const broad_share = 100
+// The topics that a pattern matches, under their old names and under their new ones.
+data Matches { then: List<Block>, now: List<Block> }
 
 pub type Counter {
   pub readonly before: read Topics,
   pub readonly after: read Topics,
-  common: Set<Pattern>,
-  // The counts for each list of common patterns that a listener has had so far.
+  found: Map<Pattern, Matches> = Map(),
+  // The counts for each list of patterns that a listener has had so far.
   counted: Map<List<Pattern>, Counts> = Map(),
 }
   claim @before.names.size == @after.names.size
+  claim every pattern, matches in @found {
+    are_blocks_of(matches.then, pattern, @before.names)
+      and are_blocks_of(matches.now, pattern, @after.names)
+  }
+
   claim every set, counts in @counted { are_counts(counts, set, @before.names, @after.names) }
 
-pub fn Counter.new(fleet: [Listener], before: Topics, after: Topics) -> Counter {
+pub fn Counter.new(before: Topics, after: Topics) -> Counter {
   require before.names.size == after.names.size
 
-  Counter { before, after, common: broad_and_shared(fleet, before, after) }
+  Counter { before, after }
 }
 
 pub fn Counter.count(edit self, listener: Listener) -> Counts {
   claim are_counts(result, listener.patterns, @before.names, @after.names)
 
-  broad = listener.patterns.filter(pattern => @common.has(pattern))
-  others = listener.patterns.filter(pattern => not @common.has(pattern))
-  if not @counted.has(broad) {
-    @counted[broad] = with_more([], Counts { gained: 0, lost: 0 }, broad, @before, @after)
-  }
-
-  proof same_count(listener.patterns, broad + others, @before.names, @after.names)
-  proof same_count(listener.patterns, broad + others, @after.names, @before.names)
-  with_more(broad, @counted[broad], others, @before, @after)
+  if @counted.get(listener.patterns) is some(counts) { return counts }
+  counts = @count_afresh(listener.patterns)
+  @counted[listener.patterns] = counts
+  counts
 }
 
-fn broad_and_shared(fleet: [Listener], before: Topics, after: Topics) -> Set<Pattern> {
-  var subscribers = Map<Pattern, Int>()
-  for listener in fleet {
-    for pattern in listener.patterns { subscribers.increment(pattern) }
+fn Counter.count_afresh(edit self, set: [Pattern]) -> Counts {
+  claim are_counts(result, set, @before.names, @after.names)
+
+  var then = TopicBits.new(@before.names.size), now = TopicBits.new(@after.names.size)
+  for at, pattern in set {
+    invariant is_received(then, set[..at], @before.names)
+      and is_received(now, set[..at], @after.names)
+
+    if not @found.has(pattern) {
+      @found[pattern] = Matches {
+        then: blocks_of(pattern, @before),
+        now: blocks_of(pattern, @after),
+      }
+    }
+
+    matches = @found[pattern]
+    then.add_all(matches.then)
+    now.add_all(matches.now)
   }
 
-  subscribers.retain((pattern, count) => {
-    count > 1
-      and max(before.matching(pattern).size, after.matching(pattern).size)
-        > before.names.size / broad_share
-  })
-
-  Set.of(subscribers.keys())
-}
-
-// Given the counts for `set`, returns those for `set` and `more` together.
-fn with_more(
-  set: [Pattern],
-  counts: Counts,
-  more: [Pattern],
-  before: Topics,
-  after: Topics,
-) -> Counts {
-  require before.names.size == after.names.size
-  proved require are_counts(counts, set, before.names, after.names)
-  claim are_counts(result, set + more, before.names, after.names)
-
-  (then, now) = (received(more, before), received(more, after))
   Counts {
-    gained: gained_with_more(set, counts.gained, more, then, now, before.names, after.names),
-    lost: gained_with_more(set, counts.lost, more, now, then, after.names, before.names),
+    gained: count_gains(set, then, now, @before.names, @after.names),
+    lost: count_gains(set, now, then, @after.names, @before.names),
   }
 }
 
-spec fn is_received(ids: Set<TopicId>, set: [Pattern], known: [Name]) -> Bool {
-  (every id in ids { id < known.size })
-    and every id, name in known { ids.has(id) == any_receives(set, name) }
+spec fn are_blocks_of(blocks: [Block], pattern: Pattern, known: [Name]) -> Bool {
+  every id: TopicId {
+    any_has(blocks, id) == (id < known.size and receives(pattern, known[id]))
+  }
 }
 
-// `then` and `now` are the topics that `more` matches, before and after. No others need a look.
-fn gained_with_more(
+fn blocks_of(pattern: Pattern, known: Topics) -> List<Block> {
+  claim are_blocks_of(result, pattern, known.names)
+
+  topic_bits.pack(known.matching(pattern))
+}
+
+spec fn is_received(bits: TopicBits, set: [Pattern], known: [Name]) -> Bool {
+  bits.words.size == known.size.ceil_div(64) and every id: TopicId {
+    bits.has(id) == (id < known.size and any_receives(set, known[id]))
+  }
+}
+
+fn count_gains(
   set: [Pattern],
-  count: Size,
-  more: [Pattern],
-  then: Set<TopicId>,
-  now: Set<TopicId>,
+  then: TopicBits,
+  now: TopicBits,
   before: [Name],
   after: [Name],
 ) -> Size {
-  proved require before.size == after.size and count == gain_count(set, before, after)
-  proved require is_received(then, more, before) and is_received(now, more, after)
-  claim result == gain_count(set + more, before, after)
+  proved require before.size == after.size
+  proved require is_received(then, set, before) and is_received(now, set, after)
+  claim result == gain_count(set, before, after)
 
-  already_had =
-    then.keys().filter(id => any_matches(set, after[id]) and not any_matches(set, before[id]))
-  newly_gained = now.keys().filter(id => {
-    not then.has(id) and not any_matches(set, before[id]) and not any_matches(set, after[id])
-  })
-
-  prove every id in 0..before.size {
-    already_had.has(id) == (any_receives(more, before[id]) and gains(set, before[id], after[id]))
-  }
-
-  prove every id in 0..before.size {
-    newly_gained.has(id)
-      == (gains(more, before[id], after[id])
-        and not any_receives(set, before[id])
-        and not any_receives(set, after[id]))
-  }
-
-  prove every id in 0..before.size {
-    any_receives(set + more, before[id])
-      == (any_receives(set, before[id]) or any_receives(more, before[id]))
-  } by {
-    either_receives(set, more, before[id])
-  }
-
-  prove every id in 0..before.size {
-    any_receives(set + more, after[id])
-      == (any_receives(set, after[id]) or any_receives(more, after[id]))
-  } by {
-    either_receives(set, more, after[id])
-  }
-
-  proof size_is_count(already_had, before.size)
-  proof size_is_count(newly_gained, before.size)
-  proof counts_balance(set, set + more, already_had, newly_gained, before, after, before.size)
-  count - already_had.size + newly_gained.size
-}
-
-fn any_matches(set: [Pattern], name: [Text]) -> Bool {
-  claim result == any_receives(set, name)
-
-  set.any(pattern => pattern.matches(name))
-}
-
-proof fn either_receives(a: [Pattern], b: [Pattern], name: [Text]) {
-  claim any_receives(a + b, name) == (any_receives(a, name) or any_receives(b, name))
-}
-
-// The order of a listener's patterns makes no difference.
-proof fn same_count(a: [Pattern], b: [Pattern], before: [Name], after: [Name]) {
-  require before.size == after.size
-  require (every pattern in a { b.has(pattern) }) and every pattern in b { a.has(pattern) }
-  claim gain_count(a, before, after) == gain_count(b, before, after)
-
-  count_same(
-    range_list(0, before.size),
-    id => gains(a, before[id], after[id]),
-    id => gains(b, before[id], after[id]),
+  proof range_list_join(0, before.size, 64 * now.words.size)
+  proof count_range(
+    range_list(before.size, 64 * now.words.size),
+    id => now.has(id) and not then.has(id),
   )
-}
-
-// If `dropped` and `added` make up the difference for each topic, they do so for the counts.
-proof fn counts_balance(
-  set: [Pattern],
-  larger: [Pattern],
-  dropped: [TopicId],
-  added: [TopicId],
-  before: [Name],
-  after: [Name],
-  end: Size,
-) {
-  require end <= before.size and end <= after.size
-  require every id in 0..end {
-    Int(gains(larger, before[id], after[id])) + Int(dropped.has(id))
-      == Int(gains(set, before[id], after[id])) + Int(added.has(id))
-  }
-
-  spec ids = range_list(0, end)
-  claim ids.count(id => gains(larger, before[id], after[id])) + ids.count(id => dropped.has(id))
-    == ids.count(id => gains(set, before[id], after[id])) + ids.count(id => added.has(id))
-
-  if end > 0 {
-    counts_balance(set, larger, dropped, added, before, after, end - 1)
-  }
-}
-
-// A list of distinct ids has one item for each id that it has.
-proof fn size_is_count(list: [TopicId], end: Size) {
-  require list.all_distinct(id => id), every id in list { id < end }
-  claim list.size == range_list(0, end).count(id => list.has(id))
-
-  ids = range_list(0, end).filter(id => list.has(id))
-  prove every id in list { range_list(0, end)[id] == id and ids.has(id) }
-  pigeonhole(list, id => Int(id), ids)
-  pigeonhole(ids, id => id, list.map(id => Int(id)))
+  proof count_same(
+    range_list(0, before.size),
+    id => now.has(id) and not then.has(id),
+    id => gains(set, before[id], after[id]),
+  )
+  now.count_outside(then)
 }

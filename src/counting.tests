@@ -1,7 +1,6 @@
 import ./model
-import ./samples { SmallName, SmallPattern, small_renaming }
+import ./samples { SmallName, SmallPattern, small_renaming, topics_of }
 
-// In so small a tree, any pattern that two listeners have and that matches a topic is a common one.
 test "listeners that share some of their patterns each get their own counts" (
   small: [(SmallName, SmallName?); 10],
   pool: [SmallPattern; 5],
@@ -13,7 +12,7 @@ test "listeners that share some of their patterns each get their own counts" (
     patterns: List.filled_by(5, at => at).filter(at => is_chosen[at]).map(at => pool[at].pattern()),
   })
 
-  var counter = Counter.new(fleet, renaming.before, renaming.after)
+  var counter = Counter.new(renaming.before, renaming.after)
   for listener in fleet {
     var expected = Counts { gained: 0, lost: 0 }
     for id, old_name in renaming.before.names {
@@ -24,6 +23,23 @@ test "listeners that share some of their patterns each get their own counts" (
     }
 
     expect counter.count(listener) == expected
+  }
+}
+
+test "each topic counts once, however full the last block of bits is" {
+  size = each(1, 63, 64, 65, 128, 200)
+  before = topics_of(List.filled_by(size, id => "a/{id % 3}/{id}").join(" "))
+  after = topics_of(List.filled_by(size, id => "a/{id % 2}/{id}").join(" "))
+  var counter = Counter.new(before, after)
+  listener = Listener {
+    name: "log",
+    patterns: ["a/0/+", "+/0/#"].map(text => patterns.parse(text)),
+  }
+
+  ids = List.filled_by(size, id => id)
+  expect counter.count(listener) == Counts {
+    gained: ids.count(id => id % 2 == 0 and id % 3 != 0),
+    lost: ids.count(id => id % 3 == 0 and id % 2 != 0),
   }
 }
 

@@ -137,7 +137,7 @@ fn assess(
     and identical(result.original, original)
 
   decided = decide_each_once(original.listeners, moves, is_following, original.topics, current)
-  var counter = Counter.new(original.listeners, original.topics, current)
+  var counter = Counter.new(original.topics, current)
   var outcomes = List<Outcome>()
   for listener in original.listeners { outcomes.push(outcome_for(listener, decided, edit counter)) }
   Plan { original, moves, is_following, topics: current, outcomes }
