@@ -57,6 +57,20 @@ test "it writes neither file if one is the plan's, even before that's been saved
   expect Fs.files == before
 }
 
+test "it writes neither file if the plan's path is a link to one that doesn't exist yet" {
+  name = each(topics_name, subscriptions_name)
+  io.make_folders("out")
+  file_details.make_symlink("{name}", "out/plan.json")
+  files = Files { ..sample_home.files(), plan: "out/plan.json", folder: "out" }
+  var app = editor("b")
+  export(edit app, files)
+  expect app.notice == :problem("The export failed: {name} is the plan's file, so it's left alone")
+  expect io.list_names("out") == ["plan.json"]
+
+  saving.save(edit app, files)
+  expect app.notice == :done("Saved.")
+}
+
 test "it doesn't write through a link" {
   target: Path = each("topics", "plan", "other", "new-topics.txt")
   io.save(target, "mine")
