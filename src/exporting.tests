@@ -71,6 +71,41 @@ test "it writes neither file if the plan's path is a link to one that doesn't ex
   expect app.notice == :done("Saved.")
 }
 
+// Ways for a link to name a folder that's beside its own. `alias` is a link to out.
+table Way    | folder: Str    | is_out: Bool {
+  direct     | "out"          | true
+  roundabout | "other/../out" | true
+  by_alias   | "alias"        | true
+  other      | "other"        | false
+}
+
+test "through whatever links, an export is refused just when it would write to the plan's file" (
+  ways: [Way?; 3],
+  is_saved: Bool,
+) {
+  name = each("new-topics.txt", "new-subscriptions.txt", "real.json")
+  io.make_folders("out")
+  io.make_folders("other")
+  file_details.make_symlink("out", "alias")
+  files = Files { ..sample_home.files(), plan: "out/plan.json", folder: "out" }
+  var link = copy files.plan
+  hops = ways[..].filter_map(way => way)
+  for at, way in hops {
+    next = if at == hops.size - 1 { "{way.folder}/{name}" } else { "{way.folder}/link{at}" }
+    file_details.make_symlink(system.any_path("../{next}"), link)
+    link = system.any_path(next)
+  }
+
+  var app = editor("b")
+  if is_saved { saving.save(edit app, files) }
+  export(edit app, files)
+  is_plan = name != "real.json" and hops.last()?.is_out == true
+  expect (app.notice == :done(exported)) != is_plan
+  expect (io.stat(files.plan) is not none) == is_saved
+  saving.save(edit app, files)
+  expect app.notice == :done("Saved.")
+}
+
 test "it doesn't write through a link" {
   target: Path = each("topics", "plan", "other", "new-topics.txt")
   io.save(target, "mine")
