@@ -25,7 +25,8 @@
     would give an unusable name, or in which one would bring a `$` word up to the first level.
 11. Started on the two exported files, the program has just the topics and subscriptions that the plan
     leads to.
-12. An export never touches the plan's file, or changes whether the plan counts as saved.
+12. An export never writes to the plan's file, whether that exists yet or not, and never changes
+    whether the plan counts as saved.
 13. When a subscription must change, a good followed set with no overlap gives way only to a draft
     with fewer patterns.
 14. A save never replaces a plan that the program redrafted at the start, unless I've said yes.

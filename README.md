@@ -74,8 +74,9 @@ saved or not, and go in the folder of the plan's path. Press it again to bring t
 The lines are sorted by their bytes, and none is repeated. Comments and flags aren't written. An
 export doesn't save the plan, or change whether it counts as saved. If it fails, the notice says why.
 
-An export never replaces an input or the plan's file. So to export again after starting on these
-files, put the next plan in another folder, or rename them first.
+An export never replaces an input, and never writes to the plan's file, even through a link to one
+that hasn't been saved yet. So to export again after starting on these files, put the next plan in
+another folder, or rename them first.
 
 ## Following
 A list of topics is seldom complete. If you listed no alarm, `home/+/smoke` isn't rewritten when
@@ -166,9 +167,9 @@ These hold for any topics and subscriptions once they've been read, and for any 
   them to `new-subscriptions.txt`, and all that's in `new-topics.txt`, is only tested.
 - An export writes only two files, with those names, both in one folder. That this is the plan's
   folder is only tested.
-- Before an export writes a file, it checks that this isn't an input or the plan's file. That the
-  check looks at the right path is only tested. It misses a plan's path that's a link to a file that
-  doesn't exist yet.
+- Before an export writes a file, it checks that this isn't an input or the plan's file. It also
+  compares the path that a save would write to, in case that doesn't exist yet. That the checks look
+  at the right path is only tested.
 - An export changes neither the plan nor whether it counts as saved.
 
 **Saving and quitting**

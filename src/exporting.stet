@@ -1,5 +1,6 @@
 // Writes the new lists beside the plan's file.
 import file_changes
+import file_details
 import io
 import ./app { App }
 import ./new_lists
@@ -66,13 +67,20 @@ fn stage(
     }
   }
 
+  claim before file_changes.SaveBatch.stage(_, _, _, _, _) {
+    last file_details.resolve_link(files.plan) returned saved_to
+      and io.is_within(beside_plan(files, name), saved_to) returned false
+  }
+
   target = beside_plan(files, name)
   if io.is_same_file(target, files.topics) or io.is_same_file(target, files.subscriptions) {
     fail InUse { name, role: "one of the inputs" }
   }
 
-  // If the plan hasn't been saved yet, only the paths can be compared.
-  if io.is_same_file(target, files.plan) or io.is_within(target, files.plan) {
+  // If the plan hasn't been saved yet, only the paths can be compared. A save follows links, even
+  // to a file that doesn't exist.
+  saved_to = file_details.resolve_link(files.plan)
+  if io.is_same_file(target, files.plan) or io.is_within(target, saved_to) {
     fail InUse { name, role: "the plan's file" }
   }
 
