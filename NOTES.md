@@ -1,10 +1,7 @@
 # Notes
 
 ## Open questions
-- May an export replace the input files? It would if the program was started on exported files, with
-  the next plan in the same folder. For now it's refused, in keeping with rule 6, since the plan
-  couldn't be carried on from without its inputs. So the next plan needs another folder, or the lists
-  other names.
+None.
 
 ## What must always hold
 1. With its replacement patterns, a listener gets every known topic that it got before, under the

@@ -76,7 +76,8 @@ export doesn't save the plan, or change whether it counts as saved. If it fails,
 
 An export never replaces an input, and never writes to the plan's file, even through a link to one
 that hasn't been saved yet. So to export again after starting on these files, put the next plan in
-another folder, or rename them first.
+another folder, or rename them first. A list that's read through a pipe, as in
+`<(sort new-topics.txt)`, isn't protected, since the program can't tell which file it came from.
 
 ## Following
 A list of topics is seldom complete. If you listed no alarm, `home/+/smoke` isn't rewritten when
