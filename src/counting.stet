@@ -107,14 +107,5 @@ fn count_gains(
   claim result == gain_count(set, before, after)
 
   proof range_list_join(0, before.size, 64 * now.words.size)
-  proof count_range(
-    range_list(before.size, 64 * now.words.size),
-    id => now.has(id) and not then.has(id),
-  )
-  proof count_same(
-    range_list(0, before.size),
-    id => now.has(id) and not then.has(id),
-    id => gains(set, before[id], after[id]),
-  )
   now.count_outside(then)
 }

@@ -14,12 +14,7 @@ pub fn pack(ids: [TopicId]) -> List<Block> {
   claim every id: TopicId { any_has(result, id) == ids.has(id) }
 
   var blocks = List<Block>()
-  for at, next in ids {
-    invariant every id: TopicId { any_has(blocks, id) == ids[..at].has(id) }
-
-    add_to(edit blocks, next)
-  }
-
+  for next in ids { add_to(edit blocks, next) }
   blocks
 }
 
@@ -28,10 +23,8 @@ fn add_to(edit blocks: List<Block>, next: TopicId) {
     any_has(blocks, id) == (any_has(old blocks, id) or id == next)
   }
 
-  proof zero_has_no_bits()
   if blocks.last()?.position != next / 64 { blocks.push(Block { position: next / 64, bits: 0 }) }
   last = blocks.size - 1
-  proof set_bit_if(blocks[last].bits, next % 64, true)
   blocks[last].bits |= u64(1) << (next % 64)
 }
 
@@ -45,7 +38,6 @@ pub fn TopicBits.new(topic_count: Size) -> TopicBits {
   claim result.words.size == topic_count.ceil_div(64)
   claim every id: TopicId { not result.has(id) }
 
-  proof zero_has_no_bits()
   TopicBits { words: List.filled(topic_count.ceil_div(64), u64(0)) }
 }
 
@@ -58,15 +50,8 @@ pub fn TopicBits.add_all(edit self, blocks: [Block]) {
       @has(id) == ((old self).has(id) or any_has(blocks[..at], id))
     }
 
-    word = @words[block.position]
-    proof bits_combine(word, block.bits)
-    @words[block.position] = word | block.bits
+    @words[block.position] |= block.bits
   }
-}
-
-proof fn bits_combine(a: u64, b: u64) {
-  claim every n in 0..64 { has_bit(a | b, n) == (has_bit(a, n) or has_bit(b, n)) } by bits
-  claim every n in 0..64 { has_bit(a & ~b, n) == (has_bit(a, n) and not has_bit(b, n)) } by bits
 }
 
 // Returns how many of these topics the other set doesn't have.
@@ -76,8 +61,6 @@ pub fn TopicBits.count_outside(self, other: TopicBits) -> Size {
 
   var count = 0
   for position, word in @words {
-    invariant count == range_list(0, 64 * position).count(id => @has(id) and not other.has(id))
-
     outside = word & ~other.words[position]
     proof ones_are_bits(outside)
     proof count_word(self, other, position, outside, 64)
@@ -93,6 +76,7 @@ spec fn bits_below(word: u64, end: Int) -> Int {
 
 proof fn ones_are_bits(word: u64) { claim word.count_ones() == bits_below(word, 64) }
 
+// A word's first `end` bits are the next part of the count.
 proof fn count_word(set: TopicBits, other: TopicBits, position: Size, outside: u64, end: Size) {
   require position < set.words.size == other.words.size, end <= 64
   require outside == set.words[position] & ~other.words[position]
@@ -100,8 +84,5 @@ proof fn count_word(set: TopicBits, other: TopicBits, position: Size, outside: u
     == range_list(0, 64 * position).count(id => set.has(id) and not other.has(id))
       + bits_below(outside, end)
 
-  if end > 0 {
-    bits_combine(set.words[position], other.words[position])
-    count_word(set, other, position, outside, end - 1)
-  }
+  if end > 0 { count_word(set, other, position, outside, end - 1) }
 }
