@@ -215,11 +215,12 @@ made in the instant between its check and its write.
   replacements, and random odd names are read back (src/new_lists.tests).
 - Size. test/large.py reshapes 100,000 topics with 35,000 subscriptions, and checks the saved plan
   with a matcher of its own. A move takes one or two seconds there, and the screen waits for it. It
-  can take ten if every level has only a few different words. With following on, those moves take
-  about a second. The time and memory grow with the followed sets: 20,000 sets of 61 patterns each
-  took two seconds and a gigabyte, when measured by hand. The test also checks an export, which
-  takes about a tenth of a second. In test/shared_patterns.py, 10,000 listeners each pick ten of some
-  shared patterns, in any order, and a rename takes about a second.
+  can take ten if every level has only a few different words, and longer in the two cases under
+  "What's slow". With following on, those moves take about a second. The time and memory grow with
+  the followed sets: 20,000 sets of 61 patterns each took two seconds and a gigabyte, when measured
+  by hand. The test also checks an export, which takes about a tenth of a second. In
+  test/shared_patterns.py, 10,000 listeners each pick ten of some shared patterns, in any order, and
+  a rename takes about a second.
 
 ## What's slow
 Two shapes are known to take much longer with 100,000 topics, and the screen is frozen meanwhile.
