@@ -21,6 +21,7 @@ Go down to `home`, press `s` and Enter, and then Tab and Down to see that `heati
 | e | Export the lists as they'll be after the plan |
 | w, q | Save, and quit |
 
+A branch may merge with another, as long as no two topics get the same path.
 A move or a swap of "all topics" leaves in place those that begin with `$`, such as `$SYS/uptime`,
 since they're the broker's own. To move such a branch, select it.
 
@@ -31,7 +32,8 @@ level, and a final `#` is a whole branch. Blank lines and those that begin with 
 
 Each line is trimmed, and so is its pattern, so a topic `home/temp ` is taken for `home/temp`. A move
 or a swap that would make a name begin or end with a space is refused. Byte-order marks at the start
-of any line are ignored, so you can join lists that begin with them.
+of any line are ignored, even among spaces, so you can join lists that begin with them. A move that
+would make a name begin with one is refused too.
 
 A listener with nothing to rewrite reads "unchecked" if one of its subscriptions matches none of the
 topics that you listed. That may be a slip in its line or a topic that's missing, so look at it.
@@ -49,9 +51,9 @@ Replacements are exact for the topics that you listed. For any other topic, a dr
 less than the old pattern would have, so read them before you apply them, or switch on following.
 
 Some brokers deliver a copy for each pattern that matches, so the screen warns if a subscription's
-replacements overlap on a known topic. With up to a dozen known topics, a draft does so only if every
-exact set of that size does. With more, no pattern could be narrowed to overlap less, but a wholly
-different set of the same size might avoid it.
+replacements overlap on a known topic, though the saved plan doesn't. With up to a dozen known topics,
+a draft overlaps only if every exact set of that size does. With more, no pattern could be narrowed to
+overlap less, but a wholly different set of the same size might avoid it.
 
 Once you've applied a plan, give another path for the next one. If the topics file lists a name that
 the saved plan has as new and not as old, the program takes the plan for applied. It names that
@@ -111,7 +113,7 @@ out getting an unlisted topic that it wouldn't have got.
 
 The saved plan then also has `"follow": true`, and `listed_only`, with a row such as `{"listener":
 "heating", "old": "home/+/temp"}` for each flagged subscription. Carrying on restores the switch.
-Switching is a change to be saved, but undo and redo leave it alone.
+Switching is a change to be saved. Undo and redo don't switch it, and you can still redo after it.
 
 ## What's proved
 These hold for any topics and subscriptions once they've been read, and for any moves.
