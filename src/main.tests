@@ -625,3 +625,130 @@ test "if a redrafted plan's file is gone, there's nothing to ask about" with sce
     expect read_file("plan") == plan_file.encode(home_plan())
   })
 }
+
+// Moves home to house and saves, and then narrows the file's new pattern. Returns the edited text.
+fn save_and_edit_by_hand() -> Text {
+  write_file("topics", "home/hall/temp\nhome/shed/temp")
+  write_file("subscriptions", "heat home/+/temp")
+  process = start()
+  press(process, "\x1b[Bm\x15house\rw", "Saved.")
+  process.type_text("q")
+  expect process.wait_for_exit(10s) == 0
+  saved = read_file("plan") else panic("it wasn't saved")
+  edited = saved.replace("house/+/temp", "house/hall/temp")
+  write_file("plan", edited)
+  edited
+}
+
+test "if the file changes while the question is open, y asks again, about just that change"
+    with scenarios {
+  with_files(() => {
+    edited = save_and_edit_by_hand()
+    process = start()
+    press(process, "w", differs)
+    write_file("plan", edited + "\n")
+    press(process, "y", "Someone else has changed the plan's file.")
+    expect not screen(process).contains(differs) and read_file("plan") == edited + "\n"
+    press(process, "y", "Saved.")
+    expect read_file("plan") is some(text) and text.contains("house/+/temp")
+  })
+}
+
+test "a yes stands if its save fails" with scenarios {
+  with_files(() => {
+    edited = save_and_edit_by_hand()
+    process = start()
+    press(process, "w", differs)
+    main_host().edit_disk(disk => {
+      _ = disk.files.swap_remove("plan")
+      disk.folders["plan"] = true
+    })
+
+    press(process, "y", "Not saved:")
+    expect screen(process).contains(differs)
+    decline(process)
+    main_host().edit_disk(disk => { _ = disk.folders.swap_remove("plan") })
+    write_file("plan", edited)
+    press(process, "w", "Saved.")
+    expect read_file("plan") is some(text) and text.contains("house/+/temp")
+  })
+}
+
+test "a save asks about an empty file only if the plan had a file before" with scenarios {
+  with_files(() => {
+    process = start()
+    write_file("plan", "")
+    press(process, rename_home + "w", "Saved.")
+    write_file("plan", "")
+    press(process, "w", "Someone else")
+    expect read_file("plan") == ""
+  })
+}
+
+test "neither an export nor a save makes the plan's folder" with scenarios {
+  with_files(() => {
+    process = start("topics subscriptions gone/plan.json")
+    press(process, rename_home + "e", "The export failed: gone: no such file or folder")
+    press(process, "w", "Not saved: gone/plan.json: no such file or folder")
+    main_host().edit_disk(disk => { expect not disk.folders.has("gone") })
+    expect screen(process).contains("unsaved")
+  })
+}
+
+test "it won't start on a move that's now refused, even if the next would mend the name"
+    with scenarios {
+  with_files(() => {
+    saved = """
+      \{"names": [\{"old": "a/ b", "new": "z/ b"}], "replacements": [],
+       "moves": [\{"type": "move", "branch": ["a"], "to": []},
+                 \{"type": "move", "branch": [], "to": ["z"]}]}
+      """
+    write_file("topics", "a/ b")
+    write_file("plan", saved)
+    expect run_command(arguments) == refusal(
+      "the moves in plan no longer fit the topics: a/ b would have no usable name: "
+        + "it begins or ends with a space, which the input files would drop"
+    )
+    expect read_file("plan") == saved
+  })
+}
+
+const example_topics: [u8] = embed "../example/topics.txt"
+const example_subscriptions: [u8] = embed "../example/subscriptions.txt"
+
+test "README.md's example saves its plan, and carries on from it" with scenarios {
+  with_files(() => {
+    write_file("topics", example_topics)
+    write_file("subscriptions", example_subscriptions)
+    process = start()
+    press(process, "\x1b[B\x1b[B\x1b[Bs\rw", "Saved.")
+    process.type_text("q")
+    expect process.wait_for_exit(10s) == 0
+    saved = read_file("plan") else panic("it wasn't saved")
+    expect saved.words().list().join("")
+      == """
+        \{
+          "names": [
+            \{"old": "home/bedroom/humidity", "new": "home/humidity/bedroom"},
+            \{"old": "home/bedroom/lamp", "new": "home/lamp/bedroom"},
+            \{"old": "home/bedroom/temp", "new": "home/temp/bedroom"},
+            \{"old": "home/garage/door", "new": "home/door/garage"},
+            \{"old": "home/garage/lamp", "new": "home/lamp/garage"},
+            \{"old": "home/garage/temp", "new": "home/temp/garage"},
+            \{"old": "home/kitchen/humidity", "new": "home/humidity/kitchen"},
+            \{"old": "home/kitchen/lamp", "new": "home/lamp/kitchen"},
+            \{"old": "home/kitchen/temp", "new": "home/temp/kitchen"}
+          ],
+          "replacements": [
+            \{"listener": "alarm", "old": "home/garage/door", "new": ["home/door/garage"]},
+            \{"listener": "heating", "old": "home/+/temp", "new": ["home/temp/+"]},
+            \{"listener": "lights", "old": "+/+/lamp", "new": ["+/+/lamp", "home/lamp/+"]}
+          ],
+          "moves": [\{"type": "swap", "branch": ["home"], "first": 2, "second": 3}]
+        }
+        """.words()
+        .list()
+        .join("")
+    expect screen(start()).contains("Carrying on from the saved plan.")
+  })
+}

@@ -588,3 +588,36 @@ test "a name that's too long for its column of the table wraps, and isn't cut" {
   editor.press("t")
   expect editor.shows("/end")
 }
+
+test "the swap's dialog shows a level's first four words, and the notices name the swap" {
+  has_more = each(false, true)
+  rooms = ["hall", "shed", "loft", "yard", "den"][..if has_more { 5 } else { 4 }]
+  var editor = Editor(plan_of(rooms.map(room => "home/{room}/temp").join("\n"), ""))
+  expect editor.shows("There are none.")
+  editor.press(down + "s")
+  expect editor.has_row("level 2 hall, shed, loft, yard{if has_more { ", …" } else { "" }} │")
+  editor.press("\r")
+  expect editor.shows("Done: swap levels 2 and 3 of home.")
+  editor.press("u")
+  expect editor.shows("Undone: swap levels 2 and 3 of home.")
+}
+
+test "the details name the pattern of a followed set that the input files can't list" {
+  var editor = following("a/b", "x a", [])
+  editor.press(down + "m" + clear + "\r")
+  expect editor.shows("Done: move what's in a to the top.")
+  expect editor.panel_rows("Listeners:") == ["x unchecked ?"]
+  expect editor.shows(`listed topics only: the input files can't list ""`)
+}
+
+test "the move that takes a followed set over 64 patterns brings a draft and a flag" {
+  known = List.filled_by(64, n => "a/{10 + n}/t").join(" ")
+  steps = List.filled_by(64, n => move("a/{10 + n}", "b/{10 + n}"))
+  var editor = following(known, "x a/+/t", steps[..63])
+  expect editor.shows("Following: 0 subscriptions flagged") and editor.listed_only().is_empty()
+  editor.app.make_move(steps[63])
+  editor.press("")
+  expect editor.panel_rows("Listeners:") == ["x loses 64 ?"]
+  expect editor.replacements() == ["x: b/+/t"] and editor.has_row("new b/+/t")
+  expect editor.shows("listed topics only: following takes over 64 patterns")
+}
