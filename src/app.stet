@@ -189,11 +189,11 @@ pub fn App.make_move(edit self, move: Move) {
   }
 
   @show_plan(next, undone: [])
-  @follow(move)
+  @finish_move(move)
 }
 
-fn App.follow(edit self, move: Move) {
-  @outline.follow(@plan, move)
+fn App.finish_move(edit self, move: Move) {
+  @outline.show_move(@plan, move)
   @mode = :browsing
   @notice = :done("Done: {move.describe()}.")
 }
@@ -236,7 +236,7 @@ pub fn App.redo(edit self) {
   prove is_allowed(move, @plan.topics.names)  // So this can't panic.
   next = @plan.with_move(move) catch _ { panic("this move was accepted before") }
   @show_plan(next, undone: copy @undone[..@undone.size - 1])
-  @follow(move)
+  @finish_move(move)
 }
 
 pub fn App.switch_following(edit self) {

@@ -49,7 +49,7 @@ pub fn Outline.new(plan: Frozen<Plan>) -> Outline {
 }
 
 // Shows the plan that a move has led to, with the cursor where the branch has gone.
-pub fn Outline.follow(edit self, plan: Frozen<Plan>, move: Move) {
+pub fn Outline.show_move(edit self, plan: Frozen<Plan>, move: Move) {
   // The old names stay open too, in case the move is undone.
   // Those that are left from earlier trees aren't renamed, or each move could double the set.
   renamed = @nodes.value.filter(node => @is_open(node)).map(node => move.rename(@branch(node)))

@@ -25,7 +25,7 @@ test "trying one place after another for the whole tree doesn't pile up open bra
   var outline = Outline.new(start)
   for attempt in 0..10 {
     step = Move.move_branch([], [Word("site{attempt}")])
-    outline.follow(Frozen.of(home_plan([step])), step)
+    outline.show_move(Frozen.of(home_plan([step])), step)
     outline.show(start, [])
   }
 
@@ -51,9 +51,9 @@ test "through any moves and undos, only branches that have been shown are rememb
 
   var outline = Outline.new(plan_after[0])
   for at, step in broker.moves {
-    outline.follow(plan_after[at + 1], step)
+    outline.show_move(plan_after[at + 1], step)
     outline.show(plan_after[at], step.branch())
-    outline.follow(plan_after[at + 1], step)
+    outline.show_move(plan_after[at + 1], step)
     expect outline.open.value.difference(shown).is_empty()
   }
 }
