@@ -3,8 +3,7 @@
 // kept as bits.
 import ./listeners { Listener, gains }
 import ./names { Name }
-import ./patterns { Pattern, receives }
-import ./repairs { any_receives }
+import ./patterns { Pattern, any_receives, receives }
 import ./topic_bits { Block, TopicBits, any_has }
 import ./topics { TopicId, Topics }
 

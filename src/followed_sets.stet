@@ -2,8 +2,7 @@
 // Nothing here looks at the known topics.
 import ./moves { Move, is_taken, name_after, replayed }
 import ./names { Word }
-import ./patterns { Level, Pattern, receives }
-import ./repairs { any_receives }
+import ./patterns { Level, Pattern, any_receives, receives }
 
 pub const most_patterns = 64
 

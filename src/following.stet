@@ -2,10 +2,8 @@
 import ./followed_sets { misses_nothing }
 import ./moves { Move }
 import ./names { Name }
-import ./patterns { Pattern, is_listable }
-import ./repairs {
-  Repair, any_receives, has_topic, is_for_known_topics, is_replacement, is_right, still_works,
-}
+import ./patterns { Pattern, any_receives, is_listable }
+import ./repairs { Repair, has_topic, is_for_known_topics, is_replacement, is_right, still_works }
 
 import ./topics { TopicId, Topics }
 

@@ -1,6 +1,5 @@
 // The programs that subscribe to topics, and what a renaming would do to each.
-import ./patterns { Pattern }
-import ./repairs { any_receives }
+import ./patterns { Pattern, any_receives }
 import ./topics { TopicId, Topics }
 
 pub data Listener { name: Text, patterns: List<Pattern> }

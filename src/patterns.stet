@@ -21,7 +21,12 @@ pub spec fn receives(pattern: Pattern, name: [Text]) -> Bool {
     }
 }
 
-// The same rule, for a pattern and a path as they're written, which is how a broker gets them.
+pub spec fn any_receives(set: [Pattern], name: [Text]) -> Bool {
+  any pattern in set { receives(pattern, name) }
+}
+
+// The rule of `receives`, for a pattern and a path as they're written, which is how a broker gets
+// them.
 pub spec fn broker_delivers(pattern: [u8], path: [u8]) -> Bool {
   opaque
   levels = pattern.parts('/')

@@ -7,7 +7,6 @@ import ./moves { Move }
 import ./names { Name, survives_trimming }
 import ./patterns { Pattern, broker_delivers, spelling }
 import ./plans { Choices, Plan }
-import ./repairs
 
 // `moves` and `follow` are there for carrying on later. The rest is worked out from them again
 // then. With following off, the file has neither `listed_only` nor `follow`.
@@ -289,7 +288,7 @@ fn replacement_row(plan: Plan, position: Size, at: Size) -> SavedReplacement? {
   new_patterns = set.map(new_pattern => new_pattern.spell())
   prove every id, name in plan.topics.names {
     (any text in new_patterns { broker_delivers(text, new_path(plan, id)) })
-      == repairs.any_receives(set, name)
+      == patterns.any_receives(set, name)
   }
 
   SavedReplacement {

@@ -5,8 +5,8 @@ import ./following { Decision, is_flagged_or_complete }
 import ./listeners { Listener }
 import ./moves { Move, Refusal, are_allowed, is_allowed, names_after, replayed }
 import ./names { Name }
-import ./patterns { Pattern }
-import ./repairs { Repair, any_receives, has_topic, is_for_known_topics, is_right, still_works }
+import ./patterns { Pattern, any_receives }
+import ./repairs { Repair, has_topic, is_for_known_topics, is_right, still_works }
 import ./topics { Topics }
 
 // What the input files hold.

@@ -2,7 +2,7 @@
 // drafts module proposes short patterns, but whether they're exact is settled here.
 import ./drafts
 import ./names { Name }
-import ./patterns { Pattern, is_listable, receives }
+import ./patterns { Pattern, any_receives, is_listable, receives }
 import ./topics { TopicId, Topics }
 
 // An unchecked subscription is left alone too, but it matches no known topic, so nothing shows that
@@ -18,10 +18,6 @@ pub spec fn still_works(pattern: Pattern, before: [Name], after: [Name]) -> Bool
   before.size == after.size and every id in 0..before.size {
     receives(pattern, after[id]) == receives(pattern, before[id])
   }
-}
-
-pub spec fn any_receives(set: [Pattern], name: [Text]) -> Bool {
-  any pattern in set { receives(pattern, name) }
 }
 
 // The set matches the known topics that the pattern did, under their new names, and no others, and
