@@ -46,7 +46,7 @@ pub fn propose(
     goal.with_less_overlap(if is_first_best { first_draft } else { second_draft }, pattern)
 
   // In a small tree, every way to avoid an overlap is tried. Each part then gets a single pattern.
-  if after.names.size <= cover.few_items and goal.has_overlap(draft) {
+  if after.names.size <= cover.few_items and after.reach(draft).overlap_count > 0 {
     parts = goal.fewest_parts(familiar)
     if parts.size <= draft.size {
       draft = parts.flat_map(part => propose(pattern, part, before, after, allowance))
@@ -85,10 +85,6 @@ fn Goal.with_less_overlap(self, draft: [Pattern], old_pattern: Pattern) -> List<
   }
 
   narrowed
-}
-
-fn Goal.has_overlap(self, draft: [Pattern]) -> Bool {
-  draft.sum(pattern => @known.matching(pattern).size) > @wanted.size
 }
 
 // Divides the wanted topics into the fewest parts that each have a pattern to themselves.

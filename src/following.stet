@@ -1,11 +1,10 @@
 // Decides when a subscription gets its followed set, which suits the topics that aren't listed too.
 import ./followed_sets { misses_nothing }
 import ./moves { Move }
-import ./names { Name }
 import ./patterns { Pattern, any_receives, is_listable }
 import ./repairs { Repair, has_topic, is_for_known_topics, is_replacement, is_right, still_works }
 
-import ./topics { TopicId, Topics }
+import ./topics { TopicId, Topics, overlaps }
 
 // Why a subscription is right for the listed topics only.
 pub type Flag =
@@ -72,10 +71,6 @@ fn decide_by_set(pattern: Pattern, set: [Pattern], before: Topics, after: Topics
   Decision { repair: left_alone, flag }
 }
 
-spec fn overlaps(set: [Pattern], known: [Name]) -> Bool {
-  any name in known { set.count(member => patterns.receives(member, name)) > 1 }
-}
-
 // With following off, a followed set is only a rival for the draft.
 pub fn repair_for_known_topics(
   pattern: Pattern,
@@ -123,8 +118,7 @@ fn better_of(
   // Checking a set takes a search of the topics, which most drafts don't need.
   if draft.size < set.size or draft == set { return copy draft }
   wanted = before.matching(pattern)
-  if flaw(set, wanted, after) is not none
-      or wanted.any(id => set.count(member => member.matches(after.names[id])) > 1) {
+  if flaw(set, wanted, after) is not none or after.reach(set).overlap_count > 0 {
     return copy draft
   }
 

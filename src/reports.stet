@@ -85,15 +85,10 @@ fn subscription_lines(plan: Plan, position: Size) -> List<Line> {
 
 fn replacement_lines(plan: Plan, set: [Pattern]) -> List<Line> {
   if set.is_empty() { return [:no_replacement] }
-  var lines = List<Line>(), copies = Map<TopicId, Int>()
-  for pattern in set {
-    matched = plan.topics.matching(pattern)
-    for id in matched { copies.increment(id) }
-    lines.push(:replacement(pattern, matched.size))
-  }
-
-  doubled = copies.count((_, count) => count > 1)
-  if doubled > 0 { lines.push(:overlap(doubled)) }
+  reach = plan.topics.reach(set)
+  var lines = List<Line>()
+  for at, pattern in set { lines.push(:replacement(pattern, reach.topic_counts[at])) }
+  if reach.overlap_count > 0 { lines.push(:overlap(reach.overlap_count)) }
   lines
 }
 

@@ -113,6 +113,35 @@ pub fn Topics.stays_within(self, pattern: Pattern, allowed: Set<TopicId>) -> Boo
   @shortlist(pattern).all(id => not pattern.matches(@names[id]) or allowed.has(id))
 }
 
+// How many topics each of some patterns matches, and how many are matched by more than one of them.
+pub data Reach { topic_counts: List<Size>, overlap_count: Size }
+
+pub spec fn overlaps(set: [Pattern], known: [Name]) -> Bool {
+  any name in known { set.count(member => receives(member, name)) > 1 }
+}
+
+// An overlap matters because some brokers deliver a copy for each pattern that matches.
+pub fn Topics.reach(self, set: [Pattern]) -> Reach {
+  claim (result.overlap_count > 0) == overlaps(set, @names)
+  claim result.topic_counts == set.map(pattern => @matching(pattern).size)
+
+  var topic_counts = List<Size>(), seen = Set<TopicId>(), seen_again = Set<TopicId>()
+  for at, pattern in set {
+    invariant every id in seen_again { id < @names.size }
+    invariant every id, name in @names {
+      copies = set[..at].count(member => receives(member, name))
+      seen.has(id) == (copies > 0) and seen_again.has(id) == (copies > 1)
+    }
+
+    matched = @matching(pattern)
+    topic_counts.push(matched.size)
+    seen_again.extend(matched.filter(id => seen.has(id)))
+    seen.extend(matched)
+  }
+
+  Reach { topic_counts, overlap_count: seen_again.size }
+}
+
 // Returns the topics that have the pattern's rarest word, which include all that it matches.
 fn Topics.shortlist(self, pattern: Pattern) -> [TopicId] {
   claim every id in result { id < @names.size }

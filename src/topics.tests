@@ -11,6 +11,12 @@ test "a pattern's words have to be at the right levels" {
   expect known.matching(patterns.parse("c/#")).is_empty()
 }
 
+test "a topic counts once toward an overlap, however many patterns match it" {
+  set = ["a/#", "+/b", "a/+", "z"].map(text => patterns.parse(text))
+  expect topics_of("a/b a/c a c/b").reach(set)
+    == Reach { topic_counts: [3, 2, 2, 0], overlap_count: 2 }
+}
+
 test "the index finds what a scan finds, once each and in order" (
   small: List<SmallName>,
   small_pattern: SmallPattern,
