@@ -1,5 +1,5 @@
 // Proposes a short set of patterns to replace one that no longer works. A mistake here can make a
-// draft longer than it should be, but the repairs module doesn't let it make one wrong.
+// draft longer than it should be, but the replacements module doesn't let it make one wrong.
 import ./cover
 import ./names { Word }
 import ./patterns { Level, Pattern }

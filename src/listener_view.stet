@@ -2,8 +2,8 @@
 import extra/term_ui as ui
 import extra/tui { Run, Style }
 import ./app { App }
+import ./decisions { Flag }
 import ./followed_sets
-import ./following { Flag }
 import ./names
 import ./plans { Outcome, Plan }
 import ./reports { Line }
@@ -106,8 +106,8 @@ fn line_runs(plan: Plan, line: Line) -> List<Run> {
 fn reason(flag: Flag) -> Text {
   match flag {
     :too_many_patterns => "following takes over {followed_sets.most_patterns} patterns"
-    :unlistable(pattern) => "the input files can't list \"{pattern.spell()}\""
-    :inexact => "following would gain or lose a known topic"
+    :flawed(:unlistable(pattern)) => "the input files can't list \"{pattern.spell()}\""
+    :flawed(:inexact) => "following would gain or lose a known topic"
     :uncovered(pattern) => "it doesn't cover \"{pattern.spell()}\""
   }
 }

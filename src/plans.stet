@@ -1,12 +1,12 @@
 // The moves that have been made, and all that follows from them. Subscriptions are always judged
 // against the names that were loaded, so a later move can mend what an earlier one broke.
 import ./counting { Counter, gain_count }
-import ./following { Decision, is_flagged_or_complete }
+import ./decisions { Decision, Repair, is_decided, is_right, still_works }
 import ./listeners { Listener }
 import ./moves { Move, Refusal, are_allowed, is_allowed, names_after, replayed }
 import ./names { Name }
 import ./patterns { Pattern, any_receives }
-import ./repairs { Repair, has_topic, is_for_known_topics, is_right, still_works }
+import ./replacements { has_topic }
 import ./topics { Topics }
 
 // What the input files hold.
@@ -46,22 +46,6 @@ pub type Plan {
       @topics.names,
     )
   }
-
-pub spec fn is_decided(
-  decision: Decision,
-  pattern: Pattern,
-  moves: [Move],
-  is_following: Bool,
-  before: [Name],
-  after: [Name],
-) -> Bool {
-  is_right(decision.repair, pattern, before, after)
-    and if is_following {
-      is_flagged_or_complete(decision, pattern, moves)
-    } else {
-      decision.flag is none and is_for_known_topics(decision.repair, after)
-    }
-}
 
 pub spec fn is_outcome(
   outcome: Outcome,
@@ -159,11 +143,7 @@ fn decide_each_once(
   var decided = Map<Pattern, Decision>()
   for pattern in listeners.flat_map(listener => listener.patterns) {
     if decided.has(pattern) { continue }
-    decided[pattern] = if is_following {
-      following.decide(pattern, moves, before, after)
-    } else {
-      Decision { repair: following.repair_for_known_topics(pattern, moves, before, after) }
-    }
+    decided[pattern] = decisions.decide(pattern, moves, is_following, before, after)
   }
 
   decided

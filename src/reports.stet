@@ -1,5 +1,5 @@
 // What the screen says about the listeners.
-import ./following { Flag }
+import ./decisions { Flag }
 import ./listeners { gains }
 import ./patterns { Pattern }
 import ./plans { Plan }

@@ -1,25 +1,85 @@
 import ./model { SmallBroker }
 import ./sample_home { move, plan_of }
+import ./samples { SmallName, SmallPattern, small_renaming, topics_of }
 
 fn decision_for(pattern: Str, known: Str, moves: [Move]) -> Decision {
   plan = plan_of(known, "", moves)
-  decide(patterns.parse(pattern), moves, plan.original.topics, plan.topics)
+  decide(patterns.parse(pattern), moves, true, plan.original.topics, plan.topics)
+}
+
+// What becomes of a subscription if its followed set isn't used.
+fn drafted(pattern: Pattern, before: Topics, after: Topics) -> Decision {
+  Subscription.new(pattern, before, after).by_known_topics()
 }
 
 fn set_of(text: Str) -> List<Pattern> { text.words().map(word => patterns.parse(word)) }
+
+// The two lists give the same topics in the same order, under their old and new names.
+fn fix(pattern: Str, before: Str, after: Str) -> Text {
+  match drafted(patterns.parse(pattern), topics_of(before), topics_of(after)).repair {
+    :keep => "keep"
+    :unchecked => "unchecked"
+    :follow(_) => "follow"
+    :replace(set) => set.map(each_pattern => each_pattern.spell()).sorted().join(" ")
+  }
+}
+
+test "a subscription that still works is left alone, even if its topics were renamed" {
+  expect fix(each("a/+/t", "a/#", "#", "+/+/+"), "a/x/t a/y/t b", "a/new/t a/y/t b") == "keep"
+  expect fix("z/#", "a/x/t a/y/t b", "a/new/t a/y/t b") == "unchecked"
+}
+
+test "a replacement keeps the wildcards that its author chose" {
+  expect fix("a/x/t", "a/x/t", "b/x/t") == "b/x/t"
+  expect fix("a/+/t", "a/x/t", "b/x/t") == "b/+/t"
+  expect fix("a/#", "a/x/t", "b/x/t") == "b/#"
+  expect fix("a/+/#", "a/x/t a", "b/x/t b") == "b/+/#"
+  expect fix("a/+/t", "a/x/t a/y/t a/x/h", "a/t/x a/t/y a/h/x") == "a/t/+"
+  expect fix("a/x/#", "a/x/t a/x/h a/y/t", "a/t/x a/h/x a/t/y") == "a/+/x/#"
+}
+
+test "a subscription that had no topics and would gain one is replaced by nothing" {
+  expect fix("b/#", "a/x", "b/x") == ""
+}
+
+test "a topic that moves under $ isn't left to a leading wildcard" {
+  expect fix("+/t", "a/t b/t", "a/t $b/t") == "$b/t +/t"
+}
+
+test "as written out, a repair gives the same topics as before" (
+  small: List<(SmallName, SmallName?)>,
+  small_pattern: SmallPattern,
+) {
+  renaming = small_renaming(small)
+  pattern = small_pattern.pattern()
+  gets = renaming.before.names.map(name => model.matches(pattern.spell(), name.join("/")))
+  would_get = renaming.after.names.map(name => model.matches(pattern.spell(), name.join("/")))
+  match drafted(pattern, renaming.before, renaming.after).repair {
+    :keep => expect would_get == gets and gets.has(true)
+    :unchecked => expect would_get == gets and not gets.has(true)
+    :follow(_) => panic("following is off")
+    :replace(set) => {
+      expect would_get != gets
+      expect set.all(new_pattern => patterns.parse(new_pattern.spell()) == new_pattern)
+      expect gets == renaming.after.names.map(name => {
+        set.any(new_pattern => model.matches(new_pattern.spell(), name.join("/")))
+      })
+    }
+  }
+}
 
 test "a subscription that must change gets its followed set, or else a draft and a flag" {
   expect decision_for("a/#", "a/x\na/y", [move("a/y", "b/y")])
     == Decision { repair: :replace(set_of("a/# b/y/#")) }
   expect decision_for("a/+", "a/x\nb", [move("b", "a/b")])
-    == Decision { repair: :replace(set_of("a/x")), flag: :inexact }
+    == Decision { repair: :replace(set_of("a/x")), flag: :flawed(:inexact) }
   expect decision_for("a/+", "b", [move("b", "a/b")])
-    == Decision { repair: :replace([]), flag: :inexact }
+    == Decision { repair: :replace([]), flag: :flawed(:inexact) }
 }
 
 test "a set isn't good if it would lose a known topic whose $ word has come up to the first level" {
   expect decision_for("a/+", "a/x\na/$y", [Move.move_branch(["a"], [])])
-    == Decision { repair: :replace(set_of("$y +")), flag: :inexact }
+    == Decision { repair: :replace(set_of("$y +")), flag: :flawed(:inexact) }
 }
 
 test "one that has known topics and still works is left alone, and flagged if it could miss others" {
@@ -32,15 +92,15 @@ test "one that has no known topic gets its followed set, unless it covers that o
   expect decision_for("c/#", "a/x", [move("a", "b")]) == Decision { repair: :unchecked }
   expect decision_for("a/y", "a/x", [move("a", "b")]) == Decision { repair: :follow(set_of("b/y")) }
   expect decision_for("a/y", "a/x\nb/y", [move("a", "b")])
-    == Decision { repair: :unchecked, flag: :inexact }
+    == Decision { repair: :unchecked, flag: :flawed(:inexact) }
 }
 
 test "a set isn't good if the input files couldn't list one of its patterns" {
   decision =
     decision_for(each("a", "a/", "a/ b", "a/$share/#"), "a/x", [Move.move_branch(["a"], [])])
-  expect decision.repair is :unchecked and decision.flag is some(:unlistable(_))
+  expect decision.repair is :unchecked and decision.flag is some(:flawed(:unlistable(_)))
   expect decision_for("a/b /+", "a/x/y", [Move.swap_levels(["a"], 1, 2)]).flag
-    is some(:unlistable(_))
+    is some(:flawed(:unlistable(_)))
 }
 
 test "nothing covers a set that has had too many patterns, and it isn't good" {
@@ -71,7 +131,7 @@ test "each subscription is decided as the model has it" (small: SmallBroker) {
     } else {
       plan = plan_of(broker.topics_text, "", broker.moves)
       expect decision.repair
-        == repairs.repair(patterns.parse(pattern), plan.original.topics, plan.topics)
+        == drafted(patterns.parse(pattern), plan.original.topics, plan.topics).repair
     }
   }
 }
@@ -84,14 +144,14 @@ test "with following off, a good set with no overlap gives way only to a shorter
   for position, listener in plan.original.listeners {
     for at, pattern in listener.patterns {
       text = pattern.spell()
-      drafted = Decision { repair: repairs.repair(pattern, plan.original.topics, plan.topics) }
+      draft = drafted(pattern, plan.original.topics, plan.topics)
       decision = plan.outcomes[position].decisions[at]
       if broker.must_change(text)
           and broker.tie_winner(text) is some(set)
-          and set.size <= drafted.written(text).size {
+          and set.size <= draft.written(text).size {
         expect decision.written(text) == set and decision.flag is none
       } else {
-        expect decision == drafted
+        expect decision == draft
       }
     }
   }
@@ -107,11 +167,7 @@ test "a set that overlaps doesn't win a tie" {
 test "a set beats a draft that's too long, and loses any pattern that has no known topic" {
   plan = plan_of("a/x\na/y\na/z", "", [move("a", "b")])
   set = set_of(each("b/+", "b/+ c/+", "b/+ c/+ d/+"))
-  expect better_of(
-    set_of("b/x b/y b/z"),
-    set,
-    patterns.parse("a/+"),
-    plan.original.topics,
-    plan.topics,
-  ) == set_of("b/+")
+  pattern = patterns.parse("a/+")
+  subscription = Subscription.new(pattern, plan.original.topics, plan.topics)
+  expect subscription.better_of(set_of("b/x b/y b/z"), set) == set_of("b/+")
 }
