@@ -7,10 +7,22 @@ import ./patterns { Pattern, receives }
 import ./replacements { Flaw, are_topics_of, has_topic, is_replacement }
 import ./topics { TopicId, Topics, overlaps }
 
-// An unchecked subscription is left alone too, but it matches no known topic, so nothing shows that
-// it still works. With following on, such a one may be made to follow the topics that aren't
-// listed.
-pub type Repair = keep | unchecked | replace(List<Pattern>) | follow(List<Pattern>)
+pub data Decision {
+  status: Status,
+  // What replaces the subscription, or none if it's left alone. One that must change is always
+  // replaced, and one that works never is. An unchecked one may be, by its followed set.
+  new_patterns: List<Pattern>? = none,
+  flag: Flag? = none,
+}
+
+// How a subscription's own pattern does on the known topics after the moves.
+pub type Status =
+  // It matches some, and the same ones as before.
+  | works
+  // It matched none and still does, so nothing shows whether it works.
+  | unchecked
+  // It would gain or lose some.
+  | must_change
 
 // Why a subscription is right for the listed topics only.
 pub type Flag =
@@ -20,17 +32,6 @@ pub type Flag =
   | flawed(Flaw)
   // It has known topics and still works, but doesn't cover this pattern of its followed set.
   | uncovered(Pattern)
-
-pub data Decision { repair: Repair, flag: Flag? = none }
-
-// How a subscription's own pattern does on the known topics after the moves.
-type Status =
-  // It matches some, and the same ones as before.
-  | works
-  // It matched none and still does, so nothing shows whether it works.
-  | unchecked
-  // It would gain or lose some.
-  | must_change
 
 pub fn decide(
   pattern: Pattern,
@@ -82,25 +83,21 @@ fn Subscription.new(pattern: Pattern, before: Topics, after: Topics) -> Subscrip
 // Gives it a draft if it must change, and otherwise leaves it alone. That's what becomes of any
 // subscription whose followed set isn't used.
 fn Subscription.by_known_topics(self, take flag: Flag? = none) -> Decision {
-  claim is_right(result.repair, @pattern, @before.names, @after.names)
-  claim is_for_known_topics(result.repair, @after.names) and result.flag == old flag
+  claim is_right(result, @pattern, @before.names, @after.names)
+  claim is_for_known_topics(result, @after.names) and result.flag == old flag
 
-  repair: Repair = match @status {
-    :works => :keep
-    :unchecked => :unchecked
-    :must_change => :replace(replacements.draft(@pattern, @wanted, @before, @after))
-  }
-
-  Decision { repair, flag }
+  if @status is not :must_change { return Decision { status: @status, flag } }
+  draft = replacements.draft(@pattern, @wanted, @before, @after)
+  Decision { status: @status, new_patterns: draft, flag }
 }
 
 // The followed set is only a rival for the draft, and nothing is flagged.
 fn Subscription.with_following_off(self, moves: [Move]) -> Decision {
-  claim is_right(result.repair, @pattern, @before.names, @after.names)
-  claim is_for_known_topics(result.repair, @after.names) and result.flag is none
+  claim is_right(result, @pattern, @before.names, @after.names)
+  claim is_for_known_topics(result, @after.names) and result.flag is none
 
   // A good set with no overlap gives way only to fewer patterns.
-  claim if result.repair is :replace(chosen)
+  claim if result.new_patterns is some(chosen)
       and followed_sets.follow(@pattern, moves) is some(set)
       and is_replacement(set, @pattern, @before.names, @after.names)
       and not overlaps(set, @after.names) {
@@ -108,9 +105,9 @@ fn Subscription.with_following_off(self, moves: [Move]) -> Decision {
   }
 
   drafted = @by_known_topics()
-  :replace(draft) = drafted.repair else return drafted
+  draft = drafted.new_patterns else return drafted
   set = followed_sets.follow(@pattern, moves) else return drafted
-  Decision { repair: :replace(@better_of(draft, set)) }
+  Decision { status: @status, new_patterns: @better_of(draft, set) }
 }
 
 // `set` is the followed set, which wins unless it's longer, has a flaw or overlaps.
@@ -136,7 +133,7 @@ fn Subscription.better_of(self, draft: [Pattern], set: [Pattern]) -> List<Patter
 }
 
 fn Subscription.with_following_on(self, moves: [Move]) -> Decision {
-  claim is_right(result.repair, @pattern, @before.names, @after.names)
+  claim is_right(result, @pattern, @before.names, @after.names)
   claim is_flagged_or_complete(result, @pattern, moves)
 
   set = followed_sets.follow(@pattern, moves) else return @by_known_topics(flag: :too_many_patterns)
@@ -145,16 +142,16 @@ fn Subscription.with_following_on(self, moves: [Move]) -> Decision {
 
 // These are the four rules under "Following" in README.md.
 fn Subscription.by_followed_set(self, set: [Pattern]) -> Decision {
-  claim is_right(result.repair, @pattern, @before.names, @after.names)
+  claim is_right(result, @pattern, @before.names, @after.names)
 
   spec works = still_works(@pattern, @before.names, @after.names)
   spec is_good = is_replacement(set, @pattern, @before.names, @after.names)
   claim if works and every member in set { @pattern.covers(member) } {
-    result.flag is none and result.repair is :keep | :unchecked
+    result.flag is none and result.new_patterns is none
   } else if is_good and not (works and has_topic(@pattern, @before.names)) {
-    result.flag is none and result.repair is :replace(chosen) | :follow(chosen) and chosen == set
+    result.flag is none and result.new_patterns is some(chosen) and chosen == set
   } else {
-    result.flag is not none and result.repair is not :follow(_)
+    result.flag is not none and (result.new_patterns is none) == works
   }
 
   if @status is :must_change { return @replaced_if_good(set) }
@@ -171,7 +168,7 @@ fn Subscription.replaced_if_good(self, set: [Pattern]) -> Decision {
     return @by_known_topics(flag: :flawed(flaw))
   }
 
-  Decision { repair: if @status is :must_change { :replace(copy set) } else { :follow(copy set) } }
+  Decision { status: @status, new_patterns: copy set }
 }
 
 // The rest are the terms that the claims use. No code runs them.
@@ -184,42 +181,37 @@ pub spec fn is_decided(
   before: [Name],
   after: [Name],
 ) -> Bool {
-  is_right(decision.repair, pattern, before, after)
+  is_right(decision, pattern, before, after)
     and if is_following {
       is_flagged_or_complete(decision, pattern, moves)
     } else {
-      decision.flag is none and is_for_known_topics(decision.repair, after)
+      decision.flag is none and is_for_known_topics(decision, after)
     }
 }
 
-// A subscription is kept exactly when it has known topics and still works.
-pub spec fn is_right(repair: Repair, pattern: Pattern, before: [Name], after: [Name]) -> Bool {
-  before.size == after.size and match repair {
-    :keep => still_works(pattern, before, after) and has_topic(pattern, before)
-    :unchecked => still_works(pattern, before, after) and not has_topic(pattern, before)
-    :replace(set) =>
-      not still_works(pattern, before, after) and is_replacement(set, pattern, before, after)
-    :follow(set) => still_works(pattern, before, after)
-      and not has_topic(pattern, before)
-      and is_replacement(set, pattern, before, after)
-  }
+// A subscription that must change is replaced, one that works is left alone, and any replacement is
+// exact.
+pub spec fn is_right(decision: Decision, pattern: Pattern, before: [Name], after: [Name]) -> Bool {
+  before.size == after.size
+    and is_status_of(decision.status, pattern, before, after)
+    and match decision.new_patterns {
+      none => decision.status is not :must_change
+      some(set) => decision.status is not :works and is_replacement(set, pattern, before, after)
+    }
 }
 
 // Without following, only a subscription that must change is replaced, and each of its replacements
 // matches a known topic.
-spec fn is_for_known_topics(repair: Repair, after: [Name]) -> Bool {
-  match repair {
-    :keep | :unchecked => true
-    :replace(set) => every new_pattern in set { has_topic(new_pattern, after) }
-    :follow(_) => false
-  }
+spec fn is_for_known_topics(decision: Decision, after: [Name]) -> Bool {
+  set = decision.new_patterns else return true
+  decision.status is :must_change and every member in set { has_topic(member, after) }
 }
 
 // A subscription that isn't flagged gets every topic that it would have got, listed or not.
 spec fn is_flagged_or_complete(decision: Decision, pattern: Pattern, moves: [Move]) -> Bool {
-  decision.flag is not none or match decision.repair {
-    :keep | :unchecked => misses_nothing([pattern], pattern, moves)
-    :replace(set) | :follow(set) => misses_nothing(set, pattern, moves)
+  decision.flag is not none or match decision.new_patterns {
+    none => misses_nothing([pattern], pattern, moves)
+    some(set) => misses_nothing(set, pattern, moves)
   }
 }
 

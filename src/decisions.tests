@@ -16,16 +16,14 @@ fn set_of(text: Str) -> List<Pattern> { text.words().map(word => patterns.parse(
 
 // The two lists give the same topics in the same order, under their old and new names.
 fn fix(pattern: Str, before: Str, after: Str) -> Text {
-  match drafted(patterns.parse(pattern), topics_of(before), topics_of(after)).repair {
-    :keep => "keep"
-    :unchecked => "unchecked"
-    :follow(_) => "follow"
-    :replace(set) => set.map(each_pattern => each_pattern.spell()).sorted().join(" ")
-  }
+  decision = drafted(patterns.parse(pattern), topics_of(before), topics_of(after))
+  set = decision.new_patterns else return copy decision.status.name
+  expect decision.status is :must_change
+  set.map(each_pattern => each_pattern.spell()).sorted().join(" ")
 }
 
 test "a subscription that still works is left alone, even if its topics were renamed" {
-  expect fix(each("a/+/t", "a/#", "#", "+/+/+"), "a/x/t a/y/t b", "a/new/t a/y/t b") == "keep"
+  expect fix(each("a/+/t", "a/#", "#", "+/+/+"), "a/x/t a/y/t b", "a/new/t a/y/t b") == "works"
   expect fix("z/#", "a/x/t a/y/t b", "a/new/t a/y/t b") == "unchecked"
 }
 
@@ -46,7 +44,7 @@ test "a topic that moves under $ isn't left to a leading wildcard" {
   expect fix("+/t", "a/t b/t", "a/t $b/t") == "$b/t +/t"
 }
 
-test "as written out, a repair gives the same topics as before" (
+test "as written out, a draft gives the same topics as before" (
   small: List<(SmallName, SmallName?)>,
   small_pattern: SmallPattern,
 ) {
@@ -54,11 +52,13 @@ test "as written out, a repair gives the same topics as before" (
   pattern = small_pattern.pattern()
   gets = renaming.before.names.map(name => model.matches(pattern.spell(), name.join("/")))
   would_get = renaming.after.names.map(name => model.matches(pattern.spell(), name.join("/")))
-  match drafted(pattern, renaming.before, renaming.after).repair {
-    :keep => expect would_get == gets and gets.has(true)
+  decision = drafted(pattern, renaming.before, renaming.after)
+  expect (decision.new_patterns is not none) == (decision.status is :must_change)
+  match decision.status {
+    :works => expect would_get == gets and gets.has(true)
     :unchecked => expect would_get == gets and not gets.has(true)
-    :follow(_) => panic("following is off")
-    :replace(set) => {
+    :must_change => {
+      set = try decision.new_patterns
       expect would_get != gets
       expect set.all(new_pattern => patterns.parse(new_pattern.spell()) == new_pattern)
       expect gets == renaming.after.names.map(name => {
@@ -70,35 +70,38 @@ test "as written out, a repair gives the same topics as before" (
 
 test "a subscription that must change gets its followed set, or else a draft and a flag" {
   expect decision_for("a/#", "a/x\na/y", [move("a/y", "b/y")])
-    == Decision { repair: :replace(set_of("a/# b/y/#")) }
+    == Decision { status: :must_change, new_patterns: set_of("a/# b/y/#") }
   expect decision_for("a/+", "a/x\nb", [move("b", "a/b")])
-    == Decision { repair: :replace(set_of("a/x")), flag: :flawed(:inexact) }
+    == Decision { status: :must_change, new_patterns: set_of("a/x"), flag: :flawed(:inexact) }
   expect decision_for("a/+", "b", [move("b", "a/b")])
-    == Decision { repair: :replace([]), flag: :flawed(:inexact) }
+    == Decision { status: :must_change, new_patterns: [], flag: :flawed(:inexact) }
 }
 
 test "a set isn't good if it would lose a known topic whose $ word has come up to the first level" {
   expect decision_for("a/+", "a/x\na/$y", [Move.move_branch(["a"], [])])
-    == Decision { repair: :replace(set_of("$y +")), flag: :flawed(:inexact) }
+    == Decision { status: :must_change, new_patterns: set_of("$y +"), flag: :flawed(:inexact) }
 }
 
 test "one that has known topics and still works is left alone, and flagged if it could miss others" {
-  expect decision_for("a/+/t", "a/x/t\na/y/h", [move("a/y", "a/z")]) == Decision { repair: :keep }
+  expect decision_for("a/+/t", "a/x/t\na/y/h", [move("a/y", "a/z")]) == Decision { status: :works }
   expect decision_for("a/+/t", "a/x/t\na/y/h", [move("a/y", "b/y")])
-    == Decision { repair: :keep, flag: :uncovered(patterns.parse("b/y/t")) }
+    == Decision { status: :works, flag: :uncovered(patterns.parse("b/y/t")) }
 }
 
 test "one that has no known topic gets its followed set, unless it covers that or it isn't good" {
-  expect decision_for("c/#", "a/x", [move("a", "b")]) == Decision { repair: :unchecked }
-  expect decision_for("a/y", "a/x", [move("a", "b")]) == Decision { repair: :follow(set_of("b/y")) }
+  expect decision_for("c/#", "a/x", [move("a", "b")]) == Decision { status: :unchecked }
+  expect decision_for("a/y", "a/x", [move("a", "b")])
+    == Decision { status: :unchecked, new_patterns: set_of("b/y") }
   expect decision_for("a/y", "a/x\nb/y", [move("a", "b")])
-    == Decision { repair: :unchecked, flag: :flawed(:inexact) }
+    == Decision { status: :unchecked, flag: :flawed(:inexact) }
 }
 
 test "a set isn't good if the input files couldn't list one of its patterns" {
   decision =
     decision_for(each("a", "a/", "a/ b", "a/$share/#"), "a/x", [Move.move_branch(["a"], [])])
-  expect decision.repair is :unchecked and decision.flag is some(:flawed(:unlistable(_)))
+  expect decision.status is :unchecked
+    and decision.new_patterns is none
+    and decision.flag is some(:flawed(:unlistable(_)))
   expect decision_for("a/b /+", "a/x/y", [Move.swap_levels(["a"], 1, 2)]).flag
     is some(:flawed(:unlistable(_)))
 }
@@ -107,17 +110,15 @@ test "nothing covers a set that has had too many patterns, and it isn't good" {
   known = List.filled_by(64, n => "a/{n}/t").join("\n")
   out = List.filled_by(64, n => move("a/{n}", "b/{n}"))
   expect decision_for("a/+/t", known, out)
-    == Decision { repair: :replace(set_of("b/+/t")), flag: :too_many_patterns }
+    == Decision { status: :must_change, new_patterns: set_of("b/+/t"), flag: :too_many_patterns }
   expect decision_for("a/+/t", known, out + [move("b", "a")])
-    == Decision { repair: :keep, flag: :too_many_patterns }
+    == Decision { status: :works, flag: :too_many_patterns }
 }
 
 // Returns the patterns that the listener is left with, as they're written.
 fn Decision.written(self, pattern: Str) -> List<Text> {
-  match @repair {
-    :keep | :unchecked => [copy pattern]
-    :replace(set) | :follow(set) => set.map(member => member.spell())
-  }
+  set = @new_patterns else return [copy pattern]
+  set.map(member => member.spell())
 }
 
 test "each subscription is decided as the model has it" (small: SmallBroker) {
@@ -130,8 +131,8 @@ test "each subscription is decided as the model has it" (small: SmallBroker) {
       expect decision.written(pattern) == set
     } else {
       plan = plan_of(broker.topics_text, "", broker.moves)
-      expect decision.repair
-        == drafted(patterns.parse(pattern), plan.original.topics, plan.topics).repair
+      expect Decision { ..decision, flag: none }
+        == drafted(patterns.parse(pattern), plan.original.topics, plan.topics)
     }
   }
 }

@@ -57,7 +57,7 @@ fn stakes_runs(outcome: Outcome) -> List<Run> {
   if not runs.is_empty() { return runs }
 
   // If a subscription must change, its topics have only moved to or from another of the listener's.
-  is_regrouped = outcome.decisions.any(decision => decision.repair is :replace(_))
+  is_regrouped = outcome.decisions.any(decision => decision.status is :must_change)
   [Run { text: if is_regrouped { "regrouped" } else { "follows" }, style: styles.changed }]
 }
 

@@ -133,7 +133,7 @@ spec fn is_row_for(
 spec fn lists_sets(rows: [SavedReplacement], plan: Plan) -> Bool {
   every position, listener in plan.original.listeners {
     every at, pattern in listener.patterns {
-      if plan.outcomes[position].decisions[at].repair is :replace(set) | :follow(set) {
+      if plan.outcomes[position].decisions[at].new_patterns is some(set) {
         any row in rows { is_row_for(row, listener, pattern, set) }
       }
     }
@@ -258,7 +258,7 @@ fn replacement_row(plan: Plan, position: Size, at: Size) -> SavedReplacement? {
   require position < plan.original.listeners.size
   require at < plan.original.listeners[position].patterns.size
   claim if must_change(spelling(subscriber.patterns[at]), plan) { result is not none }
-  claim if plan.outcomes[position].decisions[at].repair is :replace(set) | :follow(set) {
+  claim if plan.outcomes[position].decisions[at].new_patterns is some(set) {
     result is some(row) and is_row_for(row, subscriber, subscriber.patterns[at], set)
   }
 
@@ -272,7 +272,7 @@ fn replacement_row(plan: Plan, position: Size, at: Size) -> SavedReplacement? {
 
   listener = plan.original.listeners[position]
   proof written_out(listener.patterns[at], plan)
-  (:replace(set) | :follow(set)) = plan.outcomes[position].decisions[at].repair else return none
+  set = plan.outcomes[position].decisions[at].new_patterns else return none
   prove every pattern in set {
     every id, name in plan.topics.names {
       broker_delivers(spelling(pattern), new_path(plan, id)) == patterns.receives(pattern, name)

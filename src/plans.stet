@@ -1,7 +1,7 @@
 // The moves that have been made, and all that follows from them. Subscriptions are always judged
 // against the names that were loaded, so a later move can mend what an earlier one broke.
 import ./counting { Counter, gain_count }
-import ./decisions { Decision, Repair, is_decided, is_right, still_works }
+import ./decisions { Decision, is_decided, is_right, still_works }
 import ./listeners { Listener }
 import ./moves { Move, Refusal, are_allowed, is_allowed, names_after, replayed }
 import ./names { Name }
@@ -33,7 +33,7 @@ pub type Plan {
   claim @topics.names == replayed(@moves, @original.topics.names)
   claim are_allowed(@moves, @original.topics.names)
 
-  // No topic is lost, and every listener has the right counts and repairs.
+  // No topic is lost, and every listener has the right counts and decisions.
   claim @topics.names.size == @original.topics.names.size
   claim @outcomes.size == @original.listeners.size
   claim every at, listener in @original.listeners {
@@ -155,7 +155,7 @@ fn outcome_for(
   edit counter: Counter,
 ) -> Outcome {
   proved require every pattern, decision in decided {
-    is_right(decision.repair, pattern, counter.before.names, counter.after.names)
+    is_right(decision, pattern, counter.before.names, counter.after.names)
   }
 
   claim result.gained_count
@@ -167,10 +167,10 @@ fn outcome_for(
 
   decisions = listener.patterns.map(pattern => copy decided[pattern])
   prove every at, pattern in listener.patterns {
-    is_right(decisions[at].repair, pattern, counter.before.names, counter.after.names)
+    is_right(decisions[at], pattern, counter.before.names, counter.after.names)
   }
 
-  if decisions.all(decision => decision.repair is not :replace(_)) {
+  if decisions.all(decision => decision.status is not :must_change) {
     prove every pattern in listener.patterns {
       still_works(pattern, counter.before.names, counter.after.names)
     }
@@ -186,8 +186,10 @@ pub fn Plan.verdict(self, position: Size) -> Verdict {
   require position < @outcomes.size
   spec subscribed = @original.listeners[position].patterns
   spec before = @original.topics.names
-  spec is_followed = @is_following
-    and any decision in @outcomes[position].decisions { decision.repair is :follow(_) }
+  spec is_followed = @is_following and any decision in @outcomes[position].decisions {
+    decision.status is :unchecked and decision.new_patterns is not none
+  }
+
   claim (result is :to_rewrite)
     == (is_followed
       or any pattern in subscribed { not still_works(pattern, before, @topics.names) })
@@ -198,12 +200,12 @@ pub fn Plan.verdict(self, position: Size) -> Verdict {
   }
 
   decisions = @outcomes[position].decisions
-  if decisions.any(decision => decision.repair is :replace(_) | :follow(_)) { return :to_rewrite }
-  if decisions.any(decision => decision.repair is :unchecked) { :unchecked } else { :unchanged }
+  if decisions.any(decision => decision.new_patterns is not none) { return :to_rewrite }
+  if decisions.any(decision => decision.status is :unchecked) { :unchecked } else { :unchanged }
 }
 
-spec fn leads_to(pattern: Pattern, repair: Repair, next: Pattern) -> Bool {
-  if repair is :replace(set) | :follow(set) { set.has(next) } else { next == pattern }
+spec fn leads_to(pattern: Pattern, decision: Decision, next: Pattern) -> Bool {
+  if decision.new_patterns is some(set) { set.has(next) } else { next == pattern }
 }
 
 // Returns the patterns that a listener will have. Two of its subscriptions may give the same one.
@@ -212,7 +214,7 @@ pub fn Plan.patterns_after(self, position: Size) -> List<Pattern> {
   spec subscribed = @original.listeners[position].patterns
   claim every next: Pattern {
     result.has(next) == any at, pattern in subscribed {
-      leads_to(pattern, @outcomes[position].decisions[at].repair, next)
+      leads_to(pattern, @outcomes[position].decisions[at], next)
     }
   }
 
@@ -228,14 +230,14 @@ pub fn Plan.patterns_after(self, position: Size) -> List<Pattern> {
     }
 
     prove is_right(
-      @outcomes[position].decisions[at].repair,
+      @outcomes[position].decisions[at],
       pattern,
       @original.topics.names,
       @topics.names,
     )
-    match @outcomes[position].decisions[at].repair {
-      :keep | :unchecked => after.push(pattern)
-      :replace(set) | :follow(set) => after.extend(set)
+    match @outcomes[position].decisions[at].new_patterns {
+      none => after.push(pattern)
+      some(set) => after.extend(set)
     }
   }
 

@@ -1,11 +1,13 @@
 import ./patterns
 import ./sample_home { home_plan, move, plan_of }
 
-const kept = Decision { repair: :keep }
+const kept = Decision { status: :works }
 
-fn replaced_by(text: Str) -> Decision { Decision { repair: :replace([patterns.parse(text)]) } }
+fn replaced_by(text: Str) -> Decision {
+  Decision { status: :must_change, new_patterns: [patterns.parse(text)] }
+}
 
-test "each listener gets its counts and its repairs" {
+test "each listener gets its counts and its decisions" {
   plan = home_plan().with_move(move("home/shed", "office/shed"))
   expect plan.outcomes == [
     Outcome { decisions: [kept], gained_count: 0, lost_count: 0 },

@@ -69,15 +69,13 @@ fn subscription_lines(plan: Plan, position: Size) -> List<Line> {
   for at, pattern in listener.patterns {
     topic_count = plan.original.topics.matching(pattern).size
     decision = plan.outcomes[position].decisions[at]
-    lines.push(match decision.repair {
-      :keep | :unchecked => :kept(pattern, topic_count)
-      :replace(_) | :follow(_) => :replaced(pattern, topic_count)
+    lines.push(match decision.new_patterns {
+      none => :kept(pattern, topic_count)
+      some(_) => :replaced(pattern, topic_count)
     })
 
     if decision.flag is some(flag) { lines.push(:flagged(flag)) }
-    if decision.repair is :replace(set) | :follow(set) {
-      lines.append(replacement_lines(plan, set))
-    }
+    if decision.new_patterns is some(set) { lines.append(replacement_lines(plan, set)) }
   }
 
   lines
