@@ -5,7 +5,7 @@ import io
 import ./app { App }
 import ./new_lists
 import ./plans { Plan }
-import ./saving { Files, longest_wait }
+import ./user_files { Files, longest_wait }
 
 const topics_name: Literal = "new-topics.txt"
 const subscriptions_name: Literal = "new-subscriptions.txt"
@@ -73,9 +73,7 @@ fn stage(
   }
 
   target = beside_plan(files, name)
-  if io.is_same_file(target, files.topics) or io.is_same_file(target, files.subscriptions) {
-    fail InUse { name, role: "one of the inputs" }
-  }
+  if files.is_input(target) { fail InUse { name, role: "one of the inputs" } }
 
   // If the plan hasn't been saved yet, only the paths can be compared. A save follows links, even
   // to a file that doesn't exist.

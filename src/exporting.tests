@@ -3,6 +3,7 @@ import sim
 import system { FakeDisk, FakeLog }
 import tasks
 import ./sample_home { move, plan_of }
+import ./saving
 
 with Fs, Disk, FileInfo, FileControl = FakeDisk.new(), Log = FakeLog.new()
 

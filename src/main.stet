@@ -14,6 +14,7 @@ import ./plan_file
 import ./plans { Inventory, Plan }
 import ./saving
 import ./topics { Topics }
+import ./user_files { Files }
 import ./view
 
 // Nothing else writes a file, or counts the plan as saved.
@@ -37,8 +38,8 @@ Options is cli.Cli {
   topics as "TOPICS", subscriptions as "SUBSCRIPTIONS", plan as "PLAN"
 }
 
-fn Options.files(self) -> saving.Files {
-  saving.Files {
+fn Options.files(self) -> Files {
+  Files {
     topics: @topics.path(),
     subscriptions: @subscriptions.path(),
     plan: @plan.path(),
@@ -80,7 +81,7 @@ fn load_inventory(options: Options) -> Inventory {
 // Returns none if there's no such file yet.
 fn read_saved_plan(options: Options) -> List<u8>? {
   {
-    if options.files().would_replace_input() {
+    if options.files().is_input(options.plan.path()) {
       fail CannotStart {
         message: "{options.plan.text()} is an input, so the plan can't be saved there",
       }
@@ -121,7 +122,7 @@ fn load(options: Options) -> App {
 }
 
 // Takes over the terminal, runs the view until it ends, and then puts the terminal back.
-fn run_on_screen(edit app: App, files: saving.Files) -> ui.Ending {
+fn run_on_screen(edit app: App, files: Files) -> ui.Ending {
   (ending, received) = terminal.full_screen(time_to_stop, screen => with ScreenIo = screen.io() {
     ui.run(edit app, (edit draft, edit provider) => with ui.View = edit provider {
       view.show(

@@ -3,8 +3,8 @@ import ./inputs
 import ./moves { Move }
 import ./names
 import ./plans { Inventory, Plan }
-import ./saving { Files }
 import ./topics { Topics }
+import ./user_files { Files }
 
 pub const topics_text = """
   home/hall/lamp

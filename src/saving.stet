@@ -2,31 +2,15 @@
 import io
 import ./app { App }
 import ./plan_file
-
-// `folder` is the one that the plan's path is in.
-pub data Files { topics: Path, subscriptions: Path, plan: Path, folder: Path }
-
-// How long a save or an export waits for its turn. Even a large plan takes well under a second to
-// write.
-pub const longest_wait = 5s
+import ./user_files { Files, longest_wait }
 
 type MustAsk { contents: List<u8> }
-
-// Returns true if the plan's path leads to one of the inputs, as it may through a link.
-pub fn Files.would_replace_input(self) -> Bool {
-  claim if succeeds and not result {
-    io.is_same_file(@plan, @topics) returned false
-      and io.is_same_file(@plan, @subscriptions) returned false
-  }
-
-  io.is_same_file(@plan, @topics) or io.is_same_file(@plan, @subscriptions)
-}
 
 pub fn save(edit app: App, files: Files) {
   claim identical(app.plan, (old app).plan)
   claim never uses files except [files.read, io.update]
   claim before io.update(target, _, _, _) {
-    target == files.plan and last Files.would_replace_input(files) returned false
+    target == files.plan and last Files.is_input(files, files.plan) returned false
   }
 
   // No key works during a save, so it never waits long for another editor's.
@@ -41,7 +25,7 @@ pub fn save(edit app: App, files: Files) {
   contents = plan_file.encode(app.plan).into_bytes()
 
   // This was checked at the start too, but a link may have been made since.
-  is_input = files.would_replace_input() catch e { return app.mark_save_failed("{e.unquoted()}") }
+  is_input = files.is_input(files.plan) catch e { return app.mark_save_failed("{e.unquoted()}") }
   if is_input {
     return app.mark_save_failed("the plan's file is now one of the inputs")
   }
