@@ -1,5 +1,6 @@
 // The state of the interface, and what the user can do to it. Nothing here uses a port.
 import ./forms { MoveForm, SwapForm }
+import ./known_file { Conflict, KnownFile, Standing }
 import ./moves { Move, are_allowed, is_allowed, names_after }
 import ./names
 import ./outline { Outline }
@@ -16,9 +17,6 @@ pub type Mode =
   | confirming_quit
   | confirming_overwrite(Conflict)
 
-// What the plan's file holds, and why a save has to ask before it replaces that.
-pub data Conflict { contents: Frozen<List<u8>>, is_changed: Bool, is_redrafted: Bool }
-
 // What came of the last thing that the user did.
 pub type Notice = nothing | done(Text) | problem(Text)
 
@@ -30,12 +28,7 @@ pub type App {
   pub notice: Notice = :nothing,
   // The moves that can be redone, with the next one last.
   undone: List<Move> = [],
-  // What the plan's file held when it was last read or written.
-  pub readonly file_contents: Frozen<List<u8>> = Frozen.of([]),
-  // Whether that file differed from the plan at the start, and the user has yet to give it up.
-  pub readonly is_redrafted: Bool = false,
-  // The choices for which that file is up to date, if there are any.
-  saved_choices: Choices? = some(Choices { moves: [] }),
+  pub readonly file: KnownFile,
   // The listeners' positions in the plan, in the order that they're shown.
   pub readonly ranking: Frozen<List<Size>>,
   pub readonly listener_row: Size = 0,
@@ -52,10 +45,12 @@ pub type App {
 
   // Only a save can make other choices count as saved.
   claim every method except [mark_saved] {
-    @saved_choices is none or @saved_choices == old @saved_choices
+    @file.standing is not :up_to_date(_) or @file.standing == (old @file).standing
   }
 
-  claim every method except [mark_saved, allow_overwrite] { @is_redrafted == old @is_redrafted }
+  claim every method except [mark_saved, allow_overwrite] {
+    (@file.standing is :redrafted) == ((old @file).standing is :redrafted)
+  }
 
   // Moves, undo and redo leave the switch alone.
   claim every method except [switch_following, show_plan] {
@@ -65,76 +60,66 @@ pub type App {
   // The inputs stay as they were loaded.
   claim every method { identical(@plan.original, (old @plan).original) }
 
-pub fn App.new(take first_plan: Plan) -> App {
-  claim identical(result.plan.value, first_plan)
-  claim result.saved_choices == Choices { moves: [] } and not result.is_redrafted
+// Starts on a plan that has no file yet.
+pub fn App.new(take plan: Plan) -> App {
+  claim identical(result.plan.value, plan)
+  claim result.file.standing == :up_to_date(Choices { moves: [] })
 
-  plan = Frozen.of(first_plan)
-  ranking = Frozen.of(reports.ranked(plan))
-  App { plan, outline: Outline.new(plan), ranking, details: details_of(plan, ranking.value.get(0)) }
+  App.start(plan, KnownFile.missing(), :nothing)
 }
 
 // `plan` has the choices that are in `contents`, but the input files may have changed since.
 pub fn App.resume(take plan: Plan, take contents: List<u8>) -> App {
   claim identical(result.plan.value, plan)
   claim result.is_unsaved() == (plan_file.encode(plan).bytes != contents)
-  claim result.is_redrafted == result.is_unsaved()
-  claim result.saved_choices is none or result.saved_choices == plan.choices()
+  claim result.file.standing
+    == if result.is_unsaved() { Standing.redrafted } else { Standing.up_to_date(plan.choices()) }
 
-  var app = App.new(plan)
-  if plan_file.encode(app.plan).bytes == contents {
-    app.saved_choices = app.plan.choices()
-    app.notice = :done("Carrying on from the saved plan.")
-  } else {
-    app.saved_choices = none
-    app.is_redrafted = true
-    app.notice =
-      :problem("The saved plan no longer fits the inputs. It's redrafted, and w saves it.")
+  if plan_file.encode(plan).bytes == contents {
+    file = KnownFile.up_to_date(contents, plan.choices())
+    return App.start(plan, file, :done("Carrying on from the saved plan."))
   }
 
-  app.file_contents = Frozen.of(contents)
-  app
+  warning = "The saved plan no longer fits the inputs. It's redrafted, and w saves it."
+  App.start(plan, KnownFile.redrafted(contents), :problem(warning))
+}
+
+fn App.start(take first_plan: Plan, take file: KnownFile, take notice: Notice) -> App {
+  plan = Frozen.of(first_plan)
+  ranking = Frozen.of(reports.ranked(plan))
+  details = details_of(plan, ranking.value.get(0))
+  App { plan, outline: Outline.new(plan), notice, file, ranking, details }
 }
 
 pub fn App.is_unsaved(self) -> Bool {
   claim result
-    or (@saved_choices is some(saved)
+    or (@file.standing is :up_to_date(saved)
       and saved.moves == @plan.moves
       and saved.is_following == @plan.is_following)
 
-  @saved_choices != @plan.choices()
+  @file.standing != :up_to_date(@plan.choices())
 }
 
 pub fn App.mark_saved(edit self, take contents: List<u8>) {
-  claim @saved_choices == @plan.choices() and identical(@plan, old @plan)
+  claim @file.standing == :up_to_date(@plan.choices()) and identical(@plan, old @plan)
 
-  @file_contents = Frozen.of(contents)
-  @is_redrafted = false
-  @saved_choices = @plan.choices()
+  @file = KnownFile.up_to_date(contents, @plan.choices())
   @mode = :browsing
   @notice = :done("Saved.")
 }
 
-// A save can fail after it has replaced the file, so there's no telling which moves that holds.
 pub fn App.mark_save_failed(edit self, reason: Str) {
-  @saved_choices = none
+  @file.doubt()
   @notice = :problem("Not saved: {reason}")
 }
 
-pub fn App.ask_to_overwrite(edit self, take contents: List<u8>) {
-  @saved_choices = none
-  is_changed = contents != @file_contents.value
-  @open(:confirming_overwrite(Conflict {
-    contents: Frozen.of(contents),
-    is_changed,
-    is_redrafted: @is_redrafted,
-  }))
+pub fn App.ask_to_overwrite(edit self, take conflict: Conflict) {
+  @file.doubt()
+  @open(:confirming_overwrite(conflict))
 }
 
 pub fn App.allow_overwrite(edit self) {
-  :confirming_overwrite(conflict) = @mode else return
-  @file_contents = conflict.contents
-  @is_redrafted = false
+  if @mode is :confirming_overwrite(conflict) { @file.give_up(conflict) }
 }
 
 pub fn App.open(edit self, take mode: Mode) {

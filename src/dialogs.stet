@@ -1,8 +1,9 @@
 // The dialogs that open over the panels.
 import extra/term_ui as ui
 import extra/tui
-import ./app { App, Conflict }
+import ./app { App }
 import ./forms { MoveForm, SwapForm }
+import ./known_file { Conflict }
 import ./moves { Move }
 import ./names
 import ./styles
@@ -129,10 +130,14 @@ fn overwrite_dialog(edit app: App, conflict: Conflict, save: fn(edit App)) {
   claim before App.allow_overwrite(_) { last ui.is_pressed(:char('y'), _, _) returned true }
 
   ui.dialog("overwrite", "Not saved yet", () => {
-    if conflict.is_changed { ui.text("Someone else has changed the plan's file.") }
-    if conflict.is_redrafted {
-      ui.text("The saved plan differs from this one,")
-      ui.text("and may have been applied or edited by hand.")
+    for reason in conflict.reasons {
+      match reason {
+        :changed_by_someone_else => ui.text("Someone else has changed the plan's file.")
+        :redrafted => {
+          ui.text("The saved plan differs from this one,")
+          ui.text("and may have been applied or edited by hand.")
+        }
+      }
     }
 
     ui.text("Replace it with your plan?")

@@ -1,10 +1,9 @@
 // Saves the plan, without replacing anything that the user hasn't seen.
 import io
 import ./app { App }
+import ./known_file { Conflict }
 import ./plan_file
 import ./user_files { Files, longest_wait }
-
-type MustAsk { contents: List<u8> }
 
 pub fn save(edit app: App, files: Files) {
   claim identical(app.plan, (old app).plan)
@@ -32,19 +31,18 @@ pub fn save(edit app: App, files: Files) {
 
   io.update(files.plan, wait: longest_wait, had => {
     claim if succeeds { result == contents }
-    claim if succeeds and app.is_redrafted and had is some(current) { result == current }
+    claim if succeeds and app.file.standing is :redrafted and had is some(current) {
+      result == current
+    }
 
-    // A save that seemed to fail may have left these same contents.
-    if had is some(current)
-        and current != contents
-        and (app.is_redrafted or current != app.file_contents.value) {
-      fail MustAsk { contents: copy current }
+    if had is some(current) and app.file.conflict(current, contents) is some(conflict) {
+      fail conflict
     }
 
     copy contents
   }) catch e {
     match e {
-      MustAsk(found) => app.ask_to_overwrite(found.contents)
+      Conflict(conflict) => app.ask_to_overwrite(conflict)
       io.Error(problem) => app.mark_save_failed("{problem.unquoted()}")
     }
 
