@@ -1,6 +1,6 @@
 import ./model { SmallBroker }
-import ./sample_home { move, plan_of }
-import ./samples { SmallName, SmallPattern, small_renaming, topics_of }
+import ./helpers/sample_home { move, plan_of }
+import ./helpers/samples { SmallName, SmallPattern, small_renaming, topics_of }
 
 fn decision_for(pattern: Str, known: Str, moves: [Move]) -> Decision {
   plan = plan_of(known, "", moves)

@@ -1,5 +1,7 @@
 import random
-import ./samples { Renaming, SmallName, SmallPattern, small_renaming, small_topics, topics_of }
+import ./helpers/samples {
+  Renaming, SmallName, SmallPattern, small_renaming, small_topics, topics_of,
+}
 
 fn proposed(pattern: Pattern, renaming: Renaming) -> List<Pattern> {
   propose(pattern, renaming.before.matching(pattern), renaming.before, renaming.after)

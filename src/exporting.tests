@@ -2,7 +2,7 @@ import file_details
 import sim
 import system { FakeDisk, FakeLog }
 import tasks
-import ./sample_home { move, plan_of }
+import ./helpers/sample_home { move, plan_of }
 import ./saving
 
 with Fs, Disk, FileInfo, FileControl = FakeDisk.new(), Log = FakeLog.new()

@@ -1,4 +1,4 @@
-import ./samples { topics_of }
+import ./helpers/samples { topics_of }
 
 // Returns the ids of the topics that are gained, and of those that are lost.
 fn changes(subscribed: Str, before: Str, after: Str) -> (List<TopicId>, List<TopicId>) {

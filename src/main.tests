@@ -7,7 +7,7 @@ import server/scenarios {
 
 import ./model { SmallBroker }
 import ./new_lists
-import ./sample_home { home_plan, move, plan_of }
+import ./helpers/sample_home { home_plan, move, plan_of }
 
 const arguments = "topics subscriptions plan"
 

@@ -1,4 +1,4 @@
-import ./samples { SmallName, small_topics, topics_of }
+import ./helpers/samples { SmallName, small_topics, topics_of }
 
 fn branch(text: Str) -> Name {
   if text.is_empty() { [] } else { names.parse(text) }

@@ -1,5 +1,5 @@
 import ./model { SmallBroker }
-import ./sample_home { home_plan, plan_of }
+import ./helpers/sample_home { home_plan, plan_of }
 
 test "the tree has each branch once, with the model's counts" (small: SmallBroker) {
   broker = small.broker()

@@ -1,5 +1,5 @@
 import ./model
-import ./samples
+import ./helpers/samples
 
 fn gets(pattern: Str, name: Str) -> Bool { parse(pattern).matches(names.parse(name)) }
 

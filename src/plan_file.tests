@@ -1,7 +1,7 @@
 import ./inputs
 import ./model { SmallBroker }
-import ./sample_home { home_plan, move, plan_of }
-import ./samples { SmallName }
+import ./helpers/sample_home { home_plan, move, plan_of }
+import ./helpers/samples { SmallName }
 
 fn compact(text: Str) -> Text { text.words().list().join("") }
 

@@ -1,5 +1,5 @@
 import ./patterns
-import ./sample_home { home_plan, move, plan_of }
+import ./helpers/sample_home { home_plan, move, plan_of }
 
 const kept = Decision { status: :works }
 

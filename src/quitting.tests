@@ -5,7 +5,7 @@ import ./app { App }
 import ./exporting
 import ./plan_file
 import ./plans { Choices }
-import ./sample_home { home_plan, move }
+import ./helpers/sample_home { home_plan, move }
 import ./saving
 import ./view
 

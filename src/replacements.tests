@@ -1,4 +1,4 @@
-import ./samples { topics_of }
+import ./helpers/samples { topics_of }
 
 test "bad proposals are dropped, and what they leave out is listed by name" {
   proposals = ["#", "a/+", "c/#"].map(text => patterns.parse(text))

@@ -3,7 +3,7 @@ import io
 import sim
 import system { FakeDisk, FakeLog }
 import tasks
-import ./sample_home { home_plan, move }
+import ./helpers/sample_home { home_plan, move }
 
 fn old_plan() -> List<u8> { plan_file.encode(home_plan()).into_bytes() }
 

@@ -1,4 +1,4 @@
-import ./samples { SmallName, SmallPattern, small_topics, topics_of }
+import ./helpers/samples { SmallName, SmallPattern, small_topics, topics_of }
 
 test "two topics can't have one name" {
   expect topics_of("a/b a c a/b") fails Collision { first: 0, second: 3, name: ["a", "b"] }

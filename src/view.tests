@@ -5,7 +5,7 @@ import ./moves { Move }
 import ./plan_file
 import ./plans { Plan }
 import ./reports
-import ./sample_home { home_plan, move, plan_of }
+import ./helpers/sample_home { home_plan, move, plan_of }
 
 const first_row = "\x1b[H"
 const down = "\x1b[B"

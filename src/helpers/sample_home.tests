@@ -1,10 +1,10 @@
 // A small home's broker, for the tests of plans and of the screen.
-import ./inputs
-import ./moves { Move }
-import ./names
-import ./plans { Inventory, Plan }
-import ./topics { Topics }
-import ./user_files { Files }
+import ../inputs
+import ../moves { Move }
+import ../names
+import ../plans { Inventory, Plan }
+import ../topics { Topics }
+import ../user_files { Files }
 
 pub const topics_text = """
   home/hall/lamp

@@ -1,7 +1,7 @@
 // Small trees and patterns for generated tests. They use few words, so that they often overlap.
-import ./names { Name }
-import ./patterns { Level, Pattern }
-import ./topics { Topics }
+import ../names { Name }
+import ../patterns { Level, Pattern }
+import ../topics { Topics }
 
 pub table Word | text: Str {
   a            | "a"
