@@ -1,5 +1,5 @@
-import ./model
 import ./helpers/samples { SmallName, SmallPattern, small_renaming, topics_of }
+import ./model
 
 test "listeners that share some of their patterns each get their own counts" (
   small: [(SmallName, SmallName?); 10],

@@ -1,6 +1,6 @@
-import ./model { SmallBroker }
 import ./helpers/sample_home { move, plan_of }
 import ./helpers/samples { SmallName, SmallPattern, small_renaming, topics_of }
+import ./model { SmallBroker }
 
 fn decision_for(pattern: Str, known: Str, moves: [Move]) -> Decision {
   plan = plan_of(known, "", moves)

@@ -3,11 +3,10 @@ import sim
 import system { FakeDisk, FakeLog }
 import tasks
 import ./helpers/sample_home { move, plan_of }
+import ./helpers/texts { exported }
 import ./saving
 
 with Fs, Disk, FileInfo, FileControl = FakeDisk.new(), Log = FakeLog.new()
-
-const exported = "Exported new-topics.txt and new-subscriptions.txt."
 
 // An editor whose one topic has been moved to this branch.
 fn editor(branch: Str) -> App { App.new(plan_of("a/x", "log a/+", [move("a", branch)])) }

@@ -1,5 +1,5 @@
-import ./model { SmallBroker }
 import ./helpers/sample_home { move }
+import ./model { SmallBroker }
 
 fn followed(pattern: Str, moves: [Move]) -> List<Text>? {
   set = try follow(patterns.parse(pattern), moves)

@@ -4,16 +4,15 @@ import server/scenarios {
   CommandResult, HostProcess, becomes_true, main_host, read_file, run_command, start_command,
   write_file,
 }
-
+import ./helpers/keys {
+  ctrl_c, down, escape, last_row, left, move_to, rename_home, rename_office, swap_levels,
+}
+import ./helpers/sample_home { home_plan, move, plan_of }
+import ./helpers/texts { compact, differs, exported }
 import ./model { SmallBroker }
 import ./new_lists
-import ./helpers/sample_home { home_plan, move, plan_of }
 
 const arguments = "topics subscriptions plan"
-
-// These keys move home to homes, and office to offices.
-const rename_home = "\x1b[H\x1b[Bms\r"
-const rename_office = "\x1b[F\x1b[D\x1b[D\x1b[D\x1b[Dms\r"
 
 fn with_files(scene: fn()) {
   scenarios.run(
@@ -58,7 +57,7 @@ test "it shows the topics, and q quits" with scenarios {
 test "Ctrl-C isn't a success" with scenarios {
   with_files(() => {
     process = start()
-    process.type_text("\x03")
+    process.type_text(ctrl_c)
     expect process.wait_for_exit(10s) == 130
   })
 }
@@ -120,7 +119,7 @@ fn move_shed_and_save(keys: Str) -> Text {
   write_file("topics", shed_topics)
   write_file("subscriptions", shed_subscriptions)
   process = start()
-  press(process, "\x1b[F\x1b[Dm\x15garden/shed\r{keys}w", "Saved.")
+  press(process, last_row + left + move_to("garden/shed") + keys + "w", "Saved.")
   process.type_text("q")
   expect process.wait_for_exit(10s) == 0
   read_file("plan") else panic("it wasn't saved")
@@ -207,7 +206,7 @@ fn swap_and_save(known: Str, subscribed: Str) -> Text {
   write_file("topics", known)
   write_file("subscriptions", subscribed)
   process = start()
-  press(process, "\x1b[Bs\rw", "Saved.")
+  press(process, down + swap_levels + "w", "Saved.")
   process.type_text("q")
   expect process.wait_for_exit(10s) == 0
   read_file("plan") else panic("it wasn't saved")
@@ -392,8 +391,8 @@ test "a full disk keeps the old plan and the new moves, and the save can be trie
 test "Ctrl-C asks first if there are unsaved moves, even from a dialog" with scenarios {
   with_files(() => {
     process = start()
-    press(process, rename_home + each("", "m") + "\x03", "isn't saved")
-    process.type_text("\x03")
+    press(process, rename_home + each("", "m") + ctrl_c, "isn't saved")
+    process.type_text(ctrl_c)
     expect process.wait_for_exit(10s) == 130 and read_file("plan") is none
   })
 }
@@ -406,8 +405,6 @@ test "it doesn't quit if the last save fails" with scenarios {
     expect process.wait_for_exit(10s) is none
   })
 }
-
-const exported = "Exported new-topics.txt and new-subscriptions.txt."
 
 // Starts on these lists, with the plan's path in the empty folder `out`.
 fn start_for_export(known: Str, subscribed: Str) -> HostProcess {
@@ -422,7 +419,7 @@ fn start_and_move_to_house() -> HostProcess {
     "home/shed/temp home/shed/lamp home/hall/temp $SYS/uptime",
     "monitor $SYS/#\nheat home/+/temp\nHome Assistant\thome/#",
   )
-  press(process, "\x1b[B\x1b[B\x1b[Bm\x15house\r", "Done: move home to house")
+  press(process, down.repeat(3) + move_to("house"), "Done: move home to house")
   process
 }
 
@@ -441,7 +438,7 @@ test "e exports the plan that's on the screen, and doesn't change whether it's s
     expect has_exported("house") and read_file("out/plan.json") is none
     press(process, "q", "isn't saved")
 
-    process.type_text("\x1b")
+    process.type_text(escape)
     expect becomes_true(10s, () => not screen(process).contains("isn't saved"))
     press(process, "ue", exported)
     expect has_exported("home")
@@ -458,7 +455,7 @@ test "started on the exported files, it finds every listener unchanged, and won'
     expect screen(next).contains("all topics 4 ") and screen(next).contains("0 of 3 to rewrite ")
     expect screen(next).count("unchanged") == 3
 
-    press(next, "mtop\re", "The export failed: new-topics.txt is one of the inputs")
+    press(next, move_to("top") + "e", "The export failed: new-topics.txt is one of the inputs")
     expect has_exported("house")
   })
 }
@@ -470,7 +467,7 @@ test "an export has the followed sets while following is on, and the drafts once
       "home/hall/temp home/shed/temp",
       "heat home/+/temp\nheat home/shed/temp\nsmoke home/+/smoke",
     )
-    press(process, "f\x1b[F\x1b[Dm\x15garden/shed\re", exported)
+    press(process, "f" + last_row + left + move_to("garden/shed") + "e", exported)
     expect read_file("out/new-subscriptions.txt")
       == "heat\tgarden/shed/temp\nheat\thome/+/temp\nsmoke\tgarden/shed/smoke\nsmoke\thome/+/smoke\n"
     press(process, "f", "Following is off.")
@@ -483,7 +480,7 @@ test "an export has the followed sets while following is on, and the drafts once
 test "with no subscription left, their file is exported empty, and can be started on"
     with scenarios {
   with_files(() => {
-    press(start_for_export("a/x", "spy b/#"), "\x1b[Bm\x15b\re", exported)
+    press(start_for_export("a/x", "spy b/#"), down + move_to("b") + "e", exported)
     expect read_file("out/new-topics.txt") == "b/x\n"
       and read_file("out/new-subscriptions.txt") == ""
     expect screen(start("out/new-topics.txt out/new-subscriptions.txt plan"))
@@ -526,33 +523,24 @@ test "two lists that were joined with their byte-order marks have one branch, an
     process = start()
     expect screen(process).contains("all topics 2 ") and screen(process).count("▾ home ") == 1
     expect screen(process).contains("0 of 1 to rewrite")
-    press(process, "\x1b[Bm\x15house\rw", "Saved.")
+    press(process, down + move_to("house") + "w", "Saved.")
     saved = read_file("plan") else panic("it wasn't saved")
-    expect saved.words()
-      .list()
-      .join("")
-      .starts_with(
-        """
-          \{"names": [
-            \{"old": "home/a/temp", "new": "house/a/temp"},
-            \{"old": "home/b/temp", "new": "house/b/temp"}
-          ],
-          "replacements": [
-            \{"listener": "heat", "old": "home/+/temp", "new": ["house/+/temp"]},
-            \{"listener": "heat", "old": "home/b/#", "new": ["house/b/#"]}
-          ],
-          """.words()
-          .list()
-          .join("")
-      )
+    expect compact(saved).starts_with(compact("""
+      \{"names": [
+        \{"old": "home/a/temp", "new": "house/a/temp"},
+        \{"old": "home/b/temp", "new": "house/b/temp"}
+      ],
+      "replacements": [
+        \{"listener": "heat", "old": "home/+/temp", "new": ["house/+/temp"]},
+        \{"listener": "heat", "old": "home/b/#", "new": ["house/b/#"]}
+      ],
+      """))
   })
 }
 
-const differs = "The saved plan differs from this one"
-
 // Presses Esc, and waits for the question about a saved plan that differs to go.
 fn decline(process: HostProcess) {
-  process.type_text("\x1b")
+  process.type_text(escape)
   expect becomes_true(10s, () => not screen(process).contains(differs))
 }
 
@@ -560,7 +548,7 @@ test "a save asks before it replaces a plan that only exchanged names, and was a
     with scenarios {
   with_files(() => {
     first = start_for_export("d/1/2 d/2/1", "x d/1/2")
-    first.type_text("\x1b[Bs\rweq")
+    first.type_text(down + swap_levels + "weq")
     expect first.wait_for_exit(10s) == 0
     saved = read_file("out/plan.json") else panic("it wasn't saved")
 
@@ -581,7 +569,7 @@ test "a save asks just once before it replaces a plan that was edited by hand" w
   with_files(() => {
     write_file("topics", "home/hall/temp\nhome/shed/temp")
     write_file("subscriptions", "heat home/+/temp")
-    for keys in ["\x1b[Bm\x15house\rw", "w"] {
+    for keys in [down + move_to("house") + "w", "w"] {
       process = start()
       press(process, keys, "Saved.")
       process.type_text("q")
@@ -631,7 +619,7 @@ fn save_and_edit_by_hand() -> Text {
   write_file("topics", "home/hall/temp\nhome/shed/temp")
   write_file("subscriptions", "heat home/+/temp")
   process = start()
-  press(process, "\x1b[Bm\x15house\rw", "Saved.")
+  press(process, down + move_to("house") + "w", "Saved.")
   process.type_text("q")
   expect process.wait_for_exit(10s) == 0
   saved = read_file("plan") else panic("it wasn't saved")
@@ -721,12 +709,11 @@ test "README.md's example saves its plan, and carries on from it" with scenarios
     write_file("topics", example_topics)
     write_file("subscriptions", example_subscriptions)
     process = start()
-    press(process, "\x1b[B\x1b[B\x1b[Bs\rw", "Saved.")
+    press(process, down.repeat(3) + swap_levels + "w", "Saved.")
     process.type_text("q")
     expect process.wait_for_exit(10s) == 0
     saved = read_file("plan") else panic("it wasn't saved")
-    expect saved.words().list().join("")
-      == """
+    expect compact(saved) == compact("""
         \{
           "names": [
             \{"old": "home/bedroom/humidity", "new": "home/humidity/bedroom"},
@@ -746,9 +733,7 @@ test "README.md's example saves its plan, and carries on from it" with scenarios
           ],
           "moves": [\{"type": "swap", "branch": ["home"], "first": 2, "second": 3}]
         }
-        """.words()
-        .list()
-        .join("")
+        """)
     expect screen(start()).contains("Carrying on from the saved plan.")
   })
 }

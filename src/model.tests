@@ -1,7 +1,7 @@
 // A slow, plain version of the rules, on text. It calls none of the program's code.
+import ./helpers/samples { SmallName, SmallPattern }
 import ./moves { Move }
 import ./names
-import ./helpers/samples { SmallName, SmallPattern }
 
 // MQTT's rule.
 pub fn matches(pattern: Str, path: Str) -> Bool {

@@ -1,10 +1,5 @@
+import ./helpers/sample_home { move }
 import ./helpers/samples { SmallName, small_topics, topics_of }
-
-fn branch(text: Str) -> Name {
-  if text.is_empty() { [] } else { names.parse(text) }
-}
-
-fn move(from: Str, to: Str) -> Move { :move_branch(branch(from), branch(to)) }
 
 fn after(change: Move, known: Str) -> Text {
   change.apply(topics_of(known)).names.map(name => names.spell(name)).join(" ")

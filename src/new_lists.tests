@@ -1,10 +1,10 @@
 import json
+import ./helpers/sample_home { move, plan_of }
 import ./inputs
 import ./model { Broker, SmallBroker }
 import ./moves { Move }
 import ./patterns { Pattern }
 import ./plan_file
-import ./helpers/sample_home { move, plan_of }
 
 test "a pattern that's both removed and added is kept" {
   plan = plan_of("d/1/2\nd/2/1", "x d/1/2\nx d/2/1\ny d/1/2", [Move.swap_levels(["d"], 1, 2)])

@@ -1,5 +1,5 @@
-import ./model { SmallBroker }
 import ./helpers/sample_home { home_plan, plan_of }
+import ./model { SmallBroker }
 
 test "the tree has each branch once, with the model's counts" (small: SmallBroker) {
   broker = small.broker()

@@ -1,5 +1,5 @@
-import ./model
 import ./helpers/samples
+import ./model
 
 fn gets(pattern: Str, name: Str) -> Bool { parse(pattern).matches(names.parse(name)) }
 

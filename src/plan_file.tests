@@ -1,9 +1,8 @@
-import ./inputs
-import ./model { SmallBroker }
 import ./helpers/sample_home { home_plan, move, plan_of }
 import ./helpers/samples { SmallName }
-
-fn compact(text: Str) -> Text { text.words().list().join("") }
+import ./helpers/texts { compact }
+import ./inputs
+import ./model { SmallBroker }
 
 test "the file has the renamed topics, the subscriptions that have to change, and the moves" {
   plan = home_plan([move("home/shed", "office/shed"), Move.swap_levels(["home"], 1, 2)])

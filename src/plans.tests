@@ -1,5 +1,5 @@
-import ./patterns
 import ./helpers/sample_home { home_plan, move, plan_of }
+import ./patterns
 
 const kept = Decision { status: :works }
 

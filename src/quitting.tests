@@ -3,17 +3,19 @@ import system { FakeDisk, FakeLog }
 import extra/term_ui as ui
 import ./app { App }
 import ./exporting
+import ./helpers/keys { ctrl_c, escape, move_to, swap_levels }
+import ./helpers/sample_home { home_plan, move }
+import ./helpers/texts { differs }
 import ./plan_file
 import ./plans { Choices }
-import ./helpers/sample_home { home_plan, move }
 import ./saving
 import ./view
 
 with Fs, Disk, FileInfo, FileControl = FakeDisk.new(), Log = FakeLog.new()
 
 table Key     | typed: Str {
-  move_to_top | "m\x15top\r"
-  swap_levels | "s\r"
+  move_to_top | move_to("top")
+  swap_levels | swap_levels
   start_move  | "m"
   show_names  | "t"
   follow      | "f"
@@ -22,13 +24,11 @@ table Key     | typed: Str {
   save        | "w"
   export      | "e"
   quit        | "q"
-  interrupt   | "\x03"
+  interrupt   | ctrl_c
   discard     | "d"
   yes         | "y"
-  cancel      | "\x1b"
+  cancel      | escape
 }
-
-const differs = "The saved plan differs from this one"
 
 type Editor {
   app: App,

@@ -1,19 +1,15 @@
 // A Session runs the view with no terminal.
 import json
+import ./helpers/keys {
+  clear, down, enter, escape, first_row, last_row, left, move_to, right, shift_tab, swap_levels,
+  tab,
+}
+import ./helpers/sample_home { home_plan, move, plan_of }
 import ./model { Broker, SmallBroker }
 import ./moves { Move }
 import ./plan_file
 import ./plans { Plan }
 import ./reports
-import ./helpers/sample_home { home_plan, move, plan_of }
-
-const first_row = "\x1b[H"
-const down = "\x1b[B"
-const right = "\x1b[C"
-const left = "\x1b[D"
-
-const clear = "\x15"
-const escape = "\x1b"
 
 type Editor { app: App, session: ui.Session, frame: tui.Frame }
 
@@ -99,7 +95,7 @@ test "listeners that would gain or lose come first, with their topics and replac
   expect editor.has_row("old home/+/temp 2 topics") and editor.has_row("new +/+/temp 2 topics")
   expect editor.has_row("loses home/shed/temp → office/shed/temp")
 
-  editor.press("\t" + down)
+  editor.press(tab + down)
   expect editor.has_row("keep home/hall/lamp 1 topic") and editor.has_row("new office/desk/#")
   expect editor.has_row("gains home/shed/temp → office/shed/temp") and not editor.shows("+/+/temp")
 }
@@ -121,7 +117,7 @@ test "it points out a subscription with no topics, and replacements that overlap
 
 test "a listener's name may have spaces if a tab follows it" {
   var editor = Editor(plan_of("home/hall/temp", "Home Assistant\thome/#\nheat\thome/+/temp"))
-  editor.press(down + "m" + clear + "house\r")
+  editor.press(down + move_to("house"))
   expect editor.replacements() == ["Home Assistant: house/#", "heat: house/+/temp"]
   expect editor.has_row("Home Assistant loses 1") and not editor.shows("unchecked")
 }
@@ -134,7 +130,7 @@ test "a listener with a subscription that matches no topic is unchecked, and not
     == ["Home unchecked", "smoke unchecked", "gate unchanged", "heat unchanged"]
   expect editor.shows("Listeners: 0 of 4 to rewrite, 2 unchecked")
 
-  editor.press(down + "m" + clear + "house\r")
+  editor.press(down + move_to("house"))
   expect editor.panel_rows("Listeners:")
     == ["heat loses 1", "Home unchecked", "smoke unchecked", "gate unchanged"]
   expect editor.shows("Listeners: 1 of 4 to rewrite, 2 unchecked")
@@ -150,9 +146,9 @@ test "replacements don't overlap if another set of as many wouldn't" {
 test "a long list of details scrolls, and starts at the top for the next listener" {
   known = List.filled_by(50, n => "a/{n.zero_pad(2)}").join("\n")
   var editor = Editor(plan_of(known, "first a/+\nsecond a/#", [move("a", "b")]))
-  editor.press("\t\t\x1b[F")
+  editor.press(tab + tab + last_row)
   expect editor.shows("a/49 → b/49") and not editor.has_row("old a/+")
-  editor.press("\x1b[Z" + down)
+  editor.press(shift_tab + down)
   expect editor.has_row("old a/#")
 }
 
@@ -162,7 +158,7 @@ test "m moves the selected branch to a path that's typed, and the cursor follows
   expect editor.shows("Move home/hall (2 topics) to")
   editor.press(clear + "office/quiet room")
   expect editor.shows("→ office/quiet room/lamp") and editor.app.plan.moves.is_empty()
-  editor.press("\r")
+  editor.press(enter)
   expect editor.names()
     == "office/quiet room/lamp office/quiet room/temp home/shed/temp office/desk/lamp"
   expect editor.selected() == "office/quiet room" and editor.shows("lamp was home/hall/lamp")
@@ -171,36 +167,36 @@ test "m moves the selected branch to a path that's typed, and the cursor follows
 
 test "a move that's refused changes nothing, and can be corrected" {
   var editor = Editor()
-  editor.press(down + down + "m" + clear + "home/shed\r")
+  editor.press(down + down + move_to("home/shed"))
   expect editor.shows("Refused: home/hall/temp and home/shed/temp would both be")  // It wraps here.
   expect editor.has_row("│ home/shed/temp. │")
   expect editor.app.plan.moves.is_empty() and editor.names() == Editor().names()
   editor.press("/")
   expect not editor.shows("Refused")
-  editor.press("\r")
+  editor.press(enter)
   expect editor.selected() == "home/shed/hall"
 }
 
 test "a move is refused if a name would begin with a space, but one may be inside it" {
   var editor = Editor(plan_of("a/ b\na/c", ""))
-  editor.press(down + "m" + clear + "\r")
+  editor.press(down + move_to(""))
   expect editor.shows("Refused: a/ b would have no usable name: it begins or ends with a")
   expect editor.app.plan.moves.is_empty() and editor.names() == "a/ b a/c"
-  editor.press("z\r")
+  editor.press("z" + enter)
   expect editor.names() == "z/ b z/c"
 }
 
 test "a swap is refused if a name would end with a space" {
   var editor = Editor(plan_of("a /x", ""))
-  editor.press("s\r")
+  editor.press(swap_levels)
   expect editor.shows("Refused: a /x would have no usable name") and editor.names() == "a /x"
 }
 
 test "a bad path, an unchanged one and Escape make no move" {
   var editor = Editor()
-  editor.press(down + "m\r")
+  editor.press(down + "m" + enter)
   expect editor.shows("wouldn't rename any topic")
-  editor.press("/#\r")
+  editor.press("/#" + enter)
   expect editor.shows("can't have + or #")
   editor.press(escape)
   expect editor.app.mode is :browsing and editor.app.plan.moves.is_empty()
@@ -208,7 +204,7 @@ test "a bad path, an unchanged one and Escape make no move" {
 
 test "u undoes a move, and r redoes it until another is made" {
   var editor = Editor()
-  editor.press(down + "ms\ru")
+  editor.press(down + "ms" + enter + "u")
   expect editor.names() == Editor().names()
     and editor.selected() == "home"
     and editor.shows("0 of 3 to rewrite")
@@ -216,7 +212,7 @@ test "u undoes a move, and r redoes it until another is made" {
   expect editor.shows("nothing to undo")
   editor.press("r")
   expect editor.selected() == "homes" and editor.shows("2 of 3 to rewrite")
-  editor.press("umx\rr")
+  editor.press("umx" + enter + "r")
   expect editor.shows("nothing to redo") and editor.app.plan.moves == [move("home", "homex")]
 }
 
@@ -225,7 +221,7 @@ test "s swaps the first two levels below the selected branch" {
   editor.press(down + "s")
   expect editor.has_row("[x] level 2 hall, shed") and editor.has_row("[x] level 3 lamp, temp")
   expect editor.shows("→ home/lamp/hall")
-  editor.press("\r")
+  editor.press(enter)
   expect editor.names() == "home/lamp/hall home/temp/hall home/temp/shed office/desk/lamp"
   expect editor.selected() == "home" and editor.has_row("new home/temp/+")
 }
@@ -236,7 +232,7 @@ test "Space marks another level, and the dialog says how many topics are too sho
   expect not editor.shows("Too short")
   editor.press(down + down + "  ")
   expect editor.has_row("[ ] level 2") and editor.shows("left in place: 1 topic")
-  editor.press("\r")
+  editor.press(enter)
   expect editor.names() == "c/b/a a/b"
 }
 
@@ -249,26 +245,26 @@ test "a swap needs two levels below the branch" {
 test "a move of all topics leaves the broker's own, which can still be moved by themselves" {
   var editor =
     Editor(plan_of("$SYS/uptime\nhome/hall/temp", "monitor $SYS/#\nlog #\nheat home/+/temp"))
-  editor.press("msite1\r")
+  editor.press("msite1" + enter)
   expect editor.names() == "$SYS/uptime site1/home/hall/temp"
   expect json.parse(plan_file.encode(editor.app.plan)).at("names").items().count() == 1
   expect editor.has_row("monitor unchanged") and editor.has_row("log unchanged")
   expect editor.replacements() == ["heat: site1/home/+/temp"]
 
-  editor.press(first_row + down + "m" + clear + "stats\r")
+  editor.press(first_row + down + move_to("stats"))
   expect editor.names() == "stats/uptime site1/home/hall/temp"
   expect editor.replacements().has("monitor: stats/#")
 }
 
 test "a swap of all topics leaves the broker's own" {
   var editor = Editor(plan_of("$SYS/broker/uptime\nhome/hall/temp", ""))
-  editor.press("s\r")
+  editor.press(swap_levels)
   expect editor.names() == "$SYS/broker/uptime hall/home/temp"
 }
 
 test "the broker's own topics still count for collisions" {
   var editor = Editor(plan_of("$SYS/uptime\nuptime", ""))
-  editor.press("m$SYS\r")
+  editor.press("m$SYS" + enter)
   expect editor.shows("Refused: $SYS/uptime and uptime would both be $SYS/uptime")
   expect editor.app.plan.moves.is_empty()
 }
@@ -284,7 +280,13 @@ test "the dialogs for all topics don't count the broker's own, or take one for t
 
 test "the plan is unsaved whenever its moves aren't those that were saved" {
   var editor = Editor()
-  for (keys, is_unsaved) in [("", false), ("s\r", true), ("u", false), ("rw", false), ("u", true)] {
+  for (keys, is_unsaved) in [
+    ("", false),
+    (swap_levels, true),
+    ("u", false),
+    ("rw", false),
+    ("u", true),
+  ] {
     editor.press(keys)
     expect editor.shows("unsaved") == is_unsaved
   }
@@ -292,7 +294,7 @@ test "the plan is unsaved whenever its moves aren't those that were saved" {
 
 test "q asks before it drops unsaved moves" {
   var editor = Editor()
-  editor.press("s\rqq")
+  editor.press(swap_levels + "qq")
   expect editor.shows("isn't saved") and not editor.session.has_quit()
   editor.press(escape + "d")
   expect not editor.shows("isn't saved") and not editor.session.has_quit()
@@ -430,18 +432,18 @@ test "switching following is a change to be saved, until it's switched back" {
 
 table Stroke         | keys: Str {
   next_row           | down
-  last_row           | "\x1b[F"
+  last_row           | last_row
   first_row          | first_row
   fold               | left
   unfold             | right
-  next_panel         | "\t"
-  move_to_top        | "m\x15\r"
-  move_to_home       | "m\x15home\r"
-  move_into_office   | "m\x15office/\r"
-  move_to_root_slash | "m\x15/\r"
+  next_panel         | tab
+  move_to_top        | move_to("")
+  move_to_home       | move_to("home")
+  move_into_office   | move_to("office/")
+  move_to_root_slash | move_to("/")
   start_swap         | "s"
   mark               | " "
-  enter              | "\r"
+  enter              | enter
   cancel             | escape
   undo               | "u"
   redo               | "r"
@@ -536,7 +538,7 @@ test "the screen has the model's gains and losses, and the patterns that are sav
   editor.session.resize((340, 100))
   for step in broker.moves { editor.app.make_move(step) }
   is_following = each(false, true)
-  editor.press(if is_following { "f\t" } else { "\t" })
+  editor.press(if is_following { "f" + tab } else { tab })
 
   flagged =
     broker.subscriptions.filter(((_, pattern)) => is_following and broker.fate(pattern) is :flagged)
@@ -596,7 +598,7 @@ test "the swap's dialog shows a level's first four words, and the notices name t
   expect editor.shows("There are none.")
   editor.press(down + "s")
   expect editor.has_row("level 2 hall, shed, loft, yard{if has_more { ", …" } else { "" }} │")
-  editor.press("\r")
+  editor.press(enter)
   expect editor.shows("Done: swap levels 2 and 3 of home.")
   editor.press("u")
   expect editor.shows("Undone: swap levels 2 and 3 of home.")
@@ -604,7 +606,7 @@ test "the swap's dialog shows a level's first four words, and the notices name t
 
 test "the details name the pattern of a followed set that the input files can't list" {
   var editor = following("a/b", "x a", [])
-  editor.press(down + "m" + clear + "\r")
+  editor.press(down + move_to(""))
   expect editor.shows("Done: move what's in a to the top.")
   expect editor.panel_rows("Listeners:") == ["x unchecked ?"]
   expect editor.shows(`listed topics only: the input files can't list ""`)

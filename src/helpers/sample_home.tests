@@ -1,7 +1,7 @@
 // A small home's broker, for the tests of plans and of the screen.
 import ../inputs
 import ../moves { Move }
-import ../names
+import ../names { Name }
 import ../plans { Inventory, Plan }
 import ../topics { Topics }
 import ../user_files { Files }
@@ -36,7 +36,12 @@ pub fn plan_of(
 
 pub fn home_plan(moves: [Move] = []) -> Plan { plan_of(topics_text, subscriptions_text, moves) }
 
-pub fn move(from: Str, to: Str) -> Move { :move_branch(names.parse(from), names.parse(to)) }
+// An empty path stands for all topics, or for the top of the tree.
+pub fn move(from: Str, to: Str) -> Move { :move_branch(branch(from), branch(to)) }
+
+fn branch(text: Str) -> Name {
+  if text.is_empty() { [] } else { names.parse(text) }
+}
 
 pub fn files() -> Files {
   Files { topics: "topics", subscriptions: "subscriptions", plan: "plan", folder: "." }
