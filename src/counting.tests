@@ -28,8 +28,8 @@ test "listeners that share some of their patterns each get their own counts" (
 
 test "each topic counts once, however full the last block of bits is" {
   size = each(1, 63, 64, 65, 128, 200)
-  before = topics_of(List.filled_by(size, id => "a/{id % 3}/{id}").join(" "))
-  after = topics_of(List.filled_by(size, id => "a/{id % 2}/{id}").join(" "))
+  before = topics_of(List.filled_by(size, id => "a/{id % 3}/{id}"))
+  after = topics_of(List.filled_by(size, id => "a/{id % 2}/{id}"))
   var counter = Counter.new(before, after)
   listener = Listener {
     name: "log",

@@ -1,9 +1,9 @@
-import ./helpers/sample_home { move, plan_of }
+import ./helpers/sample_home { move, plan_from_files, plan_of }
 import ./helpers/samples { SmallName, SmallPattern, small_renaming, topics_of }
 import ./model { SmallBroker }
 
-fn decision_for(pattern: Str, known: Str, moves: [Move]) -> Decision {
-  plan = plan_of(known, "", moves)
+fn decision_for(pattern: Str, known: [Text], moves: [Move]) -> Decision {
+  plan = plan_of(known, [], moves)
   decide(patterns.parse(pattern), moves, true, plan.original.topics, plan.topics)
 }
 
@@ -15,7 +15,7 @@ fn drafted(pattern: Pattern, before: Topics, after: Topics) -> Decision {
 fn set_of(text: Str) -> List<Pattern> { text.words().map(word => patterns.parse(word)) }
 
 // The two lists give the same topics in the same order, under their old and new names.
-fn fix(pattern: Str, before: Str, after: Str) -> Text {
+fn fix(pattern: Str, before: [Text], after: [Text]) -> Text {
   decision = drafted(patterns.parse(pattern), topics_of(before), topics_of(after))
   set = decision.new_patterns else return copy decision.status.name
   expect decision.status is :must_change
@@ -23,25 +23,26 @@ fn fix(pattern: Str, before: Str, after: Str) -> Text {
 }
 
 test "a subscription that still works is left alone, even if its topics were renamed" {
-  expect fix(each("a/+/t", "a/#", "#", "+/+/+"), "a/x/t a/y/t b", "a/new/t a/y/t b") == "works"
-  expect fix("z/#", "a/x/t a/y/t b", "a/new/t a/y/t b") == "unchecked"
+  expect fix(each("a/+/t", "a/#", "#", "+/+/+"), ["a/x/t", "a/y/t", "b"], ["a/new/t", "a/y/t", "b"])
+    == "works"
+  expect fix("z/#", ["a/x/t", "a/y/t", "b"], ["a/new/t", "a/y/t", "b"]) == "unchecked"
 }
 
 test "a replacement keeps the wildcards that its author chose" {
-  expect fix("a/x/t", "a/x/t", "b/x/t") == "b/x/t"
-  expect fix("a/+/t", "a/x/t", "b/x/t") == "b/+/t"
-  expect fix("a/#", "a/x/t", "b/x/t") == "b/#"
-  expect fix("a/+/#", "a/x/t a", "b/x/t b") == "b/+/#"
-  expect fix("a/+/t", "a/x/t a/y/t a/x/h", "a/t/x a/t/y a/h/x") == "a/t/+"
-  expect fix("a/x/#", "a/x/t a/x/h a/y/t", "a/t/x a/h/x a/t/y") == "a/+/x/#"
+  expect fix("a/x/t", ["a/x/t"], ["b/x/t"]) == "b/x/t"
+  expect fix("a/+/t", ["a/x/t"], ["b/x/t"]) == "b/+/t"
+  expect fix("a/#", ["a/x/t"], ["b/x/t"]) == "b/#"
+  expect fix("a/+/#", ["a/x/t", "a"], ["b/x/t", "b"]) == "b/+/#"
+  expect fix("a/+/t", ["a/x/t", "a/y/t", "a/x/h"], ["a/t/x", "a/t/y", "a/h/x"]) == "a/t/+"
+  expect fix("a/x/#", ["a/x/t", "a/x/h", "a/y/t"], ["a/t/x", "a/h/x", "a/t/y"]) == "a/+/x/#"
 }
 
 test "a subscription that had no topics and would gain one is replaced by nothing" {
-  expect fix("b/#", "a/x", "b/x") == ""
+  expect fix("b/#", ["a/x"], ["b/x"]) == ""
 }
 
 test "a topic that moves under $ isn't left to a leading wildcard" {
-  expect fix("+/t", "a/t b/t", "a/t $b/t") == "$b/t +/t"
+  expect fix("+/t", ["a/t", "b/t"], ["a/t", "$b/t"]) == "$b/t +/t"
 }
 
 test "as written out, a draft gives the same topics as before" (
@@ -69,45 +70,46 @@ test "as written out, a draft gives the same topics as before" (
 }
 
 test "a subscription that must change gets its followed set, or else a draft and a flag" {
-  expect decision_for("a/#", "a/x\na/y", [move("a/y", "b/y")])
+  expect decision_for("a/#", ["a/x", "a/y"], [move("a/y", "b/y")])
     == Decision { status: :must_change, new_patterns: set_of("a/# b/y/#") }
-  expect decision_for("a/+", "a/x\nb", [move("b", "a/b")])
+  expect decision_for("a/+", ["a/x", "b"], [move("b", "a/b")])
     == Decision { status: :must_change, new_patterns: set_of("a/x"), flag: :flawed(:inexact) }
-  expect decision_for("a/+", "b", [move("b", "a/b")])
+  expect decision_for("a/+", ["b"], [move("b", "a/b")])
     == Decision { status: :must_change, new_patterns: [], flag: :flawed(:inexact) }
 }
 
 test "a set isn't good if it would lose a known topic whose $ word has come up to the first level" {
-  expect decision_for("a/+", "a/x\na/$y", [Move.move_branch(["a"], [])])
+  expect decision_for("a/+", ["a/x", "a/$y"], [Move.move_branch(["a"], [])])
     == Decision { status: :must_change, new_patterns: set_of("$y +"), flag: :flawed(:inexact) }
 }
 
 test "one that has known topics and still works is left alone, and flagged if it could miss others" {
-  expect decision_for("a/+/t", "a/x/t\na/y/h", [move("a/y", "a/z")]) == Decision { status: :works }
-  expect decision_for("a/+/t", "a/x/t\na/y/h", [move("a/y", "b/y")])
+  expect decision_for("a/+/t", ["a/x/t", "a/y/h"], [move("a/y", "a/z")])
+    == Decision { status: :works }
+  expect decision_for("a/+/t", ["a/x/t", "a/y/h"], [move("a/y", "b/y")])
     == Decision { status: :works, flag: :uncovered(patterns.parse("b/y/t")) }
 }
 
 test "one that has no known topic gets its followed set, unless it covers that or it isn't good" {
-  expect decision_for("c/#", "a/x", [move("a", "b")]) == Decision { status: :unchecked }
-  expect decision_for("a/y", "a/x", [move("a", "b")])
+  expect decision_for("c/#", ["a/x"], [move("a", "b")]) == Decision { status: :unchecked }
+  expect decision_for("a/y", ["a/x"], [move("a", "b")])
     == Decision { status: :unchecked, new_patterns: set_of("b/y") }
-  expect decision_for("a/y", "a/x\nb/y", [move("a", "b")])
+  expect decision_for("a/y", ["a/x", "b/y"], [move("a", "b")])
     == Decision { status: :unchecked, flag: :flawed(:inexact) }
 }
 
 test "a set isn't good if the input files couldn't list one of its patterns" {
   decision =
-    decision_for(each("a", "a/", "a/ b", "a/$share/#"), "a/x", [Move.move_branch(["a"], [])])
+    decision_for(each("a", "a/", "a/ b", "a/$share/#"), ["a/x"], [Move.move_branch(["a"], [])])
   expect decision.status is :unchecked
     and decision.new_patterns is none
     and decision.flag is some(:flawed(:unlistable(_)))
-  expect decision_for("a/b /+", "a/x/y", [Move.swap_levels(["a"], 1, 2)]).flag
+  expect decision_for("a/b /+", ["a/x/y"], [Move.swap_levels(["a"], 1, 2)]).flag
     is some(:flawed(:unlistable(_)))
 }
 
 test "nothing covers a set that has had too many patterns, and it isn't good" {
-  known = List.filled_by(64, n => "a/{n}/t").join("\n")
+  known = List.filled_by(64, n => "a/{n}/t")
   out = List.filled_by(64, n => move("a/{n}", "b/{n}"))
   expect decision_for("a/+/t", known, out)
     == Decision { status: :must_change, new_patterns: set_of("b/+/t"), flag: :too_many_patterns }
@@ -123,14 +125,15 @@ fn Decision.written(self, pattern: Str) -> List<Text> {
 
 test "each subscription is decided as the model has it" (small: SmallBroker) {
   broker = small.broker()
+  known = broker.topics.map(topic => copy topic.old_path)
   for (_, pattern) in broker.subscriptions {
-    decision = decision_for(pattern, broker.topics_text, broker.moves)
+    decision = decision_for(pattern, known, broker.moves)
     fate = broker.fate(pattern)
     expect (decision.flag is not none) == (fate is :flagged)
     if fate is :followed(set) {
       expect decision.written(pattern) == set
     } else {
-      plan = plan_of(broker.topics_text, "", broker.moves)
+      plan = plan_of(known, [], broker.moves)
       expect Decision { ..decision, flag: none }
         == drafted(patterns.parse(pattern), plan.original.topics, plan.topics)
     }
@@ -141,7 +144,7 @@ test "with following off, a good set with no overlap gives way only to a shorter
   small: SmallBroker,
 ) {
   broker = small.broker()
-  plan = plan_of(broker.topics_text, broker.subscriptions_text, broker.moves)
+  plan = plan_from_files(broker.topics_text, broker.subscriptions_text, broker.moves)
   for position, listener in plan.original.listeners {
     for at, pattern in listener.patterns {
       text = pattern.spell()
@@ -159,14 +162,14 @@ test "with following off, a good set with no overlap gives way only to a shorter
 }
 
 test "a set that overlaps doesn't win a tie" {
-  known = "a/x/x\na/x/y\na/y/y\nb/x/z\nb/y/x"
-  plan = plan_of(known, "log +/x/+", [Move.swap_levels(["a"], 1, 2)])
+  known: List<Text> = ["a/x/x", "a/x/y", "a/y/y", "b/x/z", "b/y/x"]
+  plan = plan_of(known, ["log +/x/+"], [Move.swap_levels(["a"], 1, 2)])
   expect plan.with_following(true).patterns_after(0) == set_of("+/x/+ a/+/x")
   expect plan.patterns_after(0) == set_of("+/x/+ a/y/x")
 }
 
 test "a set beats a draft that's too long, and loses any pattern that has no known topic" {
-  plan = plan_of("a/x\na/y\na/z", "", [move("a", "b")])
+  plan = plan_of(["a/x", "a/y", "a/z"], [], [move("a", "b")])
   set = set_of(each("b/+", "b/+ c/+", "b/+ c/+ d/+"))
   pattern = patterns.parse("a/+")
   subscription = Subscription.new(pattern, plan.original.topics, plan.topics)

@@ -8,35 +8,44 @@ fn proposed(pattern: Pattern, renaming: Renaming) -> List<Pattern> {
 }
 
 // The two lists give the same topics in the same order, under their old and new names.
-fn draft(pattern: Str, before: Str, after: Str) -> Text {
+fn draft(pattern: Str, before: [Text], after: [Text]) -> Text {
   renaming = Renaming { before: topics_of(before), after: topics_of(after) }
   proposed(patterns.parse(pattern), renaming).map(each_pattern => each_pattern.spell()).join(" ")
 }
 
 test "a branch that leaves is followed" {
-  expect draft("a/#", "a/x/t a/y/t a/y/h b/z/t", "a/x/t b/y/t b/y/h b/z/t") == "a/# b/y/#"
+  expect draft("a/#", ["a/x/t", "a/y/t", "a/y/h", "b/z/t"], ["a/x/t", "b/y/t", "b/y/h", "b/z/t"])
+    == "a/# b/y/#"
 }
 
 test "a branch that arrives is left out" {
-  expect draft("a/#", "a/x/t a/x/h a/y/k b/z/t b/z/k", "a/x/t a/x/h a/y/k a/z/t a/z/k")
-    == "a/x/# a/y/#"
-  expect draft("a/+/t", "a/x/t a/y/t b/z/t", "a/x/t a/y/t a/z/t") == "a/x/t a/y/t"
+  expect draft(
+    "a/#",
+    ["a/x/t", "a/x/h", "a/y/k", "b/z/t", "b/z/k"],
+    ["a/x/t", "a/x/h", "a/y/k", "a/z/t", "a/z/k"],
+  ) == "a/x/# a/y/#"
+  expect draft("a/+/t", ["a/x/t", "a/y/t", "b/z/t"], ["a/x/t", "a/y/t", "a/z/t"]) == "a/x/t a/y/t"
 }
 
 test "a new wildcard is used where it makes the set shorter" {
-  expect draft("a/+/t", "a/x/t a/y/t a/y/h", "a/x/t b/y/t b/y/h") == "+/+/t"
-  expect draft("a/#", "a/x/t a/y/t a/z/t b/x/h", "a/x/t a/y/t a/z/t a/x/h") == "a/+/t/#"
+  expect draft("a/+/t", ["a/x/t", "a/y/t", "a/y/h"], ["a/x/t", "b/y/t", "b/y/h"]) == "+/+/t"
+  expect draft("a/#", ["a/x/t", "a/y/t", "a/z/t", "b/x/h"], ["a/x/t", "a/y/t", "a/z/t", "a/x/h"])
+    == "a/+/t/#"
 }
 
 test "patterns overlap where that makes the set shorter" {
-  before = "w/1 w/2 w/3 w/4 w/5 b/y c/z"
-  expect draft("w/+", before, "a/x a/y a/z b/x c/x b/y c/z") == "+/x a/+"
+  before: List<Text> = ["w/1", "w/2", "w/3", "w/4", "w/5", "b/y", "c/z"]
+  expect draft("w/+", before, ["a/x", "a/y", "a/z", "b/x", "c/x", "b/y", "c/z"]) == "+/x a/+"
 }
 
 test "patterns don't overlap where one of them needn't" {
   // The old pattern stays, and yard/# would deliver yard/loft/temp a second time.
-  before = "home/loft/door home/loft/lamp office/loft/door yard/loft/temp office/hall"
-  after = "yard/door yard/lamp office/loft/door yard/loft/temp office/hall"
+  before: List<Text> = [
+    "home/loft/door", "home/loft/lamp", "office/loft/door", "yard/loft/temp", "office/hall",
+  ]
+  after: List<Text> = [
+    "yard/door", "yard/lamp", "office/loft/door", "yard/loft/temp", "office/hall",
+  ]
   expect draft("+/loft/#", before, after) == "+/loft/# yard/+"
 }
 
@@ -45,8 +54,10 @@ test "a name with many levels doesn't make the search explode" {
   before = List.filled_by(60, n => "w/{n}") + ["other"]
   after =
     List.filled_by(60, n => "o/".repeat(n) + "x" + "/o".repeat(59 - n)) + ["o" + "/o".repeat(59)]
-  expect draft("w/+", before.join(" "), after.join(" ")).words().count() == 60
+  expect draft("w/+", before, after).words().count() == 60
 }
+
+fn commands(place: Str) -> List<Text> { ["{place}/set", "{place}/reset"] }
 
 test "when two deep trees merge, the level that tells them apart is found" {
   set_time_limit(120s)
@@ -54,9 +65,9 @@ test "when two deep trees merge, the level that tells them apart is found" {
   // 512 places, each nine levels down.
   places = List.filled_by(512, n => List.filled_by(9, level => "p{n >> (8 - level)}").join("/"))
   readings = places.map(place => "plant/{place}/temp")
-  before = readings + places.map(place => "cmd/{place}/set cmd/{place}/reset")
-  after = readings + places.map(place => "plant/{place}/set plant/{place}/reset")
-  expect draft("cmd/#", before.join(" "), after.join(" ")).words().count() == 2
+  before = readings + places.flat_map(place => commands("cmd/{place}"))
+  after = readings + places.flat_map(place => commands("plant/{place}"))
+  expect draft("cmd/#", before, after).words().count() == 2
 }
 
 type LevelCount = Int where 0 <= it <= 12
@@ -85,7 +96,7 @@ test "however deep the level that tells topics apart, a draft has one pattern fo
   }
 
   // With so small an allowance, these trees are large.
-  (old_topics, new_topics) = (topics_of(before.join(" ")), topics_of(after.join(" ")))
+  (old_topics, new_topics) = (topics_of(before), topics_of(after))
   pattern = patterns.parse(each("wanted/+", "wanted/#"))
   set = propose(pattern, old_topics.matching(pattern), old_topics, new_topics, allowance: 0)
   expect set.size <= merger.kind_count
@@ -156,7 +167,7 @@ test "any choice of topics gets a good draft" (small: [SmallName; 12], is_wanted
   after = small_topics(small)
   before = List.filled_by(after.names.size, id => if is_wanted[id] { "w/{id}" } else { "u/{id}" })
   expect_good_draft(patterns.parse(each("w/+", "w/#")), Renaming {
-    before: topics_of(before.join(" ")),
+    before: topics_of(before),
     after,
   })
 }
@@ -174,14 +185,20 @@ test "a crowded tree gets a good draft" (seed: u64) {
 
     before = List.filled_by(size, id => if rng.below(5) > 0 { "w/{id}" } else { "u/{id}" })
     expect_good_draft(patterns.parse(if rng.below(2) == 0 { "w/+" } else { "w/#" }), Renaming {
-      before: topics_of(before.join(" ")),
-      after: topics_of(after.keys().join(" ")),
+      before: topics_of(before),
+      after: topics_of(after.keys()),
     })
   }
 }
 
 test "a tree on which a greedy choice takes five patterns, where three will do" {
-  after = topics_of("/$s/c /c/$s b/b//$s c/$s b/c// a//b/$s c/b/c/$s /b/b/a c/c/b")
-  renaming = Renaming { before: topics_of("b/$s/ c c/ c/$s $s /$s/a /a /b/b/a b"), after }
+  after = topics_of([
+    "/$s/c", "/c/$s", "b/b//$s", "c/$s", "b/c//", "a//b/$s", "c/b/c/$s", "/b/b/a", "c/c/b",
+  ])
+  renaming = Renaming {
+    before: topics_of(["b/$s/", "c", "c/", "c/$s", "$s", "/$s/a", "/a", "/b/b/a", "b"]),
+    after,
+  }
+
   expect proposed(patterns.parse("#"), renaming).size == 3
 }

@@ -9,7 +9,7 @@ import ./saving
 with Fs, Disk, FileInfo, FileControl = FakeDisk.new(), Log = FakeLog.new()
 
 // An editor whose one topic has been moved to this branch.
-fn editor(branch: Str) -> App { App.new(plan_of("a/x", "log a/+", [move("a", branch)])) }
+fn editor(branch: Str) -> App { App.new(plan_of(["a/x"], ["log a/+"], [move("a", branch)])) }
 
 fn has_topics_of(branch: Str) -> Bool { Fs.files.get("new-topics.txt") == "{branch}/x\n".bytes }
 

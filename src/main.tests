@@ -7,7 +7,7 @@ import server/scenarios {
 import ./helpers/keys {
   ctrl_c, down, escape, last_row, left, move_to, rename_home, rename_office, swap_levels,
 }
-import ./helpers/sample_home { home_plan, move, plan_of }
+import ./helpers/sample_home { home_plan, move, plan_from_files, plan_of }
 import ./helpers/texts { compact, differs, exported }
 import ./model { SmallBroker }
 import ./new_lists
@@ -258,7 +258,8 @@ test "whichever topics have their new names, it refuses just the plans that this
   is_applied: [Bool; 9],
 ) with scenarios {
   broker = small.broker()
-  saved = plan_file.encode(plan_of(broker.topics_text, broker.subscriptions_text, broker.moves))
+  saved =
+    plan_file.encode(plan_from_files(broker.topics_text, broker.subscriptions_text, broker.moves))
   listed = List.filled_by(broker.topics.size, at => {
     if is_applied[at] { broker.topics[at].new_path } else { broker.topics[at].old_path }
   })

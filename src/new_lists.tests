@@ -1,5 +1,5 @@
 import json
-import ./helpers/sample_home { move, plan_of }
+import ./helpers/sample_home { move, plan_from_files, plan_of }
 import ./inputs
 import ./model { Broker, SmallBroker }
 import ./moves { Move }
@@ -7,30 +7,34 @@ import ./patterns { Pattern }
 import ./plan_file
 
 test "a pattern that's both removed and added is kept" {
-  plan = plan_of("d/1/2\nd/2/1", "x d/1/2\nx d/2/1\ny d/1/2", [Move.swap_levels(["d"], 1, 2)])
+  plan =
+    plan_of(["d/1/2", "d/2/1"], ["x d/1/2", "x d/2/1", "y d/1/2"], [Move.swap_levels(["d"], 1, 2)])
   expect subscriptions_text(plan) == "x\td/1/2\nx\td/2/1\ny\td/2/1\n"
 }
 
 test "a subscription that's replaced by no patterns gives no line" {
-  plan = plan_of("a/x", "spy b/#", [move("a", "b")])
+  plan = plan_of(["a/x"], ["spy b/#"], [move("a", "b")])
   expect topics_text(plan) == "b/x\n" and subscriptions_text(plan) == ""
 }
 
 test "the saved plan and the export both keep a wildcard through a rename" {
   steps = [move("home/hall", "home/lobby"), move("home", "house")]
-  plan = plan_of("home/hall/lamp\nhome/shed/temp", "x home/+/lamp", steps)
+  plan = plan_of(["home/hall/lamp", "home/shed/temp"], ["x home/+/lamp"], steps)
   expect plan_file.encode(plan).contains(`"house/+/lamp"`)
   expect subscriptions_text(plan) == "x\thouse/+/lamp\n"
 }
 
 test "lines are sorted by their bytes and not by their levels, and comments are dropped" {
-  plan = plan_of("# mine\né\na/b\na-b\na b\nZ\na", "# mine\nfan club\ta\nfan z\nfan #\nFan a")
+  plan = plan_of(
+    ["# mine", "é", "a/b", "a-b", "a b", "Z", "a"],
+    ["# mine", "fan club\ta", "fan z", "fan #", "Fan a"],
+  )
   expect topics_text(plan) == "Z\na\na b\na-b\na/b\né\n"
   expect subscriptions_text(plan) == "Fan\ta\nfan\t#\nfan\tz\nfan club\ta\n"
 }
 
 test "no line begins with a byte-order mark, but one inside a line is kept" {
-  plan = plan_of("a/\u{feff}c\n\u{feff}b", "spy \u{feff}b\n\u{feff}log #")
+  plan = plan_of(["a/\u{feff}c", "\u{feff}b"], ["spy \u{feff}b", "\u{feff}log #"])
   expect topics_text(plan) == "a/\u{feff}c\nb\n"
   expect subscriptions_text(plan) == "log\t#\nspy\t\u{feff}b\n"
 }
@@ -59,7 +63,7 @@ test "the lists are the old ones with the saved plan applied, and nobody gains o
   is_following: Bool,
 ) {
   broker = small.broker()
-  plan = plan_of(broker.topics_text, broker.subscriptions_text, broker.moves, is_following)
+  plan = plan_from_files(broker.topics_text, broker.subscriptions_text, broker.moves, is_following)
   expect topics_text(plan) == as_file(broker.topics.map(topic => copy topic.new_path))
   text = subscriptions_text(plan)
   expect text == as_file(edited_by_hand(broker, plan_file.encode(plan)))
@@ -113,5 +117,5 @@ test "whatever the input files can list is read back from the new ones" (
     }
   }
 
-  expect_read_back(plan_of(known, subscribed))
+  expect_read_back(plan_from_files(known, subscribed))
 }

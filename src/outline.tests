@@ -1,9 +1,9 @@
-import ./helpers/sample_home { home_plan, plan_of }
+import ./helpers/sample_home { home_plan, plan_from_files, plan_of }
 import ./model { SmallBroker }
 
 test "the tree has each branch once, with the model's counts" (small: SmallBroker) {
   broker = small.broker()
-  outline = Outline.new(Frozen.of(plan_of(broker.topics_text, "", broker.moves)))
+  outline = Outline.new(Frozen.of(plan_from_files(broker.topics_text, "", broker.moves)))
 
   // For each branch, how many topics it has, and how many of them are renamed.
   var counts = Map<List<Text>, (Int, Int)>()
@@ -39,7 +39,7 @@ test "through any moves and undos, only branches that have been shown are rememb
 ) {
   broker = small.broker()
   plan_after = List.filled_by(broker.moves.size + 1, count => {
-    Frozen.of(plan_of(broker.topics_text, "", broker.moves[..count]))
+    Frozen.of(plan_from_files(broker.topics_text, "", broker.moves[..count]))
   })
 
   var shown = Set<Name>()

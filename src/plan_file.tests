@@ -1,4 +1,4 @@
-import ./helpers/sample_home { home_plan, move, plan_of }
+import ./helpers/sample_home { home_plan, move, plan_from_files, plan_of }
 import ./helpers/samples { SmallName }
 import ./helpers/texts { compact }
 import ./inputs
@@ -28,8 +28,8 @@ test "the file has the renamed topics, the subscriptions that have to change, an
 
 test "with following on, the file also has the switch and the flagged subscriptions" {
   plan = plan_of(
-    "home/hall/temp\nlab/temp",
-    "heat home/+/temp\nsmoke lab/smoke",
+    ["home/hall/temp", "lab/temp"],
+    ["heat home/+/temp", "smoke lab/smoke"],
     [move("lab", "home/lab")],
     is_following: true,
   )
@@ -53,7 +53,7 @@ test "the moves read back, even those of the whole tree or of an empty word" {
     Move.move_branch([], ["\"é\\ ", ""]),
     Move.swap_levels([], 0, 1),
   ]
-  plan = plan_of("/a\nb", "", steps)
+  plan = plan_of(["/a", "b"], [], steps)
   expect decode_choices(encode(plan), plan.original.topics.names) == Choices { moves: steps }
 }
 
@@ -75,7 +75,9 @@ test "a file that isn't a plan is refused" {
 test "the file has what the model says must change, and nothing else" (small: SmallBroker) {
   broker = small.broker()
   is_following = each(false, true)
-  text = encode(plan_of(broker.topics_text, broker.subscriptions_text, broker.moves, is_following))
+  text = encode(
+    plan_from_files(broker.topics_text, broker.subscriptions_text, broker.moves, is_following)
+  )
   file = json.parse(text)
 
   var rows = List<(Text, Text)>()
@@ -115,7 +117,9 @@ test "the file has what the model says must change, and nothing else" (small: Sm
   // Carrying on from the file gives the same file.
   choices = decode_choices(text, inputs.parse_topics(broker.topics_text))
   expect encode(
-    plan_of(broker.topics_text, broker.subscriptions_text, choices.moves, choices.is_following)
+    plan_from_files(
+      broker.topics_text, broker.subscriptions_text, choices.moves, choices.is_following,
+    )
   ) == text
 }
 
@@ -141,7 +145,14 @@ test "by the file, a subscription that isn't flagged misses no topic that wasn't
 ) {
   broker = small.broker()
   file = json.parse(
-    encode(plan_of(broker.topics_text, broker.subscriptions_text, broker.moves, is_following: true))
+    encode(
+      plan_from_files(
+        broker.topics_text,
+        broker.subscriptions_text,
+        broker.moves,
+        is_following: true,
+      )
+    )
   )
   for (listener, pattern) in broker.subscriptions {
     set = unflagged_patterns(file, listener, pattern) else continue
@@ -198,8 +209,7 @@ test "whatever moves are tried, each saved name and pattern is read back from th
   known = middles[..].map(words => "t/{words[0].text}/{words[1].text}/x") + ["t/a"]
   subscribed = known.map(path => "log {path}") + ["my log\t#", "log t/#", "log t/+/+/x", "log +/a"]
   unlisted: List<Text> = ["log t", "log t/+", "log t/ u/#", "log t/u /+/+", "log t/$share/+"]
-  var plan =
-    plan_of(known.join("\n"), (subscribed + unlisted).join("\n"), is_following: each(false, true))
+  var plan = plan_of(known, subscribed + unlisted, is_following: each(false, true))
   for (depth, change) in steps {
     step = change.of(plan.topics.names[0].first_items(depth))
     was_harmless = is_harmless(step, plan.topics.names)

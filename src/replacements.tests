@@ -2,6 +2,6 @@ import ./helpers/samples { topics_of }
 
 test "bad proposals are dropped, and what they leave out is listed by name" {
   proposals = ["#", "a/+", "c/#"].map(text => patterns.parse(text))
-  set = make_exact(proposals, [0, 1, 2], topics_of("a/x a/y b/x b/y"))
+  set = make_exact(proposals, [0, 1, 2], topics_of(["a/x", "a/y", "b/x", "b/y"]))
   expect set.map(pattern => pattern.spell()) == ["a/+", "b/x"]
 }

@@ -1,11 +1,15 @@
 import ./helpers/samples { SmallName, SmallPattern, small_topics, topics_of }
 
 test "two topics can't have one name" {
-  expect topics_of("a/b a c a/b") fails Collision { first: 0, second: 3, name: ["a", "b"] }
+  expect topics_of(["a/b", "a", "c", "a/b"]) fails Collision {
+    first: 0,
+    second: 3,
+    name: ["a", "b"],
+  }
 }
 
 test "a pattern's words have to be at the right levels" {
-  known = topics_of("a/b b/a a/b/c a")
+  known = topics_of(["a/b", "b/a", "a/b/c", "a"])
   expect known.matching(patterns.parse("a/#")) == [0, 2, 3]
   expect known.matching(patterns.parse("+/a")) == [1]
   expect known.matching(patterns.parse("c/#")).is_empty()
@@ -13,7 +17,7 @@ test "a pattern's words have to be at the right levels" {
 
 test "a topic counts once toward an overlap, however many patterns match it" {
   set = ["a/#", "+/b", "a/+", "z"].map(text => patterns.parse(text))
-  expect topics_of("a/b a/c a c/b").reach(set)
+  expect topics_of(["a/b", "a/c", "a", "c/b"]).reach(set)
     == Reach { topic_counts: [3, 2, 2, 0], overlap_count: 2 }
 }
 

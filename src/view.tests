@@ -4,7 +4,7 @@ import ./helpers/keys {
   clear, down, enter, escape, first_row, last_row, left, move_to, right, shift_tab, swap_levels,
   tab,
 }
-import ./helpers/sample_home { home_plan, move, plan_of }
+import ./helpers/sample_home { home_plan, move, plan_from_files, plan_of }
 import ./model { Broker, SmallBroker }
 import ./moves { Move }
 import ./plan_file
@@ -37,9 +37,7 @@ fn Editor.has_row(self, words: Str) -> Bool {
   @frame.text().lines().any(line => line.words().list().join(" ").contains(words))
 }
 
-fn Editor.names(self) -> Text {
-  @app.plan.topics.names.map(name => names.spell(name)).join(" ")
-}
+fn Editor.names(self) -> List<Text> { @app.plan.topics.names.map(name => names.spell(name)) }
 
 fn Editor.selected(self) -> Text { names.spell(@app.outline.branch(@app.outline.selected())) }
 
@@ -60,13 +58,13 @@ fn Editor.listed_only(self) -> List<Text> {
 }
 
 test "a small tree starts open, with its branches in order and counted" {
-  editor = Editor(plan_of("b/y\na\nb/x\n/z\na/k", ""))
+  editor = Editor(plan_of(["b/y", "a", "b/x", "/z", "a/k"], []))
   rows = editor.frame.text().lines()[1..10].map(line => line.split_text("│").list()[1].trim())
   expect rows == ["▾ all topics 5", "▾ (empty) 1", "z", "▾ a • 2", "k", "▾ b 2", "x", "y", ""]
 }
 
 test "a large tree starts folded" {
-  editor = Editor(plan_of(List.filled_by(100, n => "site/{n}").join("\n"), ""))
+  editor = Editor(plan_of(List.filled_by(100, n => "site/{n}"), []))
   expect editor.shows("▸ site 100") and editor.app.outline.row_count() == 2
 }
 
@@ -101,31 +99,37 @@ test "listeners that would gain or lose come first, with their topics and replac
 }
 
 test "a listener whose topics only move between its subscriptions is rewritten too" {
-  editor = Editor(plan_of("a/x\na/y\nb/z", "log a/+\nlog b/+", [move("a/y", "b/y")]))
+  editor = Editor(plan_of(["a/x", "a/y", "b/z"], ["log a/+", "log b/+"], [move("a/y", "b/y")]))
   expect editor.has_row("log regrouped") and editor.has_row("new b/z")
 }
 
 test "it points out a subscription with no topics, and replacements that overlap" {
-  expect Editor(plan_of("a", "log b/#")).has_row("keep b/# no known topic")
-  expect Editor(plan_of("a", "log b/#", [move("a", "b")])).has_row("note unsubscribe")
-  plan = plan_of("w/x\nw/y\nw/z\nw/b\nw/c\nb/y\nc/z", "log w/+", [
-    move("w/b", "b/x"),
-    move("w/c", "c/x"),
-  ])
+  expect Editor(plan_of(["a"], ["log b/#"])).has_row("keep b/# no known topic")
+  expect Editor(plan_of(["a"], ["log b/#"], [move("a", "b")])).has_row("note unsubscribe")
+  plan = plan_of(
+    ["w/x", "w/y", "w/z", "w/b", "w/c", "b/y", "c/z"],
+    ["log w/+"],
+    [move("w/b", "b/x"), move("w/c", "c/x")],
+  )
   expect Editor(plan).shows("these overlap, so 1 topic may arrive twice")
 }
 
 test "a listener's name may have spaces if a tab follows it" {
-  var editor = Editor(plan_of("home/hall/temp", "Home Assistant\thome/#\nheat\thome/+/temp"))
+  var editor = Editor(plan_of(["home/hall/temp"], ["Home Assistant\thome/#", "heat\thome/+/temp"]))
   editor.press(down + move_to("house"))
   expect editor.replacements() == ["Home Assistant: house/#", "heat: house/+/temp"]
   expect editor.has_row("Home Assistant loses 1") and not editor.shows("unchecked")
 }
 
 test "a listener with a subscription that matches no topic is unchecked, and not unchanged" {
-  subscribed =
-    "Home Assistant home/#\ngate yard/gate\nheat home/+/temp\nsmoke yard/#\nsmoke home/+/smoke"
-  var editor = Editor(plan_of("home/hall/temp\nyard/gate", subscribed))
+  subscribed: List<Text> = [
+    "Home Assistant home/#",
+    "gate yard/gate",
+    "heat home/+/temp",
+    "smoke yard/#",
+    "smoke home/+/smoke",
+  ]
+  var editor = Editor(plan_of(["home/hall/temp", "yard/gate"], subscribed))
   expect editor.panel_rows("Listeners:")
     == ["Home unchecked", "smoke unchecked", "gate unchanged", "heat unchanged"]
   expect editor.shows("Listeners: 0 of 4 to rewrite, 2 unchecked")
@@ -138,14 +142,15 @@ test "a listener with a subscription that matches no topic is unchecked, and not
 }
 
 test "replacements don't overlap if another set of as many wouldn't" {
-  plan = plan_of("d\nc/a/c\nc/b/c\nc/c\nc/c/a\nc/c/c", "panel c/#", [move("d", "c/a")])
+  plan =
+    plan_of(["d", "c/a/c", "c/b/c", "c/c", "c/c/a", "c/c/c"], ["panel c/#"], [move("d", "c/a")])
   expect not Editor(plan).shows("overlap")
   expect Editor(plan).replacements() == ["panel: c/+/+/# c/c"]
 }
 
 test "a long list of details scrolls, and starts at the top for the next listener" {
-  known = List.filled_by(50, n => "a/{n.zero_pad(2)}").join("\n")
-  var editor = Editor(plan_of(known, "first a/+\nsecond a/#", [move("a", "b")]))
+  known = List.filled_by(50, n => "a/{n.zero_pad(2)}")
+  var editor = Editor(plan_of(known, ["first a/+", "second a/#"], [move("a", "b")]))
   editor.press(tab + tab + last_row)
   expect editor.shows("a/49 → b/49") and not editor.has_row("old a/+")
   editor.press(shift_tab + down)
@@ -160,7 +165,7 @@ test "m moves the selected branch to a path that's typed, and the cursor follows
   expect editor.shows("→ office/quiet room/lamp") and editor.app.plan.moves.is_empty()
   editor.press(enter)
   expect editor.names()
-    == "office/quiet room/lamp office/quiet room/temp home/shed/temp office/desk/lamp"
+    == ["office/quiet room/lamp", "office/quiet room/temp", "home/shed/temp", "office/desk/lamp"]
   expect editor.selected() == "office/quiet room" and editor.shows("lamp was home/hall/lamp")
   expect editor.has_row("lights gains 1")
 }
@@ -178,18 +183,18 @@ test "a move that's refused changes nothing, and can be corrected" {
 }
 
 test "a move is refused if a name would begin with a space, but one may be inside it" {
-  var editor = Editor(plan_of("a/ b\na/c", ""))
+  var editor = Editor(plan_of(["a/ b", "a/c"], []))
   editor.press(down + move_to(""))
   expect editor.shows("Refused: a/ b would have no usable name: it begins or ends with a")
-  expect editor.app.plan.moves.is_empty() and editor.names() == "a/ b a/c"
+  expect editor.app.plan.moves.is_empty() and editor.names() == ["a/ b", "a/c"]
   editor.press("z" + enter)
-  expect editor.names() == "z/ b z/c"
+  expect editor.names() == ["z/ b", "z/c"]
 }
 
 test "a swap is refused if a name would end with a space" {
-  var editor = Editor(plan_of("a /x", ""))
+  var editor = Editor(plan_of(["a /x"], []))
   editor.press(swap_levels)
-  expect editor.shows("Refused: a /x would have no usable name") and editor.names() == "a /x"
+  expect editor.shows("Refused: a /x would have no usable name") and editor.names() == ["a /x"]
 }
 
 test "a bad path, an unchanged one and Escape make no move" {
@@ -222,55 +227,57 @@ test "s swaps the first two levels below the selected branch" {
   expect editor.has_row("[x] level 2 hall, shed") and editor.has_row("[x] level 3 lamp, temp")
   expect editor.shows("→ home/lamp/hall")
   editor.press(enter)
-  expect editor.names() == "home/lamp/hall home/temp/hall home/temp/shed office/desk/lamp"
+  expect editor.names()
+    == ["home/lamp/hall", "home/temp/hall", "home/temp/shed", "office/desk/lamp"]
   expect editor.selected() == "home" and editor.has_row("new home/temp/+")
 }
 
 test "Space marks another level, and the dialog says how many topics are too short" {
-  var editor = Editor(plan_of("a/b/c\na/b", ""))
+  var editor = Editor(plan_of(["a/b/c", "a/b"], []))
   editor.press("s")
   expect not editor.shows("Too short")
   editor.press(down + down + "  ")
   expect editor.has_row("[ ] level 2") and editor.shows("left in place: 1 topic")
   editor.press(enter)
-  expect editor.names() == "c/b/a a/b"
+  expect editor.names() == ["c/b/a", "a/b"]
 }
 
 test "a swap needs two levels below the branch" {
-  var editor = Editor(plan_of("a/b\nc", ""))
+  var editor = Editor(plan_of(["a/b", "c"], []))
   editor.press(down + "s")
   expect editor.shows("needs two levels") and editor.app.mode is :browsing
 }
 
 test "a move of all topics leaves the broker's own, which can still be moved by themselves" {
-  var editor =
-    Editor(plan_of("$SYS/uptime\nhome/hall/temp", "monitor $SYS/#\nlog #\nheat home/+/temp"))
+  var editor = Editor(
+    plan_of(["$SYS/uptime", "home/hall/temp"], ["monitor $SYS/#", "log #", "heat home/+/temp"])
+  )
   editor.press("msite1" + enter)
-  expect editor.names() == "$SYS/uptime site1/home/hall/temp"
+  expect editor.names() == ["$SYS/uptime", "site1/home/hall/temp"]
   expect json.parse(plan_file.encode(editor.app.plan)).at("names").items().count() == 1
   expect editor.has_row("monitor unchanged") and editor.has_row("log unchanged")
   expect editor.replacements() == ["heat: site1/home/+/temp"]
 
   editor.press(first_row + down + move_to("stats"))
-  expect editor.names() == "stats/uptime site1/home/hall/temp"
+  expect editor.names() == ["stats/uptime", "site1/home/hall/temp"]
   expect editor.replacements().has("monitor: stats/#")
 }
 
 test "a swap of all topics leaves the broker's own" {
-  var editor = Editor(plan_of("$SYS/broker/uptime\nhome/hall/temp", ""))
+  var editor = Editor(plan_of(["$SYS/broker/uptime", "home/hall/temp"], []))
   editor.press(swap_levels)
-  expect editor.names() == "$SYS/broker/uptime hall/home/temp"
+  expect editor.names() == ["$SYS/broker/uptime", "hall/home/temp"]
 }
 
 test "the broker's own topics still count for collisions" {
-  var editor = Editor(plan_of("$SYS/uptime\nuptime", ""))
+  var editor = Editor(plan_of(["$SYS/uptime", "uptime"], []))
   editor.press("m$SYS" + enter)
   expect editor.shows("Refused: $SYS/uptime and uptime would both be $SYS/uptime")
   expect editor.app.plan.moves.is_empty()
 }
 
 test "the dialogs for all topics don't count the broker's own, or take one for their example" {
-  var editor = Editor(plan_of("$SYS/broker/load/uptime\nhome/hall/temp", ""))
+  var editor = Editor(plan_of(["$SYS/broker/load/uptime", "home/hall/temp"], []))
   editor.press("msite1")
   expect editor.shows("Move all topics (1 topic) to") and editor.shows("→ site1/home/hall/temp")
   editor.press(escape + "s")
@@ -313,8 +320,8 @@ test "t shows the table of old and new names" {
 }
 
 // Starts an editor, switches following on, and makes the moves.
-fn following(known: Str, subscribed: Str, steps: [Move]) -> Editor {
-  var editor = Editor(plan_of(known.replace(" ", "\n"), subscribed))
+fn following(known: [Text], subscribed: [Text], steps: [Move]) -> Editor {
+  var editor = Editor(plan_of(known, subscribed))
   editor.press("f")
   for step in steps { editor.app.make_move(step) }
   editor.press("")
@@ -324,8 +331,8 @@ fn following(known: Str, subscribed: Str, steps: [Move]) -> Editor {
 test "f turns drafts into followed sets, and pressing it again leaves no trace in the file" {
   var editor = Editor(
     plan_of(
-      "home/hall/temp\nhome/kitchen/temp\nhome/shed/temp\nhome/shed/lamp",
-      "heat home/+/temp\npanel home/#\nshed home/shed/#",
+      ["home/hall/temp", "home/kitchen/temp", "home/shed/temp", "home/shed/lamp"],
+      ["heat home/+/temp", "panel home/#", "shed home/shed/#"],
       [move("home/shed", "garden/shed")],
     )
   )
@@ -342,8 +349,8 @@ test "f turns drafts into followed sets, and pressing it again leaves no trace i
 
 test "a subscription with no known topic follows a move, and undo and redo leave the switch alone" {
   var editor = following(
-    "home/hall/temp",
-    "heat home/+/temp\nsmoke home/+/smoke\nyard yard/+/smoke",
+    ["home/hall/temp"],
+    ["heat home/+/temp", "smoke home/+/smoke", "yard yard/+/smoke"],
     [move("home", "house")],
   )
   expect editor.replacements() == ["heat: house/+/temp", "smoke: house/+/smoke"]
@@ -357,8 +364,8 @@ test "a subscription with no known topic follows a move, and undo and redo leave
 
 test "following a swap spells out a #, and gives the short names a pattern of their own" {
   editor = following(
-    "home/hall/temp home/hall/lamp home/shed/temp",
-    "all home/#\nhall home/hall/#\nheat home/+/temp",
+    ["home/hall/temp", "home/hall/lamp", "home/shed/temp"],
+    ["all home/#", "hall home/hall/#", "heat home/+/temp"],
     [Move.swap_levels(["home"], 1, 2)],
   )
   expect editor.replacements() == ["hall: home/+/hall/# home/hall", "heat: home/temp/+"]
@@ -366,9 +373,11 @@ test "following a swap spells out a #, and gives the short names a pattern of th
 }
 
 test "a followed set that would gain a known topic gives way to a draft, which is flagged" {
-  editor = following("plant/s1/temp plant/s2/temp lab/temp", "heat plant/+/temp", [
-    move("lab", "plant/lab"),
-  ])
+  editor = following(
+    ["plant/s1/temp", "plant/s2/temp", "lab/temp"],
+    ["heat plant/+/temp"],
+    [move("lab", "plant/lab")],
+  )
   expect editor.replacements() == ["heat: plant/s1/temp plant/s2/temp"]
   expect editor.panel_rows("Listeners:") == ["heat gains 1 ?"]
   expect editor.listed_only() == ["heat plant/+/temp"]
@@ -376,9 +385,11 @@ test "a followed set that would gain a known topic gives way to a draft, which i
 }
 
 test "a subscription that works but could miss a topic is flagged, until the branch moves back" {
-  var editor = following("home/hall/smoke home/shed/temp", "hall home/hall/#\nsmoke home/+/smoke", [
-    move("home/shed", "garden/shed"),
-  ])
+  var editor = following(
+    ["home/hall/smoke", "home/shed/temp"],
+    ["hall home/hall/#", "smoke home/+/smoke"],
+    [move("home/shed", "garden/shed")],
+  )
   expect editor.replacements().is_empty() and editor.listed_only() == ["smoke home/+/smoke"]
   expect editor.panel_rows("Listeners:") == ["smoke unchanged ?", "hall unchanged"]
   expect editor.has_row(`? listed topics only: it doesn't cover "garden/shed/smoke"`)
@@ -391,8 +402,8 @@ test "a subscription that works but could miss a topic is flagged, until the bra
 
 test "following a move of all topics leaves the broker's own, and what covers its set" {
   editor = following(
-    "$SYS/uptime old/home/temp old/shed/temp",
-    "heat old/+/temp\nleak +/+/leak\nlog #\nmonitor $SYS/#",
+    ["$SYS/uptime", "old/home/temp", "old/shed/temp"],
+    ["heat old/+/temp", "leak +/+/leak", "log #", "monitor $SYS/#"],
     [move("old", "home"), Move.move_branch([], ["site1"])],
   )
   expect editor.replacements() == ["heat: site1/home/+/temp", "leak: site1/+/+/leak"]
@@ -402,20 +413,20 @@ test "following a move of all topics leaves the broker's own, and what covers it
 }
 
 test "a subscription whose followed set has an empty pattern is left alone, and flagged" {
-  editor = following("a/b", "x a\ny a/#", [Move.move_branch(["a"], [])])
+  editor = following(["a/b"], ["x a", "y a/#"], [Move.move_branch(["a"], [])])
   expect editor.replacements() == ["y: #"] and editor.listed_only() == ["x a"]
   expect editor.panel_rows("Listeners:") == ["y loses 1", "x unchecked ?"]
 }
 
 test "it warns of a followed set that overlaps, and doesn't narrow it" {
-  editor = following("a/x/x a/x/y", "log +/x/+", [Move.swap_levels(["a"], 1, 2)])
+  editor = following(["a/x/x", "a/x/y"], ["log +/x/+"], [Move.swap_levels(["a"], 1, 2)])
   expect editor.replacements() == ["log: +/x/+ a/+/x"]
   expect editor.shows("these overlap, so 1 topic may arrive twice")
 }
 
 test "80 columns have room for a count of many flagged subscriptions, and for every key" {
-  subscribed = List.filled_by(1200, n => "alarm{n / 2} a/+/{n % 2}").join("\n")
-  editor = following("a/x/0 a/x/1 a/y/t", subscribed + "\nlog q", [move("a/y", "b/y")])
+  subscribed = List.filled_by(1200, n => "alarm{n / 2} a/+/{n % 2}")
+  editor = following(["a/x/0", "a/x/1", "a/y/t"], subscribed + ["log q"], [move("a/y", "b/y")])
   expect editor.shows(
     "Following: 1,200 subscriptions flagged (?), right for the listed topics only"
   )
@@ -532,7 +543,7 @@ test "the screen has the model's gains and losses, and the patterns that are sav
 ) {
   set_time_limit(120s)
   broker = small.broker()
-  var editor = Editor(plan_of(broker.topics_text, broker.subscriptions_text))
+  var editor = Editor(plan_from_files(broker.topics_text, broker.subscriptions_text))
 
   // No row wraps at this width, though four moves can give a name 20 words of 7 columns.
   editor.session.resize((340, 100))
@@ -586,7 +597,7 @@ test "the screen has the model's gains and losses, and the patterns that are sav
 }
 
 test "a name that's too long for its column of the table wraps, and isn't cut" {
-  var editor = Editor(plan_of("a", "", [move("a", "long/".repeat(12) + "end")]))
+  var editor = Editor(plan_of(["a"], [], [move("a", "long/".repeat(12) + "end")]))
   editor.press("t")
   expect editor.shows("/end")
 }
@@ -594,7 +605,7 @@ test "a name that's too long for its column of the table wraps, and isn't cut" {
 test "the swap's dialog shows a level's first four words, and the notices name the swap" {
   has_more = each(false, true)
   rooms = ["hall", "shed", "loft", "yard", "den"][..if has_more { 5 } else { 4 }]
-  var editor = Editor(plan_of(rooms.map(room => "home/{room}/temp").join("\n"), ""))
+  var editor = Editor(plan_of(rooms.map(room => "home/{room}/temp"), []))
   expect editor.shows("There are none.")
   editor.press(down + "s")
   expect editor.has_row("level 2 hall, shed, loft, yard{if has_more { ", …" } else { "" }} │")
@@ -605,7 +616,7 @@ test "the swap's dialog shows a level's first four words, and the notices name t
 }
 
 test "the details name the pattern of a followed set that the input files can't list" {
-  var editor = following("a/b", "x a", [])
+  var editor = following(["a/b"], ["x a"], [])
   editor.press(down + move_to(""))
   expect editor.shows("Done: move what's in a to the top.")
   expect editor.panel_rows("Listeners:") == ["x unchecked ?"]
@@ -613,9 +624,9 @@ test "the details name the pattern of a followed set that the input files can't 
 }
 
 test "the move that takes a followed set over 64 patterns brings a draft and a flag" {
-  known = List.filled_by(64, n => "a/{10 + n}/t").join(" ")
+  known = List.filled_by(64, n => "a/{10 + n}/t")
   steps = List.filled_by(64, n => move("a/{10 + n}", "b/{10 + n}"))
-  var editor = following(known, "x a/+/t", steps[..63])
+  var editor = following(known, ["x a/+/t"], steps[..63])
   expect editor.shows("Following: 0 subscriptions flagged") and editor.listed_only().is_empty()
   editor.app.make_move(steps[63])
   editor.press("")

@@ -20,7 +20,18 @@ pub const subscriptions_text = """
   lights office/#
   """
 
+// Like every helper, this takes a list of topics, and a list of the subscriptions file's lines.
 pub fn plan_of(
+  known: [Text],
+  subscribed: [Text],
+  moves: [Move] = [],
+  is_following: Bool = false,
+) -> Plan {
+  plan_from_files(known.join("\n"), subscribed.join("\n"), moves, is_following)
+}
+
+// This is for a test that has the whole text of each input file.
+pub fn plan_from_files(
   known: Str,
   subscribed: Str,
   moves: [Move] = [],
@@ -34,7 +45,9 @@ pub fn plan_of(
   Plan.new(Frozen.of(original), moves, is_following)
 }
 
-pub fn home_plan(moves: [Move] = []) -> Plan { plan_of(topics_text, subscriptions_text, moves) }
+pub fn home_plan(moves: [Move] = []) -> Plan {
+  plan_from_files(topics_text, subscriptions_text, moves)
+}
 
 // An empty path stands for all topics, or for the top of the tree.
 pub fn move(from: Str, to: Str) -> Move { :move_branch(branch(from), branch(to)) }

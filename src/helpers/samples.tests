@@ -43,8 +43,7 @@ pub fn small_topics(small: [SmallName]) -> Topics {
   Topics.new(Set.of(small.map(each_name => each_name.name()).filter(name => name != [""])).keys())
 }
 
-// Reads names that are separated by spaces.
-pub fn topics_of(text: Str) -> Topics { Topics.new(text.words().map(word => names.parse(word))) }
+pub fn topics_of(paths: [Text]) -> Topics { Topics.new(paths.map(path => names.parse(path))) }
 
 // The topics before and after a renaming that may be any at all, and not just a move's.
 pub data Renaming { before: Topics, after: Topics }
