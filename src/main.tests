@@ -12,36 +12,72 @@ import ./helpers/texts { compact, differs, exported }
 import ./model { SmallBroker }
 import ./new_lists
 
-const arguments = "topics subscriptions plan"
+pub const arguments = "topics subscriptions plan"
 
-fn with_files(scene: fn()) {
+// The machine has the sample home's two input files, and an empty folder named out.
+pub fn with_files(scene: fn()) {
   scenarios.run(
     main,
     autostart: false,
     files: [("topics", sample_home.topics_text), ("subscriptions", sample_home.subscriptions_text)],
-    scene,
+    () => {
+      main_host().edit_disk(disk => disk.folders["out"] = true)
+      scene()
+    },
   )
 }
 
-fn screen(process: HostProcess) -> Text {
+pub fn write_lines(path: Str, lines: [Text]) { write_file(path, lines.join("\n")) }
+
+pub fn start(command: Str = arguments) -> HostProcess {
+  process = start_command(command, has_terminal: true)
+  press(process, "", "Topics")
+  process
+}
+
+// Starts on these inputs, in place of the sample home's.
+pub fn start_on(known: [Text], subscribed: [Text], plan: Str = "plan") -> HostProcess {
+  write_lines("topics", known)
+  write_lines("subscriptions", subscribed)
+  start("topics subscriptions {plan}")
+}
+
+pub fn screen(process: HostProcess) -> Text {
   var pane = tui.Pane.new(80, 24, 0)
   _ = pane.push(process.terminal_output().bytes)
   pane.frame(0).text()
 }
 
 // Types the keys, and waits for the screen to show the text.
-fn press(process: HostProcess, keys: Str, expected: Str) {
+pub fn press(process: HostProcess, keys: Str, expected: Str) {
   process.type_text(keys)
   expect becomes_true(10s, () => screen(process).contains(expected))
 }
 
-fn start(command: Str = arguments) -> HostProcess {
-  process = start_command(command, has_terminal: true)
-  press(process, "", "Topics")
-  process
+// Presses Esc, and waits for the question to go.
+pub fn decline(process: HostProcess, question: Str) {
+  process.type_text(escape)
+  expect becomes_true(10s, () => not screen(process).contains(question))
 }
 
-fn refusal(message: Str) -> CommandResult {
+pub fn quit(process: HostProcess) {
+  process.type_text("q")
+  expect process.wait_for_exit(10s) == 0
+}
+
+// Types the keys, saves and quits. Returns the plan's text.
+pub fn save_and_quit(process: HostProcess, keys: Str) -> Text {
+  press(process, keys + "w", "Saved.")
+  quit(process)
+  saved_plan()
+}
+
+pub fn saved_plan(path: Str = "plan") -> Text { read_file(path) else panic("it wasn't saved") }
+
+// What the sample home's plan holds once home is renamed homes, or office is renamed offices.
+pub fn plan_text(from: Str) -> Text { plan_file.encode(home_plan([move(from, "{from}s")])) }
+
+pub fn refusal(message: Str) -> CommandResult {
   CommandResult { exit_code: 1, stderr: "topic-mover: {message}\n" }
 }
 
@@ -49,8 +85,7 @@ test "it shows the topics, and q quits" with scenarios {
   with_files(() => {
     process = start()
     press(process, "", "shed")
-    process.type_text("q")
-    expect process.wait_for_exit(10s) == 0
+    quit(process)
   })
 }
 
@@ -75,8 +110,6 @@ test "it says why it can't start" with scenarios {
     expect run_command(arguments) == refusal("topics, line 2: a topic's name can't have + or #")
   })
 }
-
-fn plan_text(from: Str) -> Text { plan_file.encode(home_plan([move(from, "{from}s")])) }
 
 test "w saves the plan, and the next run carries on from it" with scenarios {
   with_files(() => {
@@ -111,30 +144,22 @@ test "a saved plan is redrafted for topics that are new, unless they'd collide" 
   })
 }
 
-const shed_topics = "home/hall/temp\nhome/kitchen/temp\nhome/shed/temp\nhome/shed/lamp"
-const shed_subscriptions = "heat home/+/temp\npanel home/#\nshed home/shed/#"
+const shed_topics: List<Text> = [
+  "home/hall/temp", "home/kitchen/temp", "home/shed/temp", "home/shed/lamp",
+]
 
-// Moves home/shed to garden/shed, presses the keys, saves and quits. Returns the plan's text.
-fn move_shed_and_save(keys: Str) -> Text {
-  write_file("topics", shed_topics)
-  write_file("subscriptions", shed_subscriptions)
-  process = start()
-  press(process, last_row + left + move_to("garden/shed") + keys + "w", "Saved.")
-  process.type_text("q")
-  expect process.wait_for_exit(10s) == 0
-  read_file("plan") else panic("it wasn't saved")
-}
+const shed_subscriptions: List<Text> = ["heat home/+/temp", "panel home/#", "shed home/shed/#"]
+const move_shed = last_row + left + move_to("garden/shed")
 
 test "carrying on restores following, and switching it off is a change to be saved" with scenarios {
   with_files(() => {
-    saved = move_shed_and_save("f")
+    saved = save_and_quit(start_on(shed_topics, shed_subscriptions), move_shed + "f")
     expect saved.contains(`"garden/shed/#"`) and saved.contains(`"follow": true`)
 
     second = start()
     expect screen(second).contains("Following:")
       and screen(second).contains("garden/shed/temp  1 topic")
-    second.type_text("q")
-    expect second.wait_for_exit(10s) == 0
+    quit(second)
     press(start(), "fq", "isn't saved")
   })
 }
@@ -142,14 +167,14 @@ test "carrying on restores following, and switching it off is a change to be sav
 test "following stays on for a topic that's added, whether or not the plan is redrafted"
     with scenarios {
   with_files(() => {
-    saved = move_shed_and_save("f")
-    added = each("home/loft/temp", "home/shed/door")
-    write_file("topics", "{shed_topics}\n{added}")
+    saved = save_and_quit(start_on(shed_topics, shed_subscriptions), move_shed + "f")
+    added: Text = each("home/loft/temp", "home/shed/door")
+    write_lines("topics", shed_topics + [added])
     process = start()
     expect screen(process).contains("Following:")
     expect screen(process).contains("redrafted") == (added == "home/shed/door")
     press(process, if added == "home/shed/door" { "wy" } else { "w" }, "Saved.")
-    redrafted = read_file("plan") else panic("it wasn't saved")
+    redrafted = saved_plan()
     expect redrafted.cut_text(`"replacements"`).1 == saved.cut_text(`"replacements"`).1
   })
 }
@@ -190,26 +215,13 @@ const earlier_plan = """
 test "a plan from before there was following starts with it off, and counts as saved"
     with scenarios {
   with_files(() => {
-    write_file("topics", "a/x")
-    write_file("subscriptions", "log a/+\nsmoke a/smoke")
     write_file("plan", earlier_plan)
-    process = start()
+    process = start_on(["a/x"], ["log a/+", "smoke a/smoke"])
     expect screen(process).contains("Carrying on") and not screen(process).contains("Following")
     expect not screen(process).contains("unsaved")
     press(process, "ffw", "Saved.")
     expect read_file("plan") == earlier_plan
   })
-}
-
-// Swaps the two levels below the first branch, saves and quits. Returns the plan's text.
-fn swap_and_save(known: Str, subscribed: Str) -> Text {
-  write_file("topics", known)
-  write_file("subscriptions", subscribed)
-  process = start()
-  press(process, down + swap_levels + "w", "Saved.")
-  process.type_text("q")
-  expect process.wait_for_exit(10s) == 0
-  read_file("plan") else panic("it wasn't saved")
 }
 
 fn applied_refusal(name: Str) -> CommandResult {
@@ -221,7 +233,10 @@ fn applied_refusal(name: Str) -> CommandResult {
 
 test "it won't start on a plan that has been applied, even in part" with scenarios {
   with_files(() => {
-    saved = swap_and_save("home/hall/temp\nhome/shed/temp", "heat home/+/temp")
+    saved = save_and_quit(
+      start_on(["home/hall/temp", "home/shed/temp"], ["heat home/+/temp"]),
+      down + swap_levels,
+    )
     write_file("subscriptions", "heat home/temp/+")
     write_file("topics", "home/temp/hall\nhome/temp/shed")
     expect run_command(arguments) == applied_refusal("home/temp/hall")
@@ -281,7 +296,10 @@ test "whichever topics have their new names, it refuses just the plans that this
 
 test "a swap that hasn't been applied is redrafted for a new topic" with scenarios {
   with_files(() => {
-    _ = swap_and_save("home/hall/temp\nhome/shed/temp", "heat home/+/temp")
+    _ = save_and_quit(
+      start_on(["home/hall/temp", "home/shed/temp"], ["heat home/+/temp"]),
+      down + swap_levels,
+    )
     write_file("topics", "home/hall/temp\nhome/shed/temp\nhome/loft/temp")
     shown = screen(start())
     expect shown.contains("redrafted") and shown.contains("(3 renamed)")
@@ -341,7 +359,7 @@ test "an earlier version's plan that moved a branch with a byte-order mark is re
 
 test "a plan that only exchanges names carries on" with scenarios {
   with_files(() => {
-    _ = swap_and_save("d/1/2\nd/2/1", "")
+    _ = save_and_quit(start_on(["d/1/2", "d/2/1"], []), down + swap_levels)
     expect screen(start()).contains("Carrying on")
   })
 }
@@ -407,18 +425,11 @@ test "it doesn't quit if the last save fails" with scenarios {
   })
 }
 
-// Starts on these lists, with the plan's path in the empty folder `out`.
-fn start_for_export(known: Str, subscribed: Str) -> HostProcess {
-  write_file("topics", known.replace(" ", "\n"))
-  write_file("subscriptions", subscribed)
-  main_host().edit_disk(disk => disk.folders["out"] = true)
-  start("topics subscriptions out/plan.json")
-}
-
 fn start_and_move_to_house() -> HostProcess {
-  process = start_for_export(
-    "home/shed/temp home/shed/lamp home/hall/temp $SYS/uptime",
-    "monitor $SYS/#\nheat home/+/temp\nHome Assistant\thome/#",
+  process = start_on(
+    ["home/shed/temp", "home/shed/lamp", "home/hall/temp", "$SYS/uptime"],
+    ["monitor $SYS/#", "heat home/+/temp", "Home Assistant\thome/#"],
+    "out/plan.json",
   )
   press(process, down.repeat(3) + move_to("house"), "Done: move home to house")
   process
@@ -439,8 +450,7 @@ test "e exports the plan that's on the screen, and doesn't change whether it's s
     expect has_exported("house") and read_file("out/plan.json") is none
     press(process, "q", "isn't saved")
 
-    process.type_text(escape)
-    expect becomes_true(10s, () => not screen(process).contains("isn't saved"))
+    decline(process, "isn't saved")
     press(process, "ue", exported)
     expect has_exported("home")
     process.type_text("rweq")
@@ -464,9 +474,10 @@ test "started on the exported files, it finds every listener unchanged, and won'
 test "an export has the followed sets while following is on, and the drafts once it's off"
     with scenarios {
   with_files(() => {
-    process = start_for_export(
-      "home/hall/temp home/shed/temp",
-      "heat home/+/temp\nheat home/shed/temp\nsmoke home/+/smoke",
+    process = start_on(
+      ["home/hall/temp", "home/shed/temp"],
+      ["heat home/+/temp", "heat home/shed/temp", "smoke home/+/smoke"],
+      "out/plan.json",
     )
     press(process, "f" + last_row + left + move_to("garden/shed") + "e", exported)
     expect read_file("out/new-subscriptions.txt")
@@ -481,7 +492,7 @@ test "an export has the followed sets while following is on, and the drafts once
 test "with no subscription left, their file is exported empty, and can be started on"
     with scenarios {
   with_files(() => {
-    press(start_for_export("a/x", "spy b/#"), down + move_to("b") + "e", exported)
+    press(start_on(["a/x"], ["spy b/#"], "out/plan.json"), down + move_to("b") + "e", exported)
     expect read_file("out/new-topics.txt") == "b/x\n"
       and read_file("out/new-subscriptions.txt") == ""
     expect screen(start("out/new-topics.txt out/new-subscriptions.txt plan"))
@@ -525,7 +536,7 @@ test "two lists that were joined with their byte-order marks have one branch, an
     expect screen(process).contains("all topics 2 ") and screen(process).count("▾ home ") == 1
     expect screen(process).contains("0 of 1 to rewrite")
     press(process, down + move_to("house") + "w", "Saved.")
-    saved = read_file("plan") else panic("it wasn't saved")
+    saved = saved_plan()
     expect compact(saved).starts_with(compact("""
       \{"names": [
         \{"old": "home/a/temp", "new": "house/a/temp"},
@@ -539,45 +550,34 @@ test "two lists that were joined with their byte-order marks have one branch, an
   })
 }
 
-// Presses Esc, and waits for the question about a saved plan that differs to go.
-fn decline(process: HostProcess) {
-  process.type_text(escape)
-  expect becomes_true(10s, () => not screen(process).contains(differs))
-}
-
 test "a save asks before it replaces a plan that only exchanged names, and was applied"
     with scenarios {
   with_files(() => {
-    first = start_for_export("d/1/2 d/2/1", "x d/1/2")
+    first = start_on(["d/1/2", "d/2/1"], ["x d/1/2"], "out/plan.json")
     first.type_text(down + swap_levels + "weq")
     expect first.wait_for_exit(10s) == 0
-    saved = read_file("out/plan.json") else panic("it wasn't saved")
+    saved = saved_plan("out/plan.json")
 
     second = start("out/new-topics.txt out/new-subscriptions.txt out/plan.json")
     press(second, "w", differs)
     expect screen(second).contains("may have been applied or edited by hand")
     expect not screen(second).contains("Someone else")
-    decline(second)
+    decline(second, differs)
     expect read_file("out/plan.json") == saved
     press(second, "q", "isn't saved")
     press(second, "w", differs)
-    decline(second)
+    decline(second, differs)
     expect second.wait_for_exit(10s) is none and read_file("out/plan.json") == saved
   })
 }
 
 test "a save asks just once before it replaces a plan that was edited by hand" with scenarios {
   with_files(() => {
-    write_file("topics", "home/hall/temp\nhome/shed/temp")
-    write_file("subscriptions", "heat home/+/temp")
-    for keys in [down + move_to("house") + "w", "w"] {
-      process = start()
-      press(process, keys, "Saved.")
-      process.type_text("q")
-      expect process.wait_for_exit(10s) == 0
-    }
-
-    saved = read_file("plan") else panic("it wasn't saved")
+    _ = save_and_quit(
+      start_on(["home/hall/temp", "home/shed/temp"], ["heat home/+/temp"]),
+      down + move_to("house"),
+    )
+    saved = save_and_quit(start(), "")
     narrowed = saved.replace("house/+/temp", "house/hall/temp")
     write_file("plan", narrowed)
     process = start()
@@ -617,13 +617,10 @@ test "if a redrafted plan's file is gone, there's nothing to ask about" with sce
 
 // Moves home to house and saves, and then narrows the file's new pattern. Returns the edited text.
 fn save_and_edit_by_hand() -> Text {
-  write_file("topics", "home/hall/temp\nhome/shed/temp")
-  write_file("subscriptions", "heat home/+/temp")
-  process = start()
-  press(process, down + move_to("house") + "w", "Saved.")
-  process.type_text("q")
-  expect process.wait_for_exit(10s) == 0
-  saved = read_file("plan") else panic("it wasn't saved")
+  saved = save_and_quit(
+    start_on(["home/hall/temp", "home/shed/temp"], ["heat home/+/temp"]),
+    down + move_to("house"),
+  )
   edited = saved.replace("house/+/temp", "house/hall/temp")
   write_file("plan", edited)
   edited
@@ -655,7 +652,7 @@ test "a yes stands if its save fails" with scenarios {
 
     press(process, "y", "Not saved:")
     expect screen(process).contains(differs)
-    decline(process)
+    decline(process, differs)
     main_host().edit_disk(disk => { _ = disk.folders.swap_remove("plan") })
     write_file("plan", edited)
     press(process, "w", "Saved.")
@@ -709,11 +706,7 @@ test "README.md's example saves its plan, and carries on from it" with scenarios
   with_files(() => {
     write_file("topics", example_topics)
     write_file("subscriptions", example_subscriptions)
-    process = start()
-    press(process, down.repeat(3) + swap_levels + "w", "Saved.")
-    process.type_text("q")
-    expect process.wait_for_exit(10s) == 0
-    saved = read_file("plan") else panic("it wasn't saved")
+    saved = save_and_quit(start(), down.repeat(3) + swap_levels)
     expect compact(saved) == compact("""
         \{
           "names": [
