@@ -1,15 +1,12 @@
 // Runs the view with its real saves on a fake disk, and judges it by the file and the screen.
 import system { FakeDisk, FakeLog }
-import extra/term_ui as ui
 import ./app { App }
-import ./exporting
+import ./helpers/editor { Editor }
 import ./helpers/keys { ctrl_c, escape, move_to, swap_levels }
 import ./helpers/sample_home { home_plan, move }
 import ./helpers/texts { differs }
 import ./plan_file
 import ./plans { Choices }
-import ./saving
-import ./view
 
 with Fs, Disk, FileInfo, FileControl = FakeDisk.new(), Log = FakeLog.new()
 
@@ -30,10 +27,9 @@ table Key     | typed: Str {
   cancel      | escape
 }
 
-type Editor {
-  app: App,
-  session: ui.Session,
-  screen: Text = "",
+// Watches an editor, and keeps its own account of what has become of the plan's file.
+type Watcher {
+  editor: Editor,
   // The choices that were in the file when this editor last read or changed it.
   kept: Choices,
   // Whether someone else has replaced the file since then.
@@ -42,73 +38,56 @@ type Editor {
   is_redrafted: Bool,
 }
 
-fn Editor.start() -> Editor {
+fn Watcher.start() -> Watcher {
   var app = App.new(home_plan())
   if Fs.files.get("plan") is some(contents) {
     choices = plan_file.decode_choices(contents, app.plan.topics.names)
     app = App.resume(home_plan(choices.moves).with_following(choices.is_following), contents)
   }
 
-  var editor = Editor {
+  Watcher {
     kept: app.plan.choices(),
     is_redrafted: Fs.files.get("plan") is some(saved) and saved != plan_file.encode(app.plan).bytes,
-    app,
-    session: ui.Session.new((80, 24)),
+    editor: Editor.of(app),
   }
-
-  editor.render()
-  editor
-}
-
-fn Editor.render(edit self) {
-  frame = @session.render((edit provider) => with ui.View = edit provider {
-    view.show(
-      edit @app,
-      (edit current) => saving.save(edit current, sample_home.files()),
-      (edit current) => exporting.export(edit current, sample_home.files()),
-    )
-  })
-
-  @screen = frame.text()
 }
 
 // Presses a key, and checks what came of it. If the editor quits, this starts it again.
-fn Editor.press(edit self, key: Key) {
-  (screen_before, file_before) = (copy @screen, copy Fs.files.get("plan"))
-  was_browsing = @app.mode is :browsing
-  @session.send_keys(key.typed, uses_alt: false)
-  @render()
+fn Watcher.press(edit self, key: Key) {
+  (screen_before, file_before) = (copy @editor.screen, copy Fs.files.get("plan"))
+  was_browsing = @editor.app.mode is :browsing
+  @editor.press(key.typed)
 
   if key == :yes and screen_before.contains(differs) {
     @is_redrafted = false
-  } else if not screen_before.contains(differs) and @screen.contains(differs) {
+  } else if not screen_before.contains(differs) and @editor.screen.contains(differs) {
     expect @is_redrafted
   }
 
   if Fs.files.get("plan") != file_before {
     expect not @is_redrafted
-    expect Fs.files["plan"] == plan_file.encode(@app.plan).bytes
+    expect Fs.files["plan"] == plan_file.encode(@editor.app.plan).bytes
     expect if @is_overwritten {
       key == :yes and screen_before.contains("Someone else")
     } else {
       key is :save | :yes
     }
 
-    (@kept, @is_overwritten) = (@app.plan.choices(), false)
+    (@kept, @is_overwritten) = (@editor.app.plan.choices(), false)
   }
 
   if key is :quit | :interrupt and was_browsing {
-    expect @session.has_quit() != screen_before.contains("unsaved")
+    expect @editor.session.has_quit() != screen_before.contains("unsaved")
   }
 
-  if not @session.has_quit() {
-    expect @app.plan.choices() == @kept or @screen.contains("unsaved")
+  if not @editor.session.has_quit() {
+    expect @editor.app.plan.choices() == @kept or @editor.screen.contains("unsaved")
     return
   }
 
   has_agreed = screen_before.contains("The plan isn't saved.") and key is :discard | :interrupt
-  expect @app.plan.choices() == @kept or has_agreed
-  self = Editor.start()
+  expect @editor.app.plan.choices() == @kept or has_agreed
+  self = Watcher.start()
 }
 
 // A save makes about six changes to the disk.
@@ -126,27 +105,27 @@ type Step =
   | restart_on_edited_plan
 
 fn take_steps(steps: [Step]) {
-  var editor = Editor.start()
+  var watcher = Watcher.start()
   for at, step in steps {
     match step {
-      :press(key) => editor.press(key)
-      :make_move => for key in [Key.cancel, :swap_levels] { editor.press(key) }
-      :save_and_press(next) => for key in [Key.save, next] { editor.press(key) }
-      :quit_and_press(next) => for key in [Key.quit, next] { editor.press(key) }
+      :press(key) => watcher.press(key)
+      :make_move => for key in [Key.cancel, :swap_levels] { watcher.press(key) }
+      :save_and_press(next) => for key in [Key.save, next] { watcher.press(key) }
+      :quit_and_press(next) => for key in [Key.quit, next] { watcher.press(key) }
       :failing_save(count, is_quitting) => {
-        if is_quitting { editor.press(:quit) }
+        if is_quitting { watcher.press(:quit) }
         Fs.failing_changes = [count]
-        editor.press(:save)
+        watcher.press(:save)
         Fs.failing_changes = []
       }
       :someone_else_saves => {
         Fs.files["plan"] = plan_file.encode(home_plan([move("office", "office{at}")])).into_bytes()
-        editor.is_overwritten = true
+        watcher.is_overwritten = true
       }
       :restart_on_edited_plan => {
         drafted = plan_file.encode(home_plan([move("home", "house")]))
         Fs.files["plan"] = drafted.replace("house/+/temp", "house/hall/temp").into_bytes()
-        editor = Editor.start()
+        watcher = Watcher.start()
       }
     }
   }

@@ -1,5 +1,6 @@
-// A Session runs the view with no terminal.
 import json
+import system { FakeDisk, FakeLog }
+import ./helpers/editor { Editor }
 import ./helpers/keys {
   clear, down, enter, escape, first_row, last_row, left, move_to, right, shift_tab, swap_levels,
   tab,
@@ -8,58 +9,13 @@ import ./helpers/sample_home { home_plan, move, plan_from_files, plan_of }
 import ./model { Broker, SmallBroker }
 import ./moves { Move }
 import ./plan_file
-import ./plans { Plan }
 import ./reports
 
-type Editor { app: App, session: ui.Session, frame: tui.Frame }
-
-fn render(edit session: ui.Session, edit app: App) -> tui.Frame {
-  session.render((edit provider) => with ui.View = edit provider {
-    show(edit app, (edit current) => current.mark_saved([]), (edit _) => {})
-  })
-}
-
-fn Editor.new(plan: Plan = home_plan()) -> Editor {
-  var app = App.new(plan), session = ui.Session.new((80, 24))
-  frame = render(edit session, edit app)
-  Editor { app, session, frame }
-}
-
-fn Editor.press(edit self, keys: Str) {
-  @session.send_keys(keys, uses_alt: false)
-  @frame = render(edit @session, edit @app)
-}
-
-fn Editor.shows(self, text: Str) -> Bool { @frame.text().contains(text) }
-
-// Returns true if a row has these words, however they're spaced.
-fn Editor.has_row(self, words: Str) -> Bool {
-  @frame.text().lines().any(line => line.words().list().join(" ").contains(words))
-}
-
-fn Editor.names(self) -> List<Text> { @app.plan.topics.names.map(name => names.spell(name)) }
-
-fn Editor.selected(self) -> Text { names.spell(@app.outline.branch(@app.outline.selected())) }
-
-// Returns the replacements that would be saved, each as "listener: new patterns".
-fn Editor.replacements(self) -> List<Text> {
-  var rows = List<Text>()
-  for row in json.parse(plan_file.encode(@app.plan)).at("replacements").items() {
-    rows.push("{row.at("listener").text()}: {row.at("new").decode<List<Text>>().join(" ")}")
-  }
-
-  rows
-}
-
-// Returns the rows that would be saved in listed_only, each as "listener old pattern".
-fn Editor.listed_only(self) -> List<Text> {
-  file = json.parse(plan_file.encode(@app.plan))
-  file.at("listed_only").items().map(row => "{row.at("listener").text()} {row.at("old").text()}")
-}
+with Fs, Disk, FileInfo, FileControl = FakeDisk.new(), Log = FakeLog.new()
 
 test "a small tree starts open, with its branches in order and counted" {
   editor = Editor(plan_of(["b/y", "a", "b/x", "/z", "a/k"], []))
-  rows = editor.frame.text().lines()[1..10].map(line => line.split_text("│").list()[1].trim())
+  rows = editor.screen.lines()[1..10].map(line => line.split_text("│").list()[1].trim())
   expect rows == ["▾ all topics 5", "▾ (empty) 1", "z", "▾ a • 2", "k", "▾ b 2", "x", "y", ""]
 }
 
@@ -319,15 +275,6 @@ test "t shows the table of old and new names" {
   expect not editor.shows("Old name")
 }
 
-// Starts an editor, switches following on, and makes the moves.
-fn following(known: [Text], subscribed: [Text], steps: [Move]) -> Editor {
-  var editor = Editor(plan_of(known, subscribed))
-  editor.press("f")
-  for step in steps { editor.app.make_move(step) }
-  editor.press("")
-  editor
-}
-
 test "f turns drafts into followed sets, and pressing it again leaves no trace in the file" {
   var editor = Editor(
     plan_of(
@@ -348,7 +295,7 @@ test "f turns drafts into followed sets, and pressing it again leaves no trace i
 }
 
 test "a subscription with no known topic follows a move, and undo and redo leave the switch alone" {
-  var editor = following(
+  var editor = Editor.following(
     ["home/hall/temp"],
     ["heat home/+/temp", "smoke home/+/smoke", "yard yard/+/smoke"],
     [move("home", "house")],
@@ -363,7 +310,7 @@ test "a subscription with no known topic follows a move, and undo and redo leave
 }
 
 test "following a swap spells out a #, and gives the short names a pattern of their own" {
-  editor = following(
+  editor = Editor.following(
     ["home/hall/temp", "home/hall/lamp", "home/shed/temp"],
     ["all home/#", "hall home/hall/#", "heat home/+/temp"],
     [Move.swap_levels(["home"], 1, 2)],
@@ -373,7 +320,7 @@ test "following a swap spells out a #, and gives the short names a pattern of th
 }
 
 test "a followed set that would gain a known topic gives way to a draft, which is flagged" {
-  editor = following(
+  editor = Editor.following(
     ["plant/s1/temp", "plant/s2/temp", "lab/temp"],
     ["heat plant/+/temp"],
     [move("lab", "plant/lab")],
@@ -385,7 +332,7 @@ test "a followed set that would gain a known topic gives way to a draft, which i
 }
 
 test "a subscription that works but could miss a topic is flagged, until the branch moves back" {
-  var editor = following(
+  var editor = Editor.following(
     ["home/hall/smoke", "home/shed/temp"],
     ["hall home/hall/#", "smoke home/+/smoke"],
     [move("home/shed", "garden/shed")],
@@ -395,13 +342,12 @@ test "a subscription that works but could miss a topic is flagged, until the bra
   expect editor.has_row(`? listed topics only: it doesn't cover "garden/shed/smoke"`)
   expect editor.shows("Following: 1 subscription flagged (?), right for the listed topics only")
 
-  editor.app.make_move(move("garden/shed", "home/shed"))
-  editor.press("")
+  editor.make_move(move("garden/shed", "home/shed"))
   expect editor.listed_only().is_empty() and not editor.shows("?")
 }
 
 test "following a move of all topics leaves the broker's own, and what covers its set" {
-  editor = following(
+  editor = Editor.following(
     ["$SYS/uptime", "old/home/temp", "old/shed/temp"],
     ["heat old/+/temp", "leak +/+/leak", "log #", "monitor $SYS/#"],
     [move("old", "home"), Move.move_branch([], ["site1"])],
@@ -413,20 +359,21 @@ test "following a move of all topics leaves the broker's own, and what covers it
 }
 
 test "a subscription whose followed set has an empty pattern is left alone, and flagged" {
-  editor = following(["a/b"], ["x a", "y a/#"], [Move.move_branch(["a"], [])])
+  editor = Editor.following(["a/b"], ["x a", "y a/#"], [Move.move_branch(["a"], [])])
   expect editor.replacements() == ["y: #"] and editor.listed_only() == ["x a"]
   expect editor.panel_rows("Listeners:") == ["y loses 1", "x unchecked ?"]
 }
 
 test "it warns of a followed set that overlaps, and doesn't narrow it" {
-  editor = following(["a/x/x", "a/x/y"], ["log +/x/+"], [Move.swap_levels(["a"], 1, 2)])
+  editor = Editor.following(["a/x/x", "a/x/y"], ["log +/x/+"], [Move.swap_levels(["a"], 1, 2)])
   expect editor.replacements() == ["log: +/x/+ a/+/x"]
   expect editor.shows("these overlap, so 1 topic may arrive twice")
 }
 
 test "80 columns have room for a count of many flagged subscriptions, and for every key" {
   subscribed = List.filled_by(1200, n => "alarm{n / 2} a/+/{n % 2}")
-  editor = following(["a/x/0", "a/x/1", "a/y/t"], subscribed + ["log q"], [move("a/y", "b/y")])
+  editor =
+    Editor.following(["a/x/0", "a/x/1", "a/y/t"], subscribed + ["log q"], [move("a/y", "b/y")])
   expect editor.shows(
     "Following: 1,200 subscriptions flagged (?), right for the listed topics only"
   )
@@ -481,21 +428,6 @@ test "whatever is pressed, at any size, undoing every move brings back the names
   editor.press(escape + "u".repeat(strokes.size))
   if editor.app.plan.is_following { editor.press("f") }
   expect editor.names() == Editor().names() and not editor.app.is_unsaved()
-}
-
-// Returns the rows of the panel that has this title, with single spaces between their words.
-fn Editor.panel_rows(self, title: Str) -> List<Text> {
-  lines = @frame.text().lines().map(line => copy line)
-  top = lines.find_where(line => line.contains(title)) else return []
-  var rows = List<Text>()
-  for line in lines[top + 1..] {
-    cells = line.split_text("│").list()
-    if cells.size < 3 { break }
-    row = cells[cells.size - 2].words().list().join(" ")
-    if not row.is_empty() { rows.push(row) }
-  }
-
-  rows
 }
 
 // Returns the rows that the details should have for the topics that a listener gains or loses.
@@ -616,7 +548,7 @@ test "the swap's dialog shows a level's first four words, and the notices name t
 }
 
 test "the details name the pattern of a followed set that the input files can't list" {
-  var editor = following(["a/b"], ["x a"], [])
+  var editor = Editor.following(["a/b"], ["x a"], [])
   editor.press(down + move_to(""))
   expect editor.shows("Done: move what's in a to the top.")
   expect editor.panel_rows("Listeners:") == ["x unchecked ?"]
@@ -626,10 +558,9 @@ test "the details name the pattern of a followed set that the input files can't 
 test "the move that takes a followed set over 64 patterns brings a draft and a flag" {
   known = List.filled_by(64, n => "a/{10 + n}/t")
   steps = List.filled_by(64, n => move("a/{10 + n}", "b/{10 + n}"))
-  var editor = following(known, ["x a/+/t"], steps[..63])
+  var editor = Editor.following(known, ["x a/+/t"], steps[..63])
   expect editor.shows("Following: 0 subscriptions flagged") and editor.listed_only().is_empty()
-  editor.app.make_move(steps[63])
-  editor.press("")
+  editor.make_move(steps[63])
   expect editor.panel_rows("Listeners:") == ["x loses 64 ?"]
   expect editor.replacements() == ["x: b/+/t"] and editor.has_row("new b/+/t")
   expect editor.shows("listed topics only: following takes over 64 patterns")
