@@ -1,5 +1,33 @@
-import ./helpers/sample_home { home_plan, plan_from_files, plan_of }
+import ./helpers/editor { Editor }
+import ./helpers/keys { down, left, right }
+import ./helpers/sample_home { home_plan, move, plan_from_files, plan_of }
 import ./model { SmallBroker }
+
+test "a small tree starts open, with its branches in order and counted" {
+  editor = Editor(plan_of(["b/y", "a", "b/x", "/z", "a/k"], []))
+  rows = editor.screen.lines()[1..10].map(line => line.split_text("│").list()[1].trim())
+  expect rows == ["▾ all topics 5", "▾ (empty) 1", "z", "▾ a • 2", "k", "▾ b 2", "x", "y", ""]
+}
+
+test "a large tree starts folded" {
+  editor = Editor(plan_of(List.filled_by(100, n => "site/{n}"), []))
+  expect editor.shows("▸ site 100") and editor.app.outline.row_count() == 2
+}
+
+test "Left folds a branch and then leaves it, and Right opens one and then enters it" {
+  var editor = Editor()
+  editor.press(down + down + left)
+  expect editor.shows("▸ hall 2") and editor.selected() == "home/hall"
+  editor.press(down + left + left)
+  expect editor.selected() == "home"
+  editor.press(right + right + right + right)
+  expect editor.shows("▾ hall 2") and editor.selected() == "home/hall/lamp"
+}
+
+test "a renamed topic shows its old name" {
+  editor = Editor(home_plan([move("home/shed", "home/yard")]))
+  expect editor.shows("temp was home/shed/temp") and editor.shows("home 3 (1 renamed)")
+}
 
 test "the tree has each branch once, with the model's counts" (small: SmallBroker) {
   broker = small.broker()

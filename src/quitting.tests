@@ -10,6 +10,41 @@ import ./plans { Choices }
 
 with Fs, Disk, FileInfo, FileControl = FakeDisk.new(), Log = FakeLog.new()
 
+test "the plan is unsaved whenever its moves aren't those that were saved" {
+  var editor = Editor()
+  for (keys, is_unsaved) in [
+    ("", false),
+    (swap_levels, true),
+    ("u", false),
+    ("rw", false),
+    ("u", true),
+  ] {
+    editor.press(keys)
+    expect editor.shows("unsaved") == is_unsaved
+  }
+}
+
+test "switching following is a change to be saved, until it's switched back" {
+  var editor = Editor()
+  for (keys, is_unsaved) in [("f", true), ("u", true), ("f", false), ("fw", false), ("f", true)] {
+    editor.press(keys)
+    expect editor.shows("unsaved") == is_unsaved
+  }
+}
+
+test "q asks before it drops unsaved moves" {
+  var editor = Editor()
+  editor.press(swap_levels + "qq")
+  expect editor.shows("isn't saved") and not editor.session.has_quit()
+  editor.press(escape + "d")
+  expect not editor.shows("isn't saved") and not editor.session.has_quit()
+  answer = each("w", "d")
+  editor.press("q" + answer)
+  expect editor.session.has_quit() and editor.app.is_unsaved() == (answer == "d")
+}
+
+// The rest of this file presses keys at random, while things happen to the plan's file.
+
 table Key     | typed: Str {
   move_to_top | move_to("top")
   swap_levels | swap_levels
