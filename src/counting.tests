@@ -1,4 +1,4 @@
-import ./helpers/samples { SmallName, SmallPattern, small_renaming, topics_of }
+import ./helpers/samples { SmallName, SmallPattern, set_of, small_renaming, topics_of }
 import ./model
 
 test "listeners that share some of their patterns each get their own counts" (
@@ -31,10 +31,7 @@ test "each topic counts once, however full the last block of bits is" {
   before = topics_of(List.filled_by(size, id => "a/{id % 3}/{id}"))
   after = topics_of(List.filled_by(size, id => "a/{id % 2}/{id}"))
   var counter = Counter.new(before, after)
-  listener = Listener {
-    name: "log",
-    patterns: ["a/0/+", "+/0/#"].map(text => patterns.parse(text)),
-  }
+  listener = Listener { name: "log", patterns: set_of(["a/0/+", "+/0/#"]) }
 
   ids = List.filled_by(size, id => id)
   expect counter.count(listener) == Counts {

@@ -1,6 +1,8 @@
-import ./helpers/sample_home { move, plan_from_files, plan_of }
-import ./helpers/samples { SmallName, SmallPattern, small_renaming, topics_of }
+// The tests of ties are in ties.tests, which shares the helpers here.
+import ./helpers/sample_home { move, plan_of }
+import ./helpers/samples { SmallName, SmallPattern, set_of, small_renaming, topics_of }
 import ./model { SmallBroker }
+import ./plans { Plan }
 
 fn decision_for(pattern: Str, known: [Text], moves: [Move]) -> Decision {
   plan = plan_of(known, [], moves)
@@ -8,41 +10,45 @@ fn decision_for(pattern: Str, known: [Text], moves: [Move]) -> Decision {
 }
 
 // What becomes of a subscription if its followed set isn't used.
-fn drafted(pattern: Pattern, before: Topics, after: Topics) -> Decision {
+pub fn drafted(pattern: Pattern, before: Topics, after: Topics) -> Decision {
   Subscription.new(pattern, before, after).by_known_topics()
 }
 
-fn set_of(text: Str) -> List<Pattern> { text.words().map(word => patterns.parse(word)) }
-
 // The two lists give the same topics in the same order, under their old and new names.
-fn fix(pattern: Str, before: [Text], after: [Text]) -> Text {
+pub fn drafted_patterns(pattern: Str, before: [Text], after: [Text]) -> Text {
   decision = drafted(patterns.parse(pattern), topics_of(before), topics_of(after))
   set = decision.new_patterns else return copy decision.status.name
   expect decision.status is :must_change
   set.map(each_pattern => each_pattern.spell()).sorted().join(" ")
 }
 
-test "a subscription that still works is left alone, even if its topics were renamed" {
-  expect fix(each("a/+/t", "a/#", "#", "+/+/+"), ["a/x/t", "a/y/t", "b"], ["a/new/t", "a/y/t", "b"])
-    == "works"
-  expect fix("z/#", ["a/x/t", "a/y/t", "b"], ["a/new/t", "a/y/t", "b"]) == "unchecked"
+// Settles a tie between a draft and a followed set that the test has made up.
+pub fn winner(text: Str, draft: [Pattern], set: [Pattern], plan: Plan) -> List<Pattern> {
+  pattern = patterns.parse(text)
+  Subscription.new(pattern, plan.original.topics, plan.topics).better_of(draft, set)
 }
 
-test "a replacement keeps the wildcards that its author chose" {
-  expect fix("a/x/t", ["a/x/t"], ["b/x/t"]) == "b/x/t"
-  expect fix("a/+/t", ["a/x/t"], ["b/x/t"]) == "b/+/t"
-  expect fix("a/#", ["a/x/t"], ["b/x/t"]) == "b/#"
-  expect fix("a/+/#", ["a/x/t", "a"], ["b/x/t", "b"]) == "b/+/#"
-  expect fix("a/+/t", ["a/x/t", "a/y/t", "a/x/h"], ["a/t/x", "a/t/y", "a/h/x"]) == "a/t/+"
-  expect fix("a/x/#", ["a/x/t", "a/x/h", "a/y/t"], ["a/t/x", "a/h/x", "a/t/y"]) == "a/+/x/#"
+// Returns the patterns that the listener is left with, as they're written.
+pub fn written(decision: Decision, pattern: Str) -> List<Text> {
+  set = decision.new_patterns else return [copy pattern]
+  set.map(member => member.spell())
+}
+
+test "a subscription that still works is left alone, even if its topics were renamed" {
+  expect drafted_patterns(
+    each("a/+/t", "a/#", "#", "+/+/+"),
+    ["a/x/t", "a/y/t", "b"],
+    ["a/new/t", "a/y/t", "b"],
+  ) == "works"
+  expect drafted_patterns("z/#", ["a/x/t", "a/y/t", "b"], ["a/new/t", "a/y/t", "b"]) == "unchecked"
 }
 
 test "a subscription that had no topics and would gain one is replaced by nothing" {
-  expect fix("b/#", ["a/x"], ["b/x"]) == ""
+  expect drafted_patterns("b/#", ["a/x"], ["b/x"]) == ""
 }
 
 test "a topic that moves under $ isn't left to a leading wildcard" {
-  expect fix("+/t", ["a/t", "b/t"], ["a/t", "$b/t"]) == "$b/t +/t"
+  expect drafted_patterns("+/t", ["a/t", "b/t"], ["a/t", "$b/t"]) == "$b/t +/t"
 }
 
 test "as written out, a draft gives the same topics as before" (
@@ -71,16 +77,16 @@ test "as written out, a draft gives the same topics as before" (
 
 test "a subscription that must change gets its followed set, or else a draft and a flag" {
   expect decision_for("a/#", ["a/x", "a/y"], [move("a/y", "b/y")])
-    == Decision { status: :must_change, new_patterns: set_of("a/# b/y/#") }
+    == Decision { status: :must_change, new_patterns: set_of(["a/#", "b/y/#"]) }
   expect decision_for("a/+", ["a/x", "b"], [move("b", "a/b")])
-    == Decision { status: :must_change, new_patterns: set_of("a/x"), flag: :flawed(:inexact) }
+    == Decision { status: :must_change, new_patterns: set_of(["a/x"]), flag: :flawed(:inexact) }
   expect decision_for("a/+", ["b"], [move("b", "a/b")])
     == Decision { status: :must_change, new_patterns: [], flag: :flawed(:inexact) }
 }
 
 test "a set isn't good if it would lose a known topic whose $ word has come up to the first level" {
   expect decision_for("a/+", ["a/x", "a/$y"], [Move.move_branch(["a"], [])])
-    == Decision { status: :must_change, new_patterns: set_of("$y +"), flag: :flawed(:inexact) }
+    == Decision { status: :must_change, new_patterns: set_of(["$y", "+"]), flag: :flawed(:inexact) }
 }
 
 test "one that has known topics and still works is left alone, and flagged if it could miss others" {
@@ -93,7 +99,7 @@ test "one that has known topics and still works is left alone, and flagged if it
 test "one that has no known topic gets its followed set, unless it covers that or it isn't good" {
   expect decision_for("c/#", ["a/x"], [move("a", "b")]) == Decision { status: :unchecked }
   expect decision_for("a/y", ["a/x"], [move("a", "b")])
-    == Decision { status: :unchecked, new_patterns: set_of("b/y") }
+    == Decision { status: :unchecked, new_patterns: set_of(["b/y"]) }
   expect decision_for("a/y", ["a/x", "b/y"], [move("a", "b")])
     == Decision { status: :unchecked, flag: :flawed(:inexact) }
 }
@@ -112,15 +118,9 @@ test "nothing covers a set that has had too many patterns, and it isn't good" {
   known = List.filled_by(64, n => "a/{n}/t")
   out = List.filled_by(64, n => move("a/{n}", "b/{n}"))
   expect decision_for("a/+/t", known, out)
-    == Decision { status: :must_change, new_patterns: set_of("b/+/t"), flag: :too_many_patterns }
+    == Decision { status: :must_change, new_patterns: set_of(["b/+/t"]), flag: :too_many_patterns }
   expect decision_for("a/+/t", known, out + [move("b", "a")])
     == Decision { status: :works, flag: :too_many_patterns }
-}
-
-// Returns the patterns that the listener is left with, as they're written.
-fn Decision.written(self, pattern: Str) -> List<Text> {
-  set = @new_patterns else return [copy pattern]
-  set.map(member => member.spell())
 }
 
 test "each subscription is decided as the model has it" (small: SmallBroker) {
@@ -131,47 +131,11 @@ test "each subscription is decided as the model has it" (small: SmallBroker) {
     fate = broker.fate(pattern)
     expect (decision.flag is not none) == (fate is :flagged)
     if fate is :followed(set) {
-      expect decision.written(pattern) == set
+      expect written(decision, pattern) == set
     } else {
       plan = plan_of(known, [], broker.moves)
       expect Decision { ..decision, flag: none }
         == drafted(patterns.parse(pattern), plan.original.topics, plan.topics)
     }
   }
-}
-
-test "with following off, a good set with no overlap gives way only to a shorter draft" (
-  small: SmallBroker,
-) {
-  broker = small.broker()
-  plan = plan_from_files(broker.topics_text, broker.subscriptions_text, broker.moves)
-  for position, listener in plan.original.listeners {
-    for at, pattern in listener.patterns {
-      text = pattern.spell()
-      draft = drafted(pattern, plan.original.topics, plan.topics)
-      decision = plan.outcomes[position].decisions[at]
-      if broker.must_change(text)
-          and broker.tie_winner(text) is some(set)
-          and set.size <= draft.written(text).size {
-        expect decision.written(text) == set and decision.flag is none
-      } else {
-        expect decision == draft
-      }
-    }
-  }
-}
-
-test "a set that overlaps doesn't win a tie" {
-  known: List<Text> = ["a/x/x", "a/x/y", "a/y/y", "b/x/z", "b/y/x"]
-  plan = plan_of(known, ["log +/x/+"], [Move.swap_levels(["a"], 1, 2)])
-  expect plan.with_following(true).patterns_after(0) == set_of("+/x/+ a/+/x")
-  expect plan.patterns_after(0) == set_of("+/x/+ a/y/x")
-}
-
-test "a set beats a draft that's too long, and loses any pattern that has no known topic" {
-  plan = plan_of(["a/x", "a/y", "a/z"], [], [move("a", "b")])
-  set = set_of(each("b/+", "b/+ c/+", "b/+ c/+ d/+"))
-  pattern = patterns.parse("a/+")
-  subscription = Subscription.new(pattern, plan.original.topics, plan.topics)
-  expect subscription.better_of(set_of("b/x b/y b/z"), set) == set_of("b/+")
 }

@@ -1,8 +1,8 @@
-import ./helpers/samples { topics_of }
+import ./helpers/samples { set_of, topics_of }
 
 // Returns the ids of the topics that are gained, and of those that are lost.
 fn changes(subscribed: [Text], before: [Text], after: [Text]) -> (List<TopicId>, List<TopicId>) {
-  listener = Listener { name: "log", patterns: subscribed.map(text => patterns.parse(text)) }
+  listener = Listener { name: "log", patterns: set_of(subscribed) }
 
   impact = listener.impact(topics_of(before), topics_of(after))
   (impact.gained.keys(), impact.lost.keys())

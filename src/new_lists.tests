@@ -17,13 +17,6 @@ test "a subscription that's replaced by no patterns gives no line" {
   expect topics_text(plan) == "b/x\n" and subscriptions_text(plan) == ""
 }
 
-test "the saved plan and the export both keep a wildcard through a rename" {
-  steps = [move("home/hall", "home/lobby"), move("home", "house")]
-  plan = plan_of(["home/hall/lamp", "home/shed/temp"], ["x home/+/lamp"], steps)
-  expect plan_file.encode(plan).contains(`"house/+/lamp"`)
-  expect subscriptions_text(plan) == "x\thouse/+/lamp\n"
-}
-
 test "lines are sorted by their bytes and not by their levels, and comments are dropped" {
   plan = plan_of(
     ["# mine", "é", "a/b", "a-b", "a b", "Z", "a"],

@@ -1,4 +1,4 @@
-import ./helpers/samples { SmallName, SmallPattern, small_topics, topics_of }
+import ./helpers/samples { SmallName, SmallPattern, set_of, small_topics, topics_of }
 
 test "two topics can't have one name" {
   expect topics_of(["a/b", "a", "c", "a/b"]) fails Collision {
@@ -16,7 +16,7 @@ test "a pattern's words have to be at the right levels" {
 }
 
 test "a topic counts once toward an overlap, however many patterns match it" {
-  set = ["a/#", "+/b", "a/+", "z"].map(text => patterns.parse(text))
+  set = set_of(["a/#", "+/b", "a/+", "z"])
   expect topics_of(["a/b", "a/c", "a", "c/b"]).reach(set)
     == Reach { topic_counts: [3, 2, 2, 0], overlap_count: 2 }
 }

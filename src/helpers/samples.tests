@@ -45,6 +45,8 @@ pub fn small_topics(small: [SmallName]) -> Topics {
 
 pub fn topics_of(paths: [Text]) -> Topics { Topics.new(paths.map(path => names.parse(path))) }
 
+pub fn set_of(written: [Text]) -> List<Pattern> { written.map(text => patterns.parse(text)) }
+
 // The topics before and after a renaming that may be any at all, and not just a move's.
 pub data Renaming { before: Topics, after: Topics }
 
