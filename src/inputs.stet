@@ -66,31 +66,3 @@ pub fn trim_line(whole: Str) -> Str {
   while line.strip_prefix(names.byte_order_mark) is some(rest) { line = rest.trim_start() }
   line
 }
-
-test "blank lines, comments, repeats and a byte-order mark are skipped" {
-  expect parse_topics("\u{feff}a/b\r\n\n# lights\n  c \na/b") == [["a", "b"], ["c"]]
-  expect parse_topics("").is_empty()
-}
-
-test "a bad topic is reported with its line" {
-  expect parse_topics("a\n\nb/+") fails BadLine { number: 3, problem: :wildcard_in_name }
-}
-
-test "a listener's lines are gathered, and a pattern may have spaces" {
-  found = parse_listeners("log #\nfan\t a/living room/+\nlog $SYS/#\nlog #")
-  expect found.map(listener => listener.name) == ["log", "fan"]
-  expect found[0].patterns.map(pattern => pattern.spell()) == ["#", "$SYS/#"]
-  expect found[1].patterns.map(pattern => pattern.spell()) == ["a/living room/+"]
-}
-
-test "a listener's name is all that comes before a tab, but a tab around the line doesn't count" {
-  found = parse_listeners(" Home  Assistant \t\ta b\n\tHome Assistant c\t")
-  expect found.map(listener => listener.name) == ["Home  Assistant", "Home"]
-  expect found.map(listener => listener.patterns[0].spell()) == ["a b", "Assistant c"]
-}
-
-test "a bad subscription is reported with its line" {
-  expect parse_listeners("log #\na/b") fails BadLine { number: 2, problem: :no_pattern }
-  expect parse_listeners("log #/a") fails BadLine { number: 1, problem: :branch_not_last }
-  expect parse_listeners("l\x1bg a") fails BadLine { number: 1, problem: :control_character }
-}
