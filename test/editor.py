@@ -9,6 +9,12 @@ import subprocess
 import termios
 import time
 
+FIRST_ROW, DOWN, RIGHT, ENTER, CLEAR = "\x1b[H", "\x1b[B", "\x1b[C", "\r", "\x15"
+
+
+def move_to(path):
+    return "m" + CLEAR + path + ENTER
+
 
 def write_lines(name, lines):
     with open(name, "w") as file:
@@ -21,14 +27,16 @@ def squeezed(output):
 
 
 class Editor:
-    def __init__(self, plan, most_seconds):
-        self.plan, self.most_seconds = plan, most_seconds
+    def __init__(self, plan, most_seconds, pipes=()):
+        """With `pipes`, the program reads those two file descriptors in place of the files."""
+        self.plan, self.most_seconds, self.pipes = plan, most_seconds, pipes
 
     def __enter__(self):
         self.keyboard, terminal = pty.openpty()
         fcntl.ioctl(terminal, termios.TIOCSWINSZ, struct.pack("4H", 30, 100, 0, 0))
-        command = [os.environ["PROGRAM"], "topics", "subscriptions", self.plan]
-        self.program = subprocess.Popen(command, stdin=terminal, stdout=terminal)
+        inputs = [f"/dev/fd/{pipe}" for pipe in self.pipes] or ["topics", "subscriptions"]
+        command = [os.environ["PROGRAM"], *inputs, self.plan]
+        self.program = subprocess.Popen(command, stdin=terminal, stdout=terminal, pass_fds=self.pipes)
         return self
 
     def __exit__(self, *_):

@@ -5,10 +5,9 @@ The check shares nothing with the program: it works out the new names and the ma
 """
 import json
 
-from editor import Editor, write_lines
+from editor import DOWN, ENTER, FIRST_ROW, RIGHT, Editor, move_to, write_lines
 
 METRICS = "temp humidity power state door light motion battery signal error".split()
-HOME, DOWN, CLEAR = "\x1b[H", "\x1b[B", "\x15"
 
 # A step takes a second or two. One that goes through every topic for every listener takes 40 or more.
 MOST_SECONDS = 20
@@ -68,10 +67,10 @@ write_lines("subscriptions", (f"{listener} {pattern}" for listener, pattern in s
 
 with Editor("plan.json", MOST_SECONDS) as editor:
     editor.press("", "Listeners")
-    editor.press(HOME + DOWN + "m" + CLEAR + "factory\r", "Done: move plant")
-    editor.press("\x1b[C" + DOWN * 3 + "s\r", "Done: swap")
-    editor.press(HOME + DOWN * 2 + "m" + CLEAR + "factory/site01\r", "Refused")
-    editor.press("/annex\r", "Done: move factory")
+    editor.press(FIRST_ROW + DOWN + move_to("factory"), "Done: move plant")
+    editor.press(RIGHT + DOWN * 3 + "s" + ENTER, "Done: swap")
+    editor.press(FIRST_ROW + DOWN * 2 + move_to("factory/site01"), "Refused")
+    editor.press("/annex" + ENTER, "Done: move factory")
     editor.press("u", "Undone")
     editor.press("r", "Done: move factory")
     editor.press("t", "100,000 topics renamed")

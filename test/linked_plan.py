@@ -3,7 +3,7 @@
 import os
 import shutil
 
-from editor import Editor, write_lines
+from editor import ENTER, Editor, write_lines
 
 write_lines("topics", ["a/x"])
 write_lines("subscriptions", ["log a/+"])
@@ -14,7 +14,7 @@ for name in ["new-topics.txt", "new-subscriptions.txt"]:
         os.symlink(target, "out/plan.json")
         with Editor("out/plan.json", most_seconds=20) as editor:
             editor.press("", "Listeners")
-            editor.press("s\re", f"The export failed: {name} is the plan's file")
+            editor.press("s" + ENTER + "e", f"The export failed: {name} is the plan's file")
             assert os.listdir("out") == ["plan.json"]
             editor.press("w", "Saved.")
         shutil.rmtree("out")

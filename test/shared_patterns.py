@@ -4,7 +4,7 @@ a few shared patterns."""
 import json
 import random
 
-from editor import Editor, write_lines
+from editor import DOWN, Editor, move_to, write_lines
 
 # A step takes a second or two. One that goes through each listener's topics takes 25 or more.
 MOST_SECONDS = 10
@@ -26,7 +26,7 @@ def rename(name, pool, in_order):
     write_lines("subscriptions", in_order([" ".join(pair) for pair in subscriptions]))
     with Editor(f"{name}.json", MOST_SECONDS) as editor:
         editor.press("", "Listeners")
-        editor.press("\x1b[Bm\x15factory\r", "Done: move plant")
+        editor.press(DOWN + move_to("factory"), "Done: move plant")
         editor.press("f", "Following is on.")
         editor.press("f", "Following is off.")
         editor.press("w", "Saved.")
