@@ -22,10 +22,11 @@ data SavedName { old_name: Text, new_name: Text }
 data SavedReplacement { listener: Text, old_pattern: Text, new_patterns: List<Text> }
 data SavedFlag { listener: Text, old_pattern: Text }
 type SavedMove = move(SavedBranchMove) | swap(SavedSwap)
-data SavedBranchMove { branch: List<Word>, to: List<Word> }
-data SavedSwap { branch: List<Word>, first: LevelNumber, second: LevelNumber }
+data SavedBranchMove { branch: List<SavedWord>, to: List<SavedWord> }
+data SavedSwap { branch: List<SavedWord>, first: LevelNumber, second: LevelNumber }
 
-type Word = Text where is_word(it), "can't have /, +, # or a control character"
+// A `names.Word` that's safe to show too, since a file may have been edited by hand.
+type SavedWord = Text where is_saved_word(it), "can't have /, +, # or a control character"
 
 // Levels count from 1 here, as on the screen.
 type LevelNumber = Int where 1 <= it <= Size.largest()
@@ -45,7 +46,7 @@ SavedReplacement is Json {
 SavedFlag is Json { old_pattern as "old" }
 SavedMove is Json { tag = :member("type") }
 
-fn is_word(text: Str) -> Bool {
+fn is_saved_word(text: Str) -> Bool {
   not text.has('/') and not names.has_wildcard(text) and names.is_printable(text)
 }
 
@@ -163,7 +164,7 @@ spec fn lists_flags(rows: [SavedFlag], plan: Plan) -> Bool {
 }
 
 // The input files trim their lines, so they could list no other name or pattern.
-spec fn can_be_listed(file: SavedPlan) -> Bool {
+spec fn all_survive_trimming(file: SavedPlan) -> Bool {
   (every row in file.names {
     survives_trimming(row.old_name) and survives_trimming(row.new_name)
   })
@@ -172,19 +173,21 @@ spec fn can_be_listed(file: SavedPlan) -> Bool {
     }
 }
 
-pub fn encode(plan: Plan) -> Text {
-  claim json.try_decode<SavedPlan>(result) is some(file)
-    and lists_names(file.names, plan)
+// All that a file has to say of a plan.
+spec fn describes(file: SavedPlan, plan: Plan) -> Bool {
+  lists_names(file.names, plan)
     and lists_replacements(file.replacements, plan)
-
-  claim json.try_decode<SavedPlan>(result) is some(file) and can_be_listed(file)
-  claim json.try_decode<SavedPlan>(result) is some(file) and lists_sets(file.replacements, plan)
-  claim json.try_decode<SavedPlan>(result) is some(file)
+    and lists_sets(file.replacements, plan)
+    and all_survive_trimming(file)
     and if plan.is_following {
       file.follow == true and file.listed_only is some(rows) and lists_flags(rows, plan)
     } else {
       file.follow is none and file.listed_only is none
     }
+}
+
+pub fn encode(plan: Plan) -> Text {
+  claim json.try_decode<SavedPlan>(result) is some(file) and describes(file, plan)
 
   // std doesn't claim that its strict reader accepts what `pretty` writes, so that's only tested.
   claim every known: List<Name> {
@@ -193,16 +196,16 @@ pub fn encode(plan: Plan) -> Text {
 
   saved = SavedPlan {
     names: name_rows(plan),
-    replacements: replacements(plan),
+    replacements: replacement_rows(plan),
     listed_only: if plan.is_following { flag_rows(plan) } else { none },
     moves: plan.moves.map(move => saved_move(move)),
     follow: if plan.is_following { true } else { none },
   }
 
-  written(saved)
+  file_text(saved)
 }
 
-fn written(saved: SavedPlan) -> Text {
+fn file_text(saved: SavedPlan) -> Text {
   claim json.try_decode<SavedPlan>(result) == saved
   claim if json.decode_strict<SavedPlan>(result) returns file { file == saved }
 
@@ -238,7 +241,7 @@ fn name_rows(plan: Plan) -> List<SavedName> {
 }
 
 // As text, a pattern matches the same topics as it does in the program, under either naming.
-proof fn written_out(pattern: Pattern, plan: Plan) {
+proof fn spelling_matches_the_same(pattern: Pattern, plan: Plan) {
   claim every id, name in plan.topics.names {
     broker_delivers(spelling(pattern), new_path(plan, id)) == patterns.receives(pattern, name)
   } by {
@@ -271,14 +274,14 @@ fn replacement_row(plan: Plan, position: Size, at: Size) -> SavedReplacement? {
   }
 
   listener = plan.original.listeners[position]
-  proof written_out(listener.patterns[at], plan)
+  proof spelling_matches_the_same(listener.patterns[at], plan)
   set = plan.outcomes[position].decisions[at].new_patterns else return none
   prove every pattern in set {
     every id, name in plan.topics.names {
       broker_delivers(spelling(pattern), new_path(plan, id)) == patterns.receives(pattern, name)
     }
   } by {
-    written_out(pattern, plan)
+    spelling_matches_the_same(pattern, plan)
   }
 
   prove every pattern in set { survives_trimming(spelling(pattern)) } by {
@@ -298,7 +301,7 @@ fn replacement_row(plan: Plan, position: Size, at: Size) -> SavedReplacement? {
   }
 }
 
-fn replacements(plan: Plan) -> List<SavedReplacement> {
+fn replacement_rows(plan: Plan) -> List<SavedReplacement> {
   claim lists_replacements(result, plan) and lists_sets(result, plan)
   claim every row in result {
     every pattern in row.new_patterns { survives_trimming(pattern) }
@@ -331,13 +334,14 @@ fn flag_rows(plan: Plan) -> List<SavedFlag> {
 
 fn saved_move(move: Move) -> SavedMove {
   match move {
-    :move_branch(from, to) => :move(SavedBranchMove { branch: words(from), to: words(to) })
+    :move_branch(from, to) =>
+      :move(SavedBranchMove { branch: saved_words(from), to: saved_words(to) })
     :swap_levels(branch, first, second) =>
-      :swap(SavedSwap { branch: words(branch), first: first + 1, second: second + 1 })
+      :swap(SavedSwap { branch: saved_words(branch), first: first + 1, second: second + 1 })
   }
 }
 
-fn words(name: [Text]) -> List<Word> { name.map(word => Word(word)) }
+fn saved_words(name: [Text]) -> List<SavedWord> { name.map(word => SavedWord(word)) }
 
 // One of the known topics has a path that it seems to have got from the plan.
 pub data AlreadyApplied { path: Text }
@@ -380,4 +384,4 @@ fn find_only_new(rows: [SavedName], known: [Name]) -> Text? {
   none
 }
 
-fn name_of(saved: [Word]) -> Name { saved.map(word => "{word}") }
+fn name_of(saved: [SavedWord]) -> Name { saved.map(word => "{word}") }
