@@ -1,8 +1,7 @@
 // The moves that have been made, and all that follows from them. Subscriptions are always judged
 // against the names that were loaded, so a later move can mend what an earlier one broke.
-import ./counting { Counter, gain_count }
 import ./decisions { Decision, is_decided, is_right, still_works }
-import ./listeners { Listener }
+import ./listeners { Counter, Listener, gain_count }
 import ./moves { Move, Refusal, are_allowed, is_allowed, names_after, replayed }
 import ./names { Name }
 import ./patterns { Pattern, any_receives }

@@ -90,8 +90,8 @@ fn replacement_lines(plan: Plan, set: [Pattern]) -> List<Line> {
   lines
 }
 
-fn by_old_name(plan: Plan, ids: Set<TopicId>) -> List<TopicId> {
+fn by_old_name(plan: Plan, ids: [TopicId]) -> List<TopicId> {
   claim every id: TopicId { result.has(id) == ids.has(id) }
 
-  ids.keys().sorted_by(id => plan.original.topics.names[id][..])
+  ids.sorted_by(id => plan.original.topics.names[id][..])
 }

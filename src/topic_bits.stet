@@ -54,6 +54,31 @@ pub fn TopicBits.add_all(edit self, blocks: [Block]) {
   }
 }
 
+// Returns those of these topics that the other set doesn't have.
+pub fn TopicBits.ids_outside(self, other: TopicBits) -> List<TopicId> {
+  require @words.size == other.words.size
+  claim every id: TopicId { result.has(id) == (@has(id) and not other.has(id)) }
+
+  var ids = List<TopicId>()
+  for position, word in @words {
+    invariant every id: TopicId {
+      ids.has(id) == (id < 64 * position and @has(id) and not other.has(id))
+    }
+
+    outside = word & ~other.words[position]
+    if outside == 0 { continue }
+    for bit in 0..64 {
+      invariant every id: TopicId {
+        ids.has(id) == (id < 64 * position + bit and @has(id) and not other.has(id))
+      }
+
+      if ((outside >> bit) & 1) == 1 { ids.push(64 * position + bit) }
+    }
+  }
+
+  ids
+}
+
 // Returns how many of these topics the other set doesn't have.
 pub fn TopicBits.count_outside(self, other: TopicBits) -> Size {
   require @words.size == other.words.size
