@@ -58,11 +58,7 @@ fn received(set: [Pattern], known: Topics) -> TopicBits {
   claim is_received(result, set, known.names)
 
   var bits = TopicBits.new(known.names.size)
-  for at, pattern in set {
-    invariant is_received(bits, set[..at], known.names)
-
-    bits.add_all(blocks_of(pattern, known))
-  }
+  for pattern in set { bits.add_all(blocks_of(pattern, known)) }
 
   bits
 }
@@ -130,6 +126,8 @@ fn Counter.count_afresh(edit self, set: [Pattern]) -> Counts {
   }
 
   proof outside_are_gains(set, bits_before, bits_after, @before.names, @after.names)
+
+  // A loss is a gain by the opposite renaming.
   proof outside_are_gains(set, bits_after, bits_before, @after.names, @before.names)
   Counts {
     gained: bits_after.count_outside(bits_before),

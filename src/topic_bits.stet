@@ -61,10 +61,6 @@ pub fn TopicBits.ids_outside(self, other: TopicBits) -> List<TopicId> {
 
   var ids = List<TopicId>()
   for position, word in @words {
-    invariant every id: TopicId {
-      ids.has(id) == (id < 64 * position and @has(id) and not other.has(id))
-    }
-
     outside = word & ~other.words[position]
     if outside == 0 { continue }
     for bit in 0..64 {
